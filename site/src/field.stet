@@ -1,0 +1,119 @@
+// The field: who runs in a race, and the order in which they really finish. That's settled before
+// the race begins, so nothing that happens in the chutes can change it.
+import random { Rng }
+import ./races { Race }
+import ./records { Bib }
+
+// The leader comes into view a little before this, in milliseconds.
+const first_finish = 3000
+
+pub table School | title: Str {
+  ashgrove       | "Ashgrove"
+  brookside      | "Brookside"
+  kingsmead      | "Kingsmead"
+  thornhill      | "Thornhill"
+}
+
+// What a runner will do after the line. Friends and close finishes involve the next runner too, and
+// `is_muddled` says that the two of them go into the funnel the wrong way round.
+pub type Quirk = steady | tired | friend_of_next | close_to_next(is_muddled: Bool)
+
+// `time` is when they cross the line, in milliseconds.
+pub data Runner { key bib: Bib, name: Text, school: School, time: Int, quirk: Quirk = :steady }
+
+// The runners are in their true order, and there are no dead heats.
+pub type Field { pub readonly runners: List<Runner> }
+  claim every later in 0..@runners.size {
+    every earlier in 0..later { @runners[earlier].time < @runners[later].time }
+  }
+
+// Takes the runners in their finishing order. Anyone whose time isn't after the last one's is put a
+// millisecond behind them.
+pub fn Field.new(finishers: [Runner]) -> Field {
+  var runners = List<Runner>()
+  for runner in finishers {
+    earliest = if runners.last() is some(ahead) { ahead.time + 1 } else { 0 }
+    runners.push(Runner { ..runner, time: max(runner.time, earliest) })
+  }
+
+  Field { runners }
+}
+
+// Places count from 0.
+pub fn Field.place_of(self, bib: Bib) -> Int {
+  @runners.find_where(runner => runner.bib == bib) else panic("nobody wears {bib}")
+}
+
+pub fn Field.wearer(self, bib: Bib) -> read Runner { @runners[@place_of(bib)] }
+
+pub fn Field.last_time(self) -> Int { @runners.last()?.time else 0 }
+
+// The same race and seed always give the same field.
+pub fn draw(race: Race, seed: Int) -> Field {
+  var rng = random.stream(seed, Int(race))
+  var bibs = List.filled_by(race.runners, i => i + 1)
+  rng.shuffle(edit bibs)
+  names = draw_names(edit rng, race.runners)
+  quirks = draw_quirks(edit rng, race)
+
+  var runners = List<Runner>(), time = first_finish
+  for place, quirk in quirks {
+    is_friend = place > 0 and quirks[place - 1] == :friend_of_next
+    school = if is_friend { runners[place - 1].school } else { School.all[bibs[place] % 4] }
+    runners.push(Runner { bib: bibs[place], name: names[place], school, time, quirk })
+    time += match quirk {
+      :close_to_next(_) => rng.between(12, 48)
+      :friend_of_next => 260
+      else => draw_gap(edit rng, race, place)
+    }
+  }
+
+  Field(runners)
+}
+
+// Runners trickle in at both ends of a race and pour in through its middle, with a lull now and
+// then.
+fn draw_gap(edit rng: Rng, race: Race, place: Int) -> Int {
+  from_middle = (2.0 * F64(place) / F64(race.runners) - 1.0).abs()
+  usual = F64(race.peak_gap) * (1.0 + 1.8 * from_middle * from_middle * from_middle)
+  lull = if rng.chance(0.12) { 900.0 } else { 0.0 }
+  (usual * (0.55 + 0.7 * rng.float()) + lull).to_int_clamped(200, 4000)
+}
+
+// Each trouble gets its own stretch of the field, so they're spread out and no pairs overlap.
+fn draw_quirks(edit rng: Rng, race: Race) -> List<Quirk> {
+  counts = races.troubles(race)
+  var troubles = List.filled(counts.tired, Quirk.tired)
+  troubles.grow_by(counts.friends, :friend_of_next)
+  for i in 0..counts.close { troubles.push(:close_to_next(i == 0 or rng.chance(0.5))) }
+  rng.shuffle(edit troubles)
+
+  calm_start = 5
+  var quirks = List.filled(race.runners, Quirk.steady)
+  for i, trouble in troubles {
+    stretch = (race.runners - calm_start) / troubles.size
+    quirks[calm_start + i * stretch + rng.below(stretch - 2)] = trouble
+  }
+
+  quirks
+}
+
+const first_names = """
+  Ada Alfie Amara Anya Arjun Bea Ben Cal Cleo Dara Dev Edie Eli Emeka Esme Femi Finn Freya Gus Hana
+  Hugo Ida Imran Iris Isla Ivo Jade Jonah Juno Kai Kemi Kit Lena Leo Lola Luca Mae Malik Maya Milo
+  Nia Nico Noor Olive Omar Otis Pia Priya Rafi Remy Rosa Rui Sana Seb Suki Tess Theo Una Wren Zak
+  """
+
+const surnames = """
+  Abbott Adeyemi Bell Birch Chen Costa Dale Doyle Evans Flynn Frost Gill Haddad Hart Ito Jones Kaur
+  Khan Lamb Marsh Mensah Moss Nair Novak Okoro Park Patel Price Quinn Reid Rossi Shah Silva Stone
+  Tran Vale Walsh Ward Wu Yates Young
+  """
+
+// The two lists' sizes have no common factor, so going round both never repeats a whole name.
+fn draw_names(edit rng: Rng, count: Size) -> List<Text> {
+  var firsts = first_names.words().list(), lasts = surnames.words().list()
+  rng.shuffle(edit firsts)
+  rng.shuffle(edit lasts)
+  List.filled_by(count, i => "{firsts[i % firsts.size]} {lasts[i % lasts.size]}")
+}

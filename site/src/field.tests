@@ -1,0 +1,36 @@
+test "a field has every number once, and no two names alike" (race: Race, seed: u32) {
+  runners = draw(race, seed).runners
+  expect runners.map(runner => runner.bib).sorted() == List.filled_by(race.runners, i => i + 1)
+  expect Set.of(runners.map(runner => runner.name)).size == race.runners
+}
+
+test "a field has the troubles that its race promises" (race: Race, seed: u32) {
+  runners = draw(race, seed).runners
+  expect races.troubles(race) == races.Troubles {
+    tired: runners.count(runner => runner.quirk == :tired),
+    friends: runners.count(runner => runner.quirk == :friend_of_next),
+    close: runners.count(runner => runner.quirk is :close_to_next(_)),
+  }
+}
+
+test "only a close finish is too close to see, and no pairs overlap" (race: Race, seed: u32) {
+  runners = draw(race, seed).runners
+  expect runners.last()?.quirk == some(Quirk.steady)
+  for place in 1..runners.size {
+    (ahead, behind) = (runners[place - 1], runners[place])
+    expect (behind.time - ahead.time < 200) == (ahead.quirk is :close_to_next(_))
+    expect ahead.quirk == :steady or behind.quirk == :steady
+    if ahead.quirk == :friend_of_next { expect ahead.school == behind.school }
+  }
+}
+
+test "a seed repeats its field, and another seed doesn't" {
+  expect draw(:county, 1) == draw(:county, 1)
+  expect draw(:county, 1) != draw(:county, 2)
+}
+
+test "a dead heat is split, in the order given" {
+  runner = Runner { bib: 2, name: "Ada", school: :ashgrove, time: 500 }
+  field = Field([runner, Runner { ..runner, bib: 1 }])
+  expect field.runners.map(it => (it.bib, it.time)) == [(2, 500), (1, 501)]
+}
