@@ -1,0 +1,154 @@
+// A race at the finish: the line, the funnel, the rope, the cards and the lanes. Time passes in
+// whole beats, so the same commands on the same beats always give the same records.
+import ./crew { Volunteer }
+import ./field { Field }
+import ./lane { Lane }
+import ./races { Race }
+import ./records { Bib, Line, Posting, Sheet }
+
+pub const beat_ms = 250
+const beats_through_funnel = 3
+const beats_to_swing = 5
+
+// A longer queue than the funnel holds stands on the line. Past `crush`, finishers won't wait.
+pub const funnel_capacity = 8
+const crush = 11
+
+// This long after the last finisher, anyone who still hasn't been written down goes home.
+const beats_to_close = 160
+
+// Lanes and volunteers count from 0.
+pub type Command = swing(lane: Int) | hand_card | send(volunteer: Int, lane: Int)
+
+// What went wrong, for the debrief. The results are posted without it.
+pub type Mishap = walked_off(Bib) | uncarded(bib: Bib, lane: Int)
+
+// A finisher in the funnel, who can reach the rope on the beat `ready_at`.
+pub data Waiting { bib: Bib, ready_at: Int }
+
+pub type Chutes {
+  pub readonly race: Race,
+  pub readonly field: Field,
+  pub readonly lanes: List<Lane>,
+  pub readonly crew: List<Volunteer>,
+  pub readonly beat: Int = 0,
+  pub readonly crossed: Int = 0,
+  pub readonly funnel: List<Waiting> = [],
+  pub readonly open_lane: Int = 0,
+  pub readonly cards_given: Int = 0,
+  pub readonly has_card_in_hand: Bool = true,
+  pub readonly beats_blocked: Int = 0,
+  pub readonly mishaps: List<Mishap> = [],
+  rope_still_at: Int = 0,
+  last_carded_lane: Int? = none,
+}
+
+pub fn Chutes.new(race: Race, field: Field) -> Chutes {
+  Chutes { race, field, lanes: List.filled(race.lanes, Lane()), crew: crew.first_crew(race.crew) }
+}
+
+pub fn Chutes.sheets(self) -> List<Sheet> { @lanes.map(lane => lane.sheet) }
+
+pub fn Chutes.post(self) -> Posting { records.post(@field.runners.size, @sheets()) }
+
+pub fn Chutes.is_line_blocked(self) -> Bool { @funnel.size > funnel_capacity }
+
+pub fn Chutes.is_rope_swinging(self) -> Bool { @beat < @rope_still_at }
+
+pub fn Chutes.cards_left(self) -> Int { @race.cards - @cards_given }
+
+// Whether the next runner would go into a lane with nothing to record the switch.
+pub fn Chutes.needs_card(self) -> Bool {
+  @last_carded_lane != some(@open_lane) and not @has_card_in_hand
+}
+
+pub fn Chutes.volunteer_at(self, lane: Int) -> Int? {
+  @crew.find_where(volunteer => volunteer.lane == lane)
+}
+
+// The volunteer who would be missed least. The open lane is about to fill, however it looks now.
+pub fn Chutes.spare_volunteer(self) -> Int {
+  least_busy = @crew.min_by(it => (it.lane == @open_lane, @lanes[it.lane].queue.size))
+  @crew.find(least_busy else panic("a race has volunteers")) else panic("they're in the crew")
+}
+
+pub fn Chutes.is_everyone_in_a_lane(self) -> Bool {
+  @crossed == @field.runners.size and @funnel.is_empty()
+}
+
+pub fn Chutes.beats_until_closing(self) -> Int {
+  @field.last_time() / beat_ms + beats_to_close - @beat
+}
+
+pub fn Chutes.is_over(self) -> Bool {
+  @beats_until_closing() <= 0
+    or (@is_everyone_in_a_lane() and @lanes.all(lane => lane.queue.is_empty()))
+}
+
+// A command that makes no sense just now does nothing.
+pub fn Chutes.obey(edit self, command: Command) {
+  match command {
+    :swing(lane) => @swing(lane)
+    :hand_card => if @needs_card() and @cards_left() > 0 { @has_card_in_hand = true }
+    :send(volunteer, lane) => @send(volunteer, lane)
+  }
+}
+
+fn Chutes.swing(edit self, lane: Int) {
+  if lane == @open_lane or not (0 <= lane < @lanes.size) { return }
+  @open_lane = lane
+  @rope_still_at = @beat + beats_to_swing
+
+  // If the rope has come straight back, there's no switch to record and the card is saved.
+  if @last_carded_lane == some(lane) { @has_card_in_hand = false }
+}
+
+fn Chutes.send(edit self, volunteer: Int, lane: Int) {
+  if 0 <= volunteer < @crew.size and 0 <= lane < @lanes.size and @volunteer_at(lane) is none {
+    @crew[volunteer].walk_to(lane, @beat)
+  }
+}
+
+// Plays one beat. It works from the desks back to the line, so that each part makes room for the
+// next.
+pub fn Chutes.advance(edit self) {
+  @beat += 1
+  for volunteer in @crew {
+    if volunteer.is_at_desk(@beat) { @lanes[volunteer.lane].write() }
+  }
+
+  for edit lane in @lanes { lane.shuffle() }
+  @pass_rope()
+  @cross_line()
+  if @is_line_blocked() { @beats_blocked += 1 }
+}
+
+fn Chutes.pass_rope(edit self) {
+  next = @funnel.first() else return
+  if next.ready_at > @beat or @is_rope_swinging() or not @lanes[@open_lane].can_admit() { return }
+
+  bib = @funnel.remove(0).bib
+  if @needs_card() { @mishaps.push(:uncarded(bib, @open_lane)) }
+  card = @give_card()
+  @lanes[@open_lane].admit(Line { bib, card })
+}
+
+fn Chutes.give_card(edit self) -> Int? {
+  if not @has_card_in_hand { return none }
+  @has_card_in_hand = false
+  @last_carded_lane = @open_lane
+  @cards_given += 1
+  @cards_given
+}
+
+fn Chutes.cross_line(edit self) {
+  while @field.runners.get(@crossed) is some(runner) and runner.time <= @beat * beat_ms {
+    if @funnel.size >= crush {
+      @mishaps.push(:walked_off(runner.bib))
+    } else {
+      @funnel.push(Waiting { bib: runner.bib, ready_at: @beat + beats_through_funnel })
+    }
+
+    @crossed += 1
+  }
+}

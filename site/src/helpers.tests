@@ -1,0 +1,28 @@
+// Small races whose outcome can be worked out by hand.
+import ./chutes { Chutes }
+import ./field { Field, Quirk, Runner }
+import ./records { Bib }
+
+// Runners 1, 2, 3… finish in that order, a second apart from the first second on, into four lanes.
+// Two volunteers begin at the first two desks.
+pub fn procession(count: Size, quirks: [(Bib, Quirk)] = []) -> Chutes {
+  runners = List.filled_by(count, place => Runner {
+    bib: place + 1,
+    name: "Runner {place + 1}",
+    school: :ashgrove,
+    time: 1000 * (place + 1),
+    quirk: quirks.first_where(it => it.0 == place + 1)?.1 else :steady,
+  })
+
+  Chutes(:district, Field(runners))
+}
+
+pub fn play_to_beat(edit race: Chutes, beat: Int) {
+  while race.beat < beat { race.advance() }
+}
+
+pub fn play_out(edit race: Chutes) {
+  while not race.is_over() { race.advance() }
+}
+
+pub fn posted_order(race: Chutes) -> List<Bib> { race.post().placed.map(placing => placing.bib) }
