@@ -1,0 +1,28 @@
+.picture {
+  position: relative;
+  aspect-ratio: 2;
+  container-type: size;
+  overflow: hidden;
+  border-radius: 14px;
+  box-shadow: 0 2px 0 #4e7d36, 0 10px 28px #23301f30;
+  user-select: none;
+  touch-action: manipulation;
+}
+
+svg { position: absolute; inset: 0; width: 100cqw; height: 100cqh }
+
+/* One `--unit` is one of the drawing's units, so that controls can grow with it. */
+.pin {
+  --unit: calc(100cqmax / 1200);
+  position: absolute;
+  left: var(--along);
+  top: var(--across);
+  translate: -50% -50%;
+}
+
+.way { fill: none; stroke: #cdb98a; stroke-width: 38; opacity: 0.8 }
+.rope { fill: none; stroke: #a8321b; stroke-width: 6; stroke-linecap: round }
+.twist { stroke: #ffb35c; stroke-width: 4; stroke-dasharray: 3 7 }
+.blockage { fill: var(--alarm); opacity: 0.45 }
+.clipboard { fill: #fffdf5; stroke: #7a5230; stroke-width: 2.5 }
+.writing { stroke: #66707a; stroke-width: 1.4 }

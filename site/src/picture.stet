@@ -1,0 +1,91 @@
+// The drawing of a race. Its children are laid over it, and place themselves with `Pin`.
+import ./ground { Point, lane_half_width, middle, mouth_x, neck_x }
+import ./people
+import ./scene { Body, Figure, Scene }
+import ./scenery { Scenery }
+import ./field { Runner }
+
+pub view Picture(scene: Scene, children: view()) {
+  race = scene.race
+
+  <div class="picture">
+    <svg
+      viewBox="0 0 {ground.width} {ground.height}"
+      role="img"
+      aria-label="The finish, from above"
+    >
+      <Scenery lanes={race.lanes.size}/>
+      <Rope y={scene.rope_y}/>
+      if race.is_line_blocked() {
+        <ellipse class="blockage" cx={ground.line_x} cy={middle} rx="62" ry="84"/>
+      }
+      <Marshal card={if race.has_card_in_hand { race.cards_given + 1 } else { none }}/>
+      for i, body in scene.crew key i { <Recorder look={i} body={body}/> }
+      for figure in scene.figures {
+        <Finisher figure={figure} runner={race.field.wearer(figure.bib)}/>
+      }
+    </svg>
+    children()
+  </div>
+}
+
+// Centers its children on a point of the ground.
+pub view Pin(at: Point, children: view(), ...div) {
+  <div
+    class="pin"
+    style.--along="{(100.0 * at.x / ground.width).round_to(2)}%"
+    style.--across="{(100.0 * at.y / ground.height).round_to(2)}%"
+    ...
+  >
+    children()
+  </div>
+}
+
+// The swinging rope, which leads from the funnel's neck to the mouth of a lane.
+view Rope(y: F64) {
+  (top, bottom) = (y.round() - lane_half_width, y.round() + lane_half_width)
+  upper = "M{neck_x} {middle - 27.0}{bend(middle - 27.0, top)}"
+  lower = "M{neck_x} {middle + 27.0}{bend(middle + 27.0, bottom)}"
+
+  <path class="way" d="M{neck_x} {middle}{bend(middle, y.round())}"/>
+  <path class="rope" d="{upper}{lower}"/>
+  <path class="rope twist" d="{upper}{lower}"/>
+}
+
+fn bend(from_y: F64, to_y: F64) -> Text {
+  "C{neck_x + 50.0} {from_y} {mouth_x - 50.0} {to_y} {mouth_x} {to_y}"
+}
+
+view Marshal(card: Int?) {
+  <g transform="translate({neck_x - 22.0} {middle - 62.0})">
+    <g class="upright marshal">
+      <people.Official look={8}/>
+      if card is some(number) { <HeldCard number={number}/> }
+    </g>
+  </g>
+}
+
+view Recorder(look: Int, body: Body) {
+  <g transform={body.at.translation()}>
+    <g class="upright recorder">
+      <g transform="scale(-1.1 1.1)"><people.Official look={look * 5 + 1} stride={body.stride}/></g>
+      <rect class="clipboard" x="-25" y="-31" width="17" height="22" rx="2"/>
+      <path class="writing" d="M-21 -25h9M-21 -20h9M-21 -15h6"/>
+    </g>
+  </g>
+}
+
+view Finisher(figure: Figure, runner: Runner) {
+  <g transform={figure.body.at.translation()} opacity={figure.opacity}>
+    <g class="upright finisher">
+      <people.Athlete runner={runner} stride={figure.body.stride}/>
+      if figure.card is some(number) { <HeldCard number={number}/> }
+    </g>
+  </g>
+}
+
+view HeldCard(number: Int) {
+  <g class="held-card" transform="translate(22 -34) rotate(10)">
+    <people.MarkerCard number={number}/>
+  </g>
+}

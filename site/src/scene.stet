@@ -1,0 +1,129 @@
+// A race as it's seen. The chutes move in beats, and the figures here glide from each beat's
+// positions to the next's. Nothing here has any effect on the records.
+import ./chutes { Chutes, Command, beat_ms }
+import ./field { Runner }
+import ./ground { Point }
+import ./records { Bib }
+
+// In the drawing's units a millisecond.
+const running_speed = 0.13
+const leaving_speed = 0.07
+const ms_to_fade = 900.0
+
+// `stride` swings between -1 and 1 while the figure moves, and is 0 while it stands.
+pub data Body { at: Point, walked: F64 = 0.0, stride: F64 = 0.0 }
+
+pub data Figure { key bib: Bib, body: Body, card: Int? = none, opacity: F64 = 1.0 }
+
+pub type Scene {
+  pub readonly race: Chutes,
+  pub readonly figures: List<Figure> = [],
+  pub readonly crew: List<Body>,
+  pub readonly rope_y: F64,
+  pub readonly clock: F64 = 0.0,
+}
+
+pub fn Scene.new(race: Chutes) -> Scene {
+  crew = race.crew.map(it => Body { at: ground.desk_at(lane_y(race, it.lane)) })
+  Scene { race, crew, rope_y: lane_y(race, race.open_lane) }
+}
+
+pub fn lane_y(race: Chutes, lane: Int) -> F64 { ground.lane_y(lane, race.lanes.size) }
+
+pub fn Scene.obey(edit self, command: Command) { @race.obey(command) }
+
+pub fn Scene.play(edit self, ms: F64) {
+  until = @clock + ms
+  while not @race.is_over() {
+    next_beat = F64((@race.beat + 1) * beat_ms)
+    @glide(min(until, next_beat) - @clock)
+    if until < next_beat { return }
+    @race.advance()
+  }
+}
+
+// Moves everyone on by `ms`, which is no more than what's left of the beat.
+fn Scene.glide(edit self, ms: F64) {
+  if ms <= 0.0 { return }
+  share = @share_of_wait(ms, @race.beat + 1)
+  for i, volunteer in @race.crew {
+    desk = ground.desk_at(lane_y(@race, volunteer.lane))
+    progress = @share_of_wait(ms, max(volunteer.ready_at, @race.beat + 1))
+    @crew[i].move_to(@crew[i].at.toward(desk, progress))
+  }
+
+  @rope_y += (lane_y(@race, @race.open_lane) - @rope_y) * min(ms / 160.0, 1.0)
+  @clock += ms
+
+  var figures = approaching(@race, @clock)
+  for goal in standing(@race) {
+    var body = @figures.first_where(it => it.bib == goal.bib)?.body else goal.body
+    body.move_to(body.at.toward(goal.body.at, share))
+    figures.push(Figure { ..goal, body })
+  }
+
+  for figure in @figures {
+    if figure.opacity > 0.0 and not figures.any(it => it.bib == figure.bib) {
+      figures.push(leaving(figure, ms))
+    }
+  }
+
+  // Nearer figures are drawn later, whichever way round the screen has the ground.
+  figures.sort_by(figure => figure.body.at.x + figure.body.at.y)
+  @figures = figures
+}
+
+// How much of the wait for `beat` passes in the next `ms`.
+fn Scene.share_of_wait(self, ms: F64, beat: Int) -> F64 {
+  min(ms / (F64(beat * beat_ms) - @clock), 1.0)
+}
+
+fn Body.move_to(edit self, to: Point) {
+  distance = @at.distance_to(to)
+  @walked += distance
+  @stride = if distance > 0.01 { (@walked / 8.0).sin() } else { 0.0 }
+  @at = to
+}
+
+// Those on the home straight, each of whom reaches the line at exactly their true time.
+fn approaching(race: Chutes, clock: F64) -> List<Figure> {
+  var figures = List<Figure>()
+  for runner in race.field.runners[race.crossed..] {
+    x = ground.line_x + (clock - F64(runner.time)) * running_speed
+    if x < -40.0 { break }
+    body = Body { at: Point { x, y: running_line(runner) }, stride: (x / 7.0).sin() }
+    figures.push(Figure { bib: runner.bib, body })
+  }
+
+  figures
+}
+
+fn running_line(runner: Runner) -> F64 { ground.middle + F64(runner.bib * 7 % 5 - 2) * 19.0 }
+
+// Where those in the funnel and the lanes will be by the next beat.
+fn standing(race: Chutes) -> List<Figure> {
+  var figures = List<Figure>()
+  for i, waiting in race.funnel {
+    position = max(i, 2 * (waiting.ready_at - race.beat - 1))
+    at = ground.funnel_spot(position, race.field.place_of(waiting.bib) % 2 == 0)
+    figures.push(Figure { bib: waiting.bib, body: Body { at } })
+  }
+
+  for i, lane in race.lanes {
+    for walker in lane.queue {
+      at = ground.spot_at(walker.spot, lane_y(race, i))
+      figures.push(Figure { bib: walker.line.bib, body: Body { at }, card: walker.line.card })
+    }
+  }
+
+  figures
+}
+
+// A runner who has been written down goes on past the desk. One who gave up ducks out at the side.
+fn leaving(figure: Figure, ms: F64) -> Figure {
+  var body = figure.body
+  (step, at) = (leaving_speed * ms, body.at)
+  (forward, aside) = if at.x > ground.neck_x { (step, 0.6 * step) } else { (0.0, 2.0 * step) }
+  body.move_to(Point { x: at.x + forward, y: at.y + aside })
+  Figure { bib: figure.bib, body, opacity: max(figure.opacity - ms / ms_to_fade, 0.0) }
+}
