@@ -12,7 +12,7 @@
   --good: #1f7a45;
 }
 
-body { background: #f4eedd }
+main { min-height: 100dvh; max-width: none; padding: 0.75rem 1rem 2rem; background: #f4eedd; outline: none }
 h1, h2 { font-family: var(--font-heading); font-weight: 700 }
 
 .kit-ashgrove { --kit: #d93a3a }

@@ -1,6 +1,17 @@
-import ./picture { Picture }
+import widgets/shortcuts
+import ./keys
+import ./race_screen { RaceScreen }
 import ./session
 
 view Page() {
-  <main class="light"><Picture scene={session.scene}></Picture></main>
+  var listener = shortcuts.Listener()
+
+  // A key that's held down counts once, or it would swing the rope and then hand out the card too.
+  fn press(event: KeyEvent) {
+    if session.phase != :running or event.repeat { return }
+    commands = keys.commands(session.scene.race.race)
+    if @listener.press(event, commands) is some(control) { keys.work(control) }
+  }
+
+  <main class="light" tabindex="-1" on.keydown={press(event)}><RaceScreen/></main>
 }

@@ -1,11 +1,93 @@
-import test_tabs { css, open_tab, wait }
+import test_tabs { BrowserTab, css, open_tab, wait }
+import ./field
 
 with test_tabs
 
-test "runners come into view, and the first takes card 1 from the marshal" {
+// The County Championship has four lanes and three volunteers. Its leader finishes after 3 seconds.
+fn start_county() -> BrowserTab {
   tab = open_tab("/")
+  tab.set_frame_rate(4)
+  tab.click("Start the race")
+  tab
+}
+
+fn open_lane(tab: BrowserTab) -> List<Text> { tab.texts(css(".lane[aria-pressed=true] b")) }
+fn card_button(tab: BrowserTab) -> List<Text> { tab.texts(css(".cards b")) }
+fn desks(tab: BrowserTab) -> List<Text> { tab.texts(css(".desk b")) }
+fn counts(tab: BrowserTab) -> List<Text> { tab.texts(css("header dd")) }
+
+test "the first runner takes card 1 from the marshal, and is written down under it" {
+  tab = start_county()
   expect tab.count(css(".finisher")) == 0 and tab.texts(css(".marshal .held-card")) == ["1"]
   wait(5s)
   expect tab.texts(css(".finisher .held-card")) == ["1"]
-    and tab.count(css(".marshal .held-card")) == 0
+  expect tab.count(css(".marshal .held-card")) == 0
+  wait(3s)
+  runners = field.draw(:county, 1).runners
+  expect tab.texts(css(".sheet li")) == ["Card 1", "{runners[0].bib}"]
+  expect counts(tab) == ["{runners.count(it => it.time <= 8000)}/90", "1", "0.0 s"]
+}
+
+test "a lane's key swings the rope, and C hands out one card however often it's pressed" {
+  tab = start_county()
+  wait(5s)
+  expect open_lane(tab) == ["1"] and card_button(tab) == ["Cards"]
+  tab.press("3")
+  expect open_lane(tab) == ["3"] and card_button(tab) == ["Hand out card 2"]
+  tab.press("c")
+  tab.press("c")
+  expect card_button(tab) == ["Card 2 ready"] and tab.has_text(css(".cards"), "13 left")
+  wait(2s)
+  expect tab.texts(css(".finisher .held-card")).sorted() == ["1", "2"]
+}
+
+test "a double click on a lane swings the rope and hands out the card" {
+  tab = start_county()
+  wait(5s)
+  tab.double_click("Lane 2")
+  expect open_lane(tab) == ["2"] and card_button(tab) == ["Card 2 ready"]
+}
+
+test "an empty desk says who it will fetch, and another volunteer can be picked" {
+  tab = start_county()
+  expect desks(tab) == ["Mrs Obi", "Mr Hale", "Sam", "Send Mr Hale"]
+  tab.click("Desk 4")
+  expect desks(tab) == ["Mrs Obi", "Send Mr Hale", "Sam", "Mr Hale"]
+  tab.press("q")
+  tab.press("q")
+  expect desks(tab)[1] == "Send Mr Hale"
+  tab.press("e")
+  expect desks(tab)[1] == "Send Sam"
+  tab.press("w")
+  expect desks(tab) == ["Mrs Obi", "Sam", "Send Mr Hale", "Mr Hale"]
+}
+
+test "a lane that's left open fills up, and then the line is blocked" {
+  tab = start_county()
+  tab.press("4")
+  wait(10s)
+  expect tab.count(css(".blockage")) == 0
+  wait(15s)
+  expect tab.texts(css(".room")) == ["8 free", "8 free", "8 free", "full"]
+  expect tab.count(css(".blockage")) == 1 and counts(tab)[2] != "0.0 s"
+}
+
+test "nothing moves before the start or during a pause, and the keys do nothing" {
+  tab = open_tab("/")
+  tab.set_frame_rate(4)
+  tab.press("2")
+  wait(10s)
+  tab.click("Start the race")
+  expect counts(tab)[0] == "0/90" and open_lane(tab) == ["1"]
+  wait(5s)
+  tab.press("p")
+  before = counts(tab)
+  tab.press("2")
+  wait(10s)
+  tab.press("p")
+  expect counts(tab) == before and open_lane(tab) == ["1"]
+  wait(3s)
+  expect counts(tab) != before
+  tab.press("2")
+  expect open_lane(tab) == ["2"]
 }

@@ -43,6 +43,9 @@ pub type Chutes {
   last_carded_lane: Int? = none,
 }
 
+// Whole beats, as a number of seconds to show.
+pub fn seconds(beats: Int) -> Text { (F64(beats * beat_ms) / 1000.0).to_fixed(1) }
+
 pub fn Chutes.new(race: Race, field: Field) -> Chutes {
   Chutes { race, field, lanes: List.filled(race.lanes, Lane()), crew: crew.first_crew(race.crew) }
 }

@@ -1,18 +1,68 @@
-// The race that's being played.
-import ./chutes { Chutes }
+// The race that's being played, and all that the player can do to it.
+import ./chutes { Chutes, Command }
 import ./field
+import ./races { Race }
 import ./scene { Scene }
 
 // A hidden tab gets no frames, so a long gap between two counts as a short one.
 const longest_frame_ms = 250.0
 
+pub type Phase = briefing | running | paused | finished
+
+pub var phase = Phase.briefing
 pub var scene = Scene(Chutes(:county, field.draw(:county, 1)))
 
+// A volunteer whom the player has singled out to be moved next.
+pub var picked: Int? = none
+
+pub live next_to_move = @picked else @scene.race.spare_volunteer()
+
+pub fn prepare(race: Race, seed: Int) {
+  @scene = Scene(Chutes(race, field.draw(race, seed)))
+  @picked = none
+  @phase = :briefing
+}
+
+pub fn run() { @phase = :running }
+
+pub fn pause() {
+  if @phase == :running { @phase = :paused }
+}
+
+pub fn give(command: Command) {
+  if @phase == :running { @scene.obey(command) }
+}
+
+// Choosing the open lane again hands out the card, so that a double click does a whole switch.
+pub fn choose_lane(lane: Int) {
+  give(if lane == @scene.race.open_lane { :hand_card } else { :swing(lane) })
+}
+
+pub fn choose_desk(lane: Int) {
+  if @scene.race.volunteer_at(lane) is some(volunteer) {
+    @picked = if @picked == some(volunteer) { none } else { volunteer }
+  } else {
+    give(:send(@next_to_move, lane))
+    @picked = none
+  }
+}
+
 task play {
+  run while @phase == :running
+
   var last_frame = await Window.next_frame()
   while not @scene.race.is_over() {
     now = await Window.next_frame()
     @scene.play(min(now - last_frame, longest_frame_ms))
     last_frame = now
+  }
+
+  @phase = :finished
+}
+
+task pause_when_away {
+  loop {
+    await Window.wait_for(["blur"])
+    pause()
   }
 }

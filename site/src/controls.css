@@ -1,0 +1,57 @@
+button { cursor: pointer; font-size: max(11px, 15 * var(--unit)); color: var(--ink) }
+
+.lane {
+  position: relative;
+  display: block;
+  width: calc(424 * var(--unit));
+  height: calc(76 * var(--unit));
+  padding: 0;
+  border-radius: 8px;
+}
+
+.lane:hover { background: #ffffff24 }
+
+.sign {
+  position: absolute;
+  left: 0;
+  top: calc(70 * var(--unit));
+  display: flex;
+  overflow: hidden;
+  border-radius: 5px;
+  background: var(--paper);
+  font-weight: 600;
+  line-height: 1.45;
+  white-space: nowrap;
+}
+
+.sign > * { padding: 0 0.5em }
+.sign b { background: var(--ink); color: #fff }
+[aria-pressed="true"] .sign b { background: var(--marker); color: var(--ink) }
+.tight .room { background: var(--alarm); color: #fff }
+
+.tile {
+  display: grid;
+  gap: 0.15em;
+  justify-items: center;
+  width: 8.6em;
+  padding: 0.5em 0.2em;
+  border: 2px solid transparent;
+  border-radius: 10px;
+  background: var(--paper);
+  box-shadow: 0 2px 0 #0003;
+  line-height: 1.2;
+  text-align: center;
+}
+
+.tile small { display: flex; gap: 0.5em; align-items: center; font-size: 0.88em; color: inherit }
+.cards { width: 10em }
+.staffed, .cards[aria-disabled="true"] { background: #dcebc9; box-shadow: none; opacity: 1 }
+.desk[aria-pressed="true"] { border-color: var(--ink); background: var(--paper) }
+
+.urgent {
+  border-color: var(--ink);
+  background: var(--marker);
+  animation: beckon 0.5s infinite alternate;
+}
+
+@keyframes beckon { to { box-shadow: 0 0 0 7px #ffd83d90 } }

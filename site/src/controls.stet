@@ -1,0 +1,91 @@
+// The buttons that lie over the picture, each beside the thing that it works.
+import widgets/shortcuts { KeyCaps }
+import ./chutes { Chutes }
+import ./ground { Point }
+import ./keys
+import ./picture { Pin }
+import ./scene
+import ./session
+
+pub view Controls(race: Chutes) {
+  for lane in 0..race.lanes.size { <LaneButton race={race} lane={lane}/> }
+  <CardButton race={race}/>
+  for lane in 0..race.lanes.size { <DeskButton race={race} lane={lane}/> }
+}
+
+// The whole lane is the button.
+view LaneButton(race: Chutes, lane: Int) {
+  room = race.lanes[lane].room()
+
+  <Pin at={Point { x: (ground.mouth_x + ground.lane_end_x) / 2.0, y: scene.lane_y(race, lane) }}>
+    <button
+      class="plain lane"
+      aria-label="Lane {lane + 1}"
+      aria-pressed={lane == race.open_lane}
+      on.click={session.choose_lane(lane)}
+    >
+      <span class="sign" class.tight={room <= 2}>
+        <b>"{lane + 1}"</b>
+        <span class="room">
+          if room == 0 { "full" } else { "{room} free" }
+        </span>
+      </span>
+    </button>
+  </Pin>
+}
+
+view CardButton(race: Chutes) {
+  left = race.cards_left() - (if race.has_card_in_hand { 1 } else { 0 })
+  can_hand = race.needs_card() and left > 0
+
+  <Pin at={Point { x: 380.0, y: 128.0 }}>
+    <button
+      class="plain tile cards"
+      class.urgent={can_hand}
+      aria-label="Hand out a card"
+      aria-disabled={not can_hand}
+      on.click={session.give(:hand_card)}
+    >
+      <b>
+        if race.has_card_in_hand {
+          "Card {race.cards_given + 1} ready"
+        } else if left == 0 {
+          "No cards"
+        } else if can_hand {
+          "Hand out card {race.cards_given + 1}"
+        } else {
+          "Cards"
+        }
+      </b>
+      <small>"{left} left" <KeyCaps keys="c"/></small>
+    </button>
+  </Pin>
+}
+
+view DeskButton(race: Chutes, lane: Int) {
+  volunteer = race.volunteer_at(lane)
+  is_picked = volunteer is not none and volunteer == session.picked
+
+  <Pin at={Point { x: 1124.0, y: scene.lane_y(race, lane) - 6.0 }}>
+    <button
+      class="plain tile desk"
+      class.staffed={volunteer is not none}
+      class.urgent={volunteer is none and not race.lanes[lane].queue.is_empty()}
+      aria-label="Desk {lane + 1}"
+      aria-pressed={is_picked}
+      on.click={session.choose_desk(lane)}
+    >
+      <b>
+        if volunteer is some(index) {
+          {race.crew[index].name}
+        } else {
+          "Send {race.crew[session.next_to_move].name}"
+        }
+      </b>
+      <small>
+        if is_picked { "Where to?" } else { "Desk {lane + 1}" }
+        <KeyCaps keys={keys.desk_keys[lane]}/>
+      </small>
+    </button>
+  </Pin>
+}

@@ -1,0 +1,28 @@
+/* The picture is twice as wide as it's high, and has to fit the window along with the bars. */
+.race {
+  display: grid;
+  gap: 0.6rem;
+  width: min(100%, max(44rem, (100dvh - 9rem) * 2), 96rem);
+  margin: 0 auto;
+}
+
+header { display: flex; gap: 1.5rem; align-items: center }
+h1 { margin: 0; font-size: 1.4rem; white-space: nowrap }
+
+dl { display: flex; gap: 1.25rem; margin: 0 }
+dt, .forecast span { color: var(--muted-foreground); font-size: 0.75rem; white-space: nowrap }
+dd { margin: 0; font-size: 1.1rem; font-weight: 700; font-variant-numeric: tabular-nums }
+.bad dd { color: var(--alarm) }
+
+.forecast { display: grid; flex: 1; min-width: 0 }
+
+.forecast svg {
+  width: 100%;
+  height: 1.5rem;
+  border-right: 4px solid var(--alarm);
+  border-radius: 5px 0 0 5px;
+  background: #e3d8b8;
+}
+
+.forecast g { transition: translate 250ms linear }
+.forecast path { stroke: #1f5c3a; stroke-width: 3; vector-effect: non-scaling-stroke }

@@ -1,0 +1,75 @@
+// The screen on which a race is played.
+import icons { Icon }
+import widgets/dialog
+import ./chutes { Chutes, beat_ms }
+import ./controls { Controls }
+import ./picture { Picture }
+import ./session
+import ./sheets { Sheets }
+
+pub view RaceScreen() {
+  race = session.scene.race
+
+  <div class="race">
+    <header>
+      <h1>{race.race.title}</h1>
+      <Forecast race={race}/>
+      <Counts race={race}/>
+      <button class="icon" aria-label="Pause" on.click={session.pause()}>
+        <Icon name={icons.pause}/>
+      </button>
+    </header>
+    <Picture scene={session.scene}><Controls race={race}/></Picture>
+    <Sheets sheets={race.sheets()}/>
+  </div>
+  if session.phase == :briefing { <Briefing race={race}/> }
+  if session.phase == :paused { <PauseMenu/> }
+}
+
+view Counts(race: Chutes) {
+  <dl>
+    <div><dt>"Finished"</dt><dd>"{race.crossed}/{race.field.runners.size}"</dd></div>
+    <div><dt>"Written"</dt><dd>"{race.lanes.sum(lane => lane.sheet.size)}"</dd></div>
+    <div class.bad={race.beats_blocked > 0}>
+      <dt>"Line blocked"</dt>
+      <dd>"{chutes.seconds(race.beats_blocked)} s"</dd>
+    </div>
+  </dl>
+}
+
+// A tick for each runner who's due in the next fifteen seconds, so that a swing can wait for a
+// lull.
+view Forecast(race: Chutes) {
+  now = race.beat * beat_ms
+
+  <div class="forecast">
+    <span>"Still to come"</span>
+    <svg viewBox="-15000 0 15000 10" preserveAspectRatio="none" role="img" aria-label="Runners due">
+      <g style.translate="{now}px 0">
+        for runner in race.field.runners[race.crossed..] {
+          if runner.time < now + 16_000 { <path d="M{-runner.time} 1v8"/> }
+        }
+      </g>
+    </svg>
+  </div>
+}
+
+view Briefing(race: Chutes) {
+  <dialog.AlertDialog aria-label="Briefing" on.close={}>
+    <h2>{race.race.title}</h2>
+    <footer>
+      <button class="primary" autofocus on.click={session.run()}>"Start the race"</button>
+    </footer>
+  </dialog.AlertDialog>
+}
+
+view PauseMenu() {
+  <dialog.Dialog
+    aria-label="Paused"
+    on.close={session.run()}
+    on.keydown={if event.key == "p" and not event.repeat { session.run() }}
+  >
+    <h2>"Paused"</h2>
+    <footer><button class="primary" autofocus on.click={session.run()}>"Carry on"</button></footer>
+  </dialog.Dialog>
+}
