@@ -20,3 +20,6 @@ h1, h2 { font-family: var(--font-heading); font-weight: 700 }
 .kit-kingsmead { --kit: #8444b8 }
 .kit-thornhill { --kit: #0b7a68 }
 .kit-official { --kit: #ff8a1f }
+
+button:not(.plain, .primary, .ghost, th *) { background: var(--paper); box-shadow: 0 1px 3px #0003 }
+button:not(.plain, .primary, .ghost, th *):hover { background: #fff5cf }

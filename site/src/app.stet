@@ -1,6 +1,7 @@
 import widgets/shortcuts
 import ./keys
 import ./race_screen { RaceScreen }
+import ./results_screen { ResultsScreen }
 import ./session
 
 view Page() {
@@ -13,5 +14,10 @@ view Page() {
     if @listener.press(event, commands) is some(control) { keys.work(control) }
   }
 
-  <main class="light" tabindex="-1" on.keydown={press(event)}><RaceScreen/></main>
+  <main class="light" tabindex="-1" on.keydown={press(event)}>
+    match session.phase {
+      :briefing | :running | :paused => <RaceScreen/>
+      :finished => <ResultsScreen race={session.scene.race}/>
+    }
+  </main>
 }

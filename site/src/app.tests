@@ -91,3 +91,24 @@ test "nothing moves before the start or during a pause, and the keys do nothing"
   tab.press("2")
   expect open_lane(tab) == ["2"]
 }
+
+fn numbers(tab: BrowserTab, selector: Str) -> List<Int> {
+  tab.texts(css(selector)).map(text => text.to_int() else panic("{text} isn't a number"))
+}
+
+test "even a shambles ends, with every runner listed once beside the true order" {
+  tab = start_county()
+  wait(6s)
+  tab.press("2")
+  wait(3s)
+  tab.press("c")
+  wait(2m)
+  (placed, lost) = (numbers(tab, ".posted .bib"), numbers(tab, ".unresolved .bib"))
+  expect (placed + lost).sorted() == List.filled_by(90, i => i + 1)
+  expect numbers(tab, ".true-order .bib") == field.draw(:county, 1).runners.map(it => it.bib)
+  expect tab.texts(css(".totals dd"))[2] == "{lost.size}" and lost.size > 4
+
+  tab.click("Run it again")
+  tab.click("Start the race")
+  expect counts(tab) == ["0/90", "0", "0.0 s"] and open_lane(tab) == ["1"]
+}

@@ -17,8 +17,12 @@ pub var picked: Int? = none
 
 pub live next_to_move = @picked else @scene.race.spare_volunteer()
 
-pub fn prepare(race: Race, seed: Int) {
-  @scene = Scene(Chutes(race, field.draw(race, seed)))
+pub fn prepare(race: Race, seed: Int) { begin(Chutes(race, field.draw(race, seed))) }
+
+pub fn run_again() { begin(Chutes(@scene.race.race, @scene.race.field)) }
+
+fn begin(take race: Chutes) {
+  @scene = Scene(race)
   @picked = none
   @phase = :briefing
 }

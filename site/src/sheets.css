@@ -23,6 +23,8 @@ ol {
 
 li { margin: 0; color: #24408f; font-family: "Segoe Print", "Bradley Hand", var(--font-sans); font-style: italic }
 
+.traced { border-radius: 50%; outline: 2px solid #2470d0; outline-offset: 2px }
+
 .card-line {
   padding: 0 0.35rem;
   border-radius: 3px;

@@ -1,7 +1,7 @@
 // The lane sheets, as the volunteers have written them.
-import ./records { Sheet }
+import ./records { Bib, Sheet }
 
-pub view Sheets(sheets: [Sheet]) {
+pub view Sheets(sheets: [Sheet], traced: Bib? = none) {
   <div class="sheets">
     for lane, sheet in sheets key lane {
       <section class="sheet" aria-label="Sheet {lane + 1}">
@@ -9,7 +9,7 @@ pub view Sheets(sheets: [Sheet]) {
         <ol>
           for line in sheet key line.bib {
             if line.card is some(card) { <li class="card-line">"Card {card}"</li> }
-            <li>"{line.bib}"</li>
+            <li class.traced={traced == some(line.bib)}>"{line.bib}"</li>
           }
         </ol>
         if sheet.is_empty() { <p>"Nothing written"</p> }

@@ -1,0 +1,29 @@
+import ./helpers { play_out, procession }
+
+test "a clean race needs no notes" {
+  var race = procession(3)
+  play_out(edit race)
+  expect notes(race).is_empty()
+}
+
+test "a jam is accounted for, from the line to the lane" {
+  var race = procession(21)
+  race.obey(:swing(3))
+  play_out(edit race)
+
+  // The line is blocked from beat 68, when runner 17 arrives, to beat 244.
+  expect notes(race) == [
+    "The queue stood on the finish line for 44.3 s.",
+    "Numbers 20 and 21 couldn't get into the funnel, and walked off.",
+    "8 runners waited in lane 4 until closing time.",
+    "11 runners never got out of the funnel.",
+  ]
+}
+
+test "a missing card is noted with its lane" {
+  var race = procession(4)
+  helpers.play_to_beat(edit race, 7)
+  race.obey(:swing(1))
+  play_out(edit race)
+  expect notes(race) == ["Numbers 2, 3 and 4 went into lane 2 with no card for the switch."]
+}

@@ -1,0 +1,39 @@
+.results {
+  display: grid;
+  grid-template-columns: minmax(0, 1.75fr) minmax(0, 1fr);
+  gap: 1.1rem 1.75rem;
+  align-items: start;
+  max-width: 72rem;
+  margin: 0.75rem auto 0;
+}
+
+header, .totals { grid-column: 1 / -1 }
+header { display: flex; flex-wrap: wrap; gap: 0.75rem; align-items: end; justify-content: space-between }
+hgroup p { margin: 0; color: var(--muted-foreground) }
+h1 { display: flex; flex-wrap: wrap; gap: 0 0.5em; align-items: center; margin: 0; font-size: 2rem; outline: none }
+
+.totals {
+  display: grid;
+  grid-template-columns: repeat(auto-fit, minmax(8rem, 1fr));
+  gap: 0.5rem 1rem;
+  margin: 0;
+  padding: 0.8rem 1.25rem;
+  border-radius: 8px;
+  background: #1f4a31;
+  color: #fff;
+}
+
+dt { color: #cfe3cf; font-size: 0.85rem }
+dd { margin: 0; font-size: 1.6rem; font-weight: 700; line-height: 1.2 }
+.bad dd { color: #ffb199 }
+
+aside { display: grid; grid-template-columns: minmax(0, 1fr); gap: 1.5rem }
+section { display: grid; grid-template-columns: minmax(0, 1fr); gap: 0.5rem }
+h2 { margin: 0; font-size: 1.15rem }
+.notes { margin: 0; padding-left: 1.1rem }
+.notes:empty { display: none }
+
+@media (max-width: 56rem) {
+  .results { grid-template-columns: minmax(0, 1fr) }
+  h1 { font-size: 1.5rem }
+}

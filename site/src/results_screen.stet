@@ -1,0 +1,86 @@
+// The screen that follows a race.
+import ./chutes { Chutes }
+import ./comparison { Comparison }
+import ./cup_table { CupTable }
+import ./debrief
+import ./marking { Marks, Stars }
+import ./records { Bib }
+import ./session
+import ./sheets { Sheets }
+import ./stars { StarRow }
+
+pub view ResultsScreen(race: Chutes) {
+  var traced: Bib? = none
+  live posting = race.post()
+  live marks = marking.mark(@posting, race.field)
+  live stars = @marks.stars(race.beats_blocked > 0)
+
+  <div class="results">
+    <header>
+      <hgroup>
+        <p>"{race.race.title}: results"</p>
+        <h1 tabindex="-1" autofocus>{headline(@stars)} <StarRow stars={@stars}/></h1>
+      </hgroup>
+      <div class="row">
+        <button on.click={session.run_again()}>"Run it again"</button>
+        <button on.click={session.prepare(race.race, Random.below(1_000_000))}>
+          "New runners"
+        </button>
+      </div>
+    </header>
+    <Totals marks={@marks} race={race}/>
+    <Comparison posting={@posting} field={race.field} marks={@marks} traced={edit @traced}/>
+    <aside>
+      <Notes race={race}/>
+      <section>
+        <h2>"Your lane sheets"</h2> <Sheets sheets={race.sheets()} traced={@traced}/>
+      </section>
+      <section>
+        <h2>"The team cup"</h2>
+        <CupTable
+          posted={@posting.placed.map(placing => race.field.wearer(placing.bib))}
+          really={race.field.runners}
+        />
+      </section>
+    </aside>
+  </div>
+}
+
+table headline(stars: Stars) -> Str {
+  3    => "Not a runner out of place"
+  2    => "A few parents want a word"
+  1    => "There's a queue at the results table"
+  else => "Nobody believes a word of it"
+}
+
+view Totals(marks: Marks, race: Chutes) {
+  <dl class="totals">
+    <div><dt>"In order"</dt><dd>"{marks.in_order} of {marks.field_size()}"</dd></div>
+    <Total label="Out of order" is_bad={not marks.out_of_order.is_empty()}>
+      "{marks.out_of_order.size}"
+    </Total>
+    <Total label="Unresolved" is_bad={marks.unresolved > 0}>"{marks.unresolved}"</Total>
+    <Total label="Line blocked" is_bad={race.beats_blocked > 0}>
+      "{chutes.seconds(race.beats_blocked)} s"
+    </Total>
+  </dl>
+}
+
+view Total(label: Str, is_bad: Bool, children: view()) {
+  <div class.bad={is_bad}><dt>{label}</dt><dd>children()</dd></div>
+}
+
+view Notes(race: Chutes) {
+  notes = debrief.notes(race)
+
+  <section>
+    <h2>"What went wrong"</h2>
+    if notes.is_empty() { <p>"Nothing at all."</p> }
+    <ul class="notes">
+      for i, note in notes key i { <li>{note}</li> }
+    </ul>
+    <small class="muted">
+      "One star is for 70% in order, and two for 90%. Three takes everyone, and a clear line."
+    </small>
+  </section>
+}

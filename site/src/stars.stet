@@ -1,0 +1,9 @@
+import icons { Icon }
+
+pub view StarRow(stars: Int) {
+  <span class="stars" role="img" aria-label="{stars} of 3 stars">
+    for star in 1..=3 {
+      <span class.won={star <= stars}><Icon name={icons.star}/></span>
+    }
+  </span>
+}
