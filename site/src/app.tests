@@ -1,4 +1,4 @@
-import test_tabs { BrowserTab, css, open_tab, wait }
+import test_tabs { BrowserTab, becomes_true, css, open_tab, wait }
 import ./field
 
 with test_tabs
@@ -111,4 +111,15 @@ test "even a shambles ends, with every runner listed once beside the true order"
   tab.click("Run it again")
   tab.click("Start the race")
   expect counts(tab) == ["0/90", "0", "0.0 s"] and open_lane(tab) == ["1"]
+}
+
+test "a tired runner's bubble sends help, and the key for friends doesn't" {
+  tab = start_county()
+  tired = field.draw(:county, 1).runners.first_where(it => it.quirk == :tired) else panic("none")
+  expect becomes_true(1m, () => tab.is_visible("Help {tired.bib}"))
+  tab.press("f")
+  tab.click("Help {tired.bib}")
+  expect not tab.is_visible("Help {tired.bib}") and tab.count(css(".pose-doubled_over")) == 1
+  wait(1s)
+  expect tab.count(css(".pose-doubled_over")) == 0
 }

@@ -2,6 +2,7 @@
 // whole beats, so the same commands on the same beats always give the same records.
 import ./crew { Volunteer }
 import ./field { Field }
+import ./holdups { Holdup }
 import ./lane { Lane }
 import ./races { Race }
 import ./records { Bib, Line, Posting, Sheet }
@@ -18,10 +19,10 @@ const crush = 11
 const beats_to_close = 160
 
 // Lanes and volunteers count from 0.
-pub type Command = swing(lane: Int) | hand_card | send(volunteer: Int, lane: Int)
+pub type Command = swing(lane: Int) | hand_card | send(volunteer: Int, lane: Int) | attend(Bib)
 
 // What went wrong, for the debrief. The results are posted without it.
-pub type Mishap = walked_off(Bib) | uncarded(bib: Bib, lane: Int)
+pub type Mishap = walked_off(Bib) | uncarded(bib: Bib, lane: Int) | swapped(Bib, Bib)
 
 // A finisher in the funnel, who can reach the rope on the beat `ready_at`.
 pub data Waiting { bib: Bib, ready_at: Int }
@@ -39,6 +40,8 @@ pub type Chutes {
   pub readonly has_card_in_hand: Bool = true,
   pub readonly beats_blocked: Int = 0,
   pub readonly mishaps: List<Mishap> = [],
+  pub readonly holdups: List<Holdup> = [],
+  have_held_up: Set<Bib> = Set(),
   rope_still_at: Int = 0,
   last_carded_lane: Int? = none,
 }
@@ -94,6 +97,7 @@ pub fn Chutes.obey(edit self, command: Command) {
     :swing(lane) => @swing(lane)
     :hand_card => if @needs_card() and @cards_left() > 0 { @has_card_in_hand = true }
     :send(volunteer, lane) => @send(volunteer, lane)
+    :attend(bib) => @attend(bib)
   }
 }
 
@@ -112,18 +116,64 @@ fn Chutes.send(edit self, volunteer: Int, lane: Int) {
   }
 }
 
+// A word is enough to part two friends, but a tired runner needs a volunteer's arm.
+fn Chutes.attend(edit self, bib: Bib) {
+  index = @holdups.find_where(it => it.bib == bib and not it.is_attended) else return
+  holdup = @holdups[index]
+  ends = if holdup.cause == :tiredness {
+    helper = @helper_for(holdup.lane) else return
+    @crew[helper].go_and_help(holdup.lane, holdup.spot, @beat)
+  } else {
+    @beat + 1
+  }
+
+  @holdups[index] = Holdup { ..holdup, until: min(holdup.until, ends), is_attended: true }
+}
+
+// The nearest volunteer who isn't already helping someone.
+fn Chutes.helper_for(self, lane: Int) -> Int? {
+  free = @crew.filter(it => it.errand_on(@beat) is none)
+  @crew.find(try free.min_by(it => (it.lane - lane).abs()))
+}
+
 // Plays one beat. It works from the desks back to the line, so that each part makes room for the
 // next.
 pub fn Chutes.advance(edit self) {
   @beat += 1
+  @end_holdups()
   for volunteer in @crew {
     if volunteer.is_at_desk(@beat) { @lanes[volunteer.lane].write() }
   }
 
   for edit lane in @lanes { lane.shuffle() }
+  @begin_holdups()
   @pass_rope()
   @cross_line()
   if @is_line_blocked() { @beats_blocked += 1 }
+}
+
+fn Chutes.begin_holdups(edit self) {
+  for index in 0..@lanes.size {
+    for holdup in holdups.brewing(@lanes[index], index, @field, @beat) {
+      if @have_held_up.has(holdup.bib) { continue }
+      @have_held_up.add(holdup.bib)
+      @lanes[index].set_stopped(holdup.bib, true)
+      @holdups.push(holdup)
+    }
+  }
+}
+
+fn Chutes.end_holdups(edit self) {
+  for holdup in @holdups.filter(it => it.until <= @beat) {
+    @lanes[holdup.lane].set_stopped(holdup.bib, false)
+    if holdup.cause is :chat(friend) and not holdup.is_attended {
+      @lanes[holdup.lane].trade(holdup.bib, friend)
+      @mishaps.push(:swapped(holdup.bib, friend))
+    }
+  }
+
+  beat = @beat
+  @holdups.retain(it => it.until > beat)
 }
 
 fn Chutes.pass_rope(edit self) {

@@ -88,13 +88,14 @@ test "the spare volunteer is the one with the shortest queue, outside the open l
 
 type Index = Int where -1 <= it <= 4
 type Pause = Int where 0 <= it <= 24
-type Move = swing(Index) | hand_card | send(Index, Index) | wait(Pause)
+type Move = swing(Index) | hand_card | send(Index, Index) | attend | wait(Pause)
 
 fn make(edit race: Chutes, move: Move) {
   match move {
     :swing(lane) => race.obey(:swing(lane))
     :hand_card => race.obey(:hand_card)
     :send(volunteer, lane) => race.obey(:send(volunteer, lane))
+    :attend => if race.holdups.first()?.bib is some(bib) { race.obey(:attend(bib)) }
     :wait(beats) => play_to_beat(edit race, race.beat + beats)
   }
 }

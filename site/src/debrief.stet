@@ -25,6 +25,10 @@ pub fn notes(race: Chutes) -> List<Text> {
     }
   }
 
+  for mishap in race.mishaps {
+    if mishap is :swapped(one, other) { lines.push("{numbers([one, other])} swapped places.") }
+  }
+
   if not race.funnel.is_empty() {
     lines.push("{numbers(race.funnel.map(it => it.bib))} never got out of the funnel.")
   }

@@ -27,3 +27,9 @@ test "a missing card is noted with its lane" {
   play_out(edit race)
   expect notes(race) == ["Numbers 2, 3 and 4 went into lane 2 with no card for the switch."]
 }
+
+test "a swap is noted" {
+  var race = procession(3, quirks: [(1, :friend_of_next)])
+  play_out(edit race)
+  expect notes(race) == ["Numbers 1 and 2 swapped places."]
+}

@@ -3,7 +3,7 @@ import widgets/shortcuts { Command, Keys }
 import ./races { Race }
 import ./session
 
-pub type Control = lane(Int) | desk(Int) | card | pause
+pub type Control = lane(Int) | desk(Int) | card | help_tired | part_friends | pause
 
 pub const lane_keys: List<Keys> = ["1", "2", "3", "4"]
 pub const desk_keys: List<Keys> = ["q", "w", "e", "r"]
@@ -11,6 +11,8 @@ pub const desk_keys: List<Keys> = ["q", "w", "e", "r"]
 pub fn commands(race: Race) -> List<Command<Control>> {
   var all: List<Command<Control>> = [
     Command { id: :card, label: "Hand out a card", keys: "c" },
+    Command { id: :help_tired, label: "Help a tired runner", keys: "t" },
+    Command { id: :part_friends, label: "Stop friends swapping", keys: "f" },
     Command { id: :pause, label: "Pause", keys: "p" },
   ]
   for i in 0..race.lanes {
@@ -26,6 +28,14 @@ pub fn work(control: Control) {
     :lane(lane) => session.choose_lane(lane)
     :desk(lane) => session.choose_desk(lane)
     :card => session.give(:hand_card)
+    :help_tired => attend_oldest(is_chat: false)
+    :part_friends => attend_oldest(is_chat: true)
     :pause => session.pause()
   }
+}
+
+fn attend_oldest(is_chat: Bool) {
+  waiting = session.scene.race.holdups.filter(holdup => not holdup.is_attended)
+  oldest = waiting.first_where(holdup => (holdup.cause is :chat(_)) == is_chat) else return
+  session.give(:attend(oldest.bib))
 }

@@ -1,5 +1,5 @@
 // One roped lane. Runners shuffle down it a spot at a time, and are written down at its end.
-import ./records { Line, Sheet }
+import ./records { Bib, Line, Sheet }
 
 // Spots count up from the desk, which is spot 0. Runners come in a few spots short of the ropes.
 pub const capacity = 8
@@ -8,7 +8,7 @@ pub const entrance = capacity + 2
 pub const beats_to_write = 6
 
 // `line` is what will be written down for whoever is standing here.
-pub data Walker { line: Line, spot: Int }
+pub data Walker { line: Line, spot: Int, is_stopped: Bool = false }
 
 pub type Lane {
   pub readonly queue: List<Walker> = [],
@@ -21,8 +21,14 @@ pub fn Lane.new() -> Lane { Lane {} }
 // Everyone who has come into the lane, whether they've been written down yet or not.
 spec fn Lane.lines(self) -> [Line] { @sheet + @queue.map(walker => walker.line) }
 
-// How many more runners would find a place between the ropes.
-pub fn Lane.room(self) -> Int { capacity - @queue.size }
+// How many more runners would find a place between the ropes. The spots ahead of someone who has
+// stopped can't be reached.
+pub fn Lane.room(self) -> Int {
+  last_stopped =
+    @queue.find_last_where(walker => walker.is_stopped) else return capacity - @queue.size
+
+  max(capacity - @queue[last_stopped].spot - (@queue.size - last_stopped), 0)
+}
 
 pub fn Lane.can_admit(self) -> Bool { @room() > 0 and @queue.all(walker => walker.spot < entrance) }
 
@@ -38,7 +44,7 @@ pub fn Lane.shuffle(edit self) {
 
   var first_free = 0
   for edit walker in @queue {
-    if walker.spot > first_free { walker.spot -= 1 }
+    if walker.spot > first_free and not walker.is_stopped { walker.spot -= 1 }
     first_free = walker.spot + 1
   }
 }
@@ -47,9 +53,31 @@ pub fn Lane.shuffle(edit self) {
 pub fn Lane.write(edit self) {
   claim @lines() == old @lines()
 
-  if @queue.first()?.spot != some(0) { return }
+  front = @queue.first() else return
+  if front.spot > 0 or front.is_stopped { return }
   @beats_spent_writing += 1
   if @beats_spent_writing < beats_to_write { return }
   @beats_spent_writing = 0
   @sheet.push(@queue.remove(0).line)
+}
+
+pub fn Lane.set_stopped(edit self, bib: Bib, is_stopped: Bool) {
+  claim @lines() == old @lines()
+
+  for edit walker in @queue {
+    if walker.line.bib == bib { walker.is_stopped = is_stopped }
+  }
+}
+
+// Whichever of the two runners is in this lane gives their spot to the other. A card stays with its
+// spot, since it marks where a group begins.
+pub fn Lane.trade(edit self, one: Bib, other: Bib) {
+  claim @sheet == old @sheet
+  claim @queue.map(walker => walker.line.card) == old @queue.map(walker => walker.line.card)
+
+  for edit walker in @queue { walker.line.bib = traded(walker.line.bib, one, other) }
+}
+
+pub fn traded(bib: Bib, one: Bib, other: Bib) -> Bib {
+  if bib == one { other } else if bib == other { one } else { bib }
 }

@@ -24,3 +24,9 @@
 text { fill: var(--ink); font-weight: 800; text-anchor: middle }
 .bib-number { font-size: 13px; letter-spacing: -0.5px }
 .marker-number { font-size: 14px; letter-spacing: -1px }
+
+/* The picture gives a runner their pose. */
+:global(.pose-turned_round) .head { scale: -1 1 }
+:global(.pose-doubled_over) .head { translate: 3px 8px; rotate: 10deg; animation: pant 0.4s infinite alternate }
+
+@keyframes pant { to { translate: 3px 5px } }

@@ -26,7 +26,7 @@ pub view Person(look: Int, stride: F64, children: view(), ...g) {
       <rect class="shorts" x="-10" y="-14" width="20" height="10" rx="3"/>
       <rect class="vest" x="-12" y="-34" width="24" height="23" rx="6"/>
       children()
-      <Head look={look}/>
+      <g class="head"><Head look={look}/></g>
     </g>
   </g>
 }

@@ -1,6 +1,8 @@
 // The drawing of a race. Its children are laid over it, and place themselves with `Pin`.
 import ./ground { Point, lane_half_width, middle, mouth_x, neck_x }
 import ./people
+import ./chutes { Chutes }
+import ./records { Bib }
 import ./scene { Body, Figure, Scene }
 import ./scenery { Scenery }
 import ./field { Runner }
@@ -22,7 +24,11 @@ pub view Picture(scene: Scene, children: view()) {
       <Marshal card={if race.has_card_in_hand { race.cards_given + 1 } else { none }}/>
       for i, body in scene.crew key i { <Recorder look={i} body={body}/> }
       for figure in scene.figures {
-        <Finisher figure={figure} runner={race.field.wearer(figure.bib)}/>
+        <Finisher
+          figure={figure}
+          runner={race.field.wearer(figure.bib)}
+          pose={pose(figure.bib, race)}
+        />
       }
     </svg>
     children()
@@ -75,9 +81,16 @@ view Recorder(look: Int, body: Body) {
   </g>
 }
 
-view Finisher(figure: Figure, runner: Runner) {
+type Pose = upright | doubled_over | turned_round
+
+fn pose(bib: Bib, race: Chutes) -> Pose {
+  holdup = race.holdups.first_where(it => it.bib == bib) else return :upright
+  if holdup.cause == :tiredness { :doubled_over } else { :turned_round }
+}
+
+view Finisher(figure: Figure, runner: Runner, pose: Pose) {
   <g transform={figure.body.at.translation()} opacity={figure.opacity}>
-    <g class="upright finisher">
+    <g class="upright finisher pose-{pose.name}">
       <people.Athlete runner={runner} stride={figure.body.stride}/>
       if figure.card is some(number) { <HeldCard number={number}/> }
     </g>

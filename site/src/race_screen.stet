@@ -1,6 +1,7 @@
 // The screen on which a race is played.
 import icons { Icon }
 import widgets/dialog
+import ./bubbles { Bubbles }
 import ./chutes { Chutes, beat_ms }
 import ./controls { Controls }
 import ./picture { Picture }
@@ -19,7 +20,7 @@ pub view RaceScreen() {
         <Icon name={icons.pause}/>
       </button>
     </header>
-    <Picture scene={session.scene}><Controls race={race}/></Picture>
+    <Picture scene={session.scene}><Controls race={race}/> <Bubbles race={race}/></Picture>
     <Sheets sheets={race.sheets()}/>
   </div>
   if session.phase == :briefing { <Briefing race={race}/> }

@@ -1,6 +1,7 @@
 // A race as it's seen. The chutes move in beats, and the figures here glide from each beat's
 // positions to the next's. Nothing here has any effect on the records.
 import ./chutes { Chutes, Command, beat_ms }
+import ./crew { Volunteer }
 import ./field { Runner }
 import ./ground { Point }
 import ./records { Bib }
@@ -24,8 +25,8 @@ pub type Scene {
 }
 
 pub fn Scene.new(race: Chutes) -> Scene {
-  crew = race.crew.map(it => Body { at: ground.desk_at(lane_y(race, it.lane)) })
-  Scene { race, crew, rope_y: lane_y(race, race.open_lane) }
+  bodies = race.crew.map(it => Body { at: ground.desk_at(lane_y(race, it.lane)) })
+  Scene { race, crew: bodies, rope_y: lane_y(race, race.open_lane) }
 }
 
 pub fn lane_y(race: Chutes, lane: Int) -> F64 { ground.lane_y(lane, race.lanes.size) }
@@ -47,9 +48,9 @@ fn Scene.glide(edit self, ms: F64) {
   if ms <= 0.0 { return }
   share = @share_of_wait(ms, @race.beat + 1)
   for i, volunteer in @race.crew {
-    desk = ground.desk_at(lane_y(@race, volunteer.lane))
-    progress = @share_of_wait(ms, max(volunteer.ready_at, @race.beat + 1))
-    @crew[i].move_to(@crew[i].at.toward(desk, progress))
+    (goal, due) = destination(volunteer, @race)
+    progress = @share_of_wait(ms, max(due, @race.beat + 1))
+    @crew[i].move_to(@crew[i].at.toward(goal, progress))
   }
 
   @rope_y += (lane_y(@race, @race.open_lane) - @rope_y) * min(ms / 160.0, 1.0)
@@ -83,6 +84,16 @@ fn Body.move_to(edit self, to: Point) {
   @walked += distance
   @stride = if distance > 0.01 { (@walked / 8.0).sin() } else { 0.0 }
   @at = to
+}
+
+// Where a volunteer is heading, and the beat on which they'll get there.
+fn destination(volunteer: Volunteer, race: Chutes) -> (Point, Int) {
+  if volunteer.errand_on(race.beat) is some(errand) {
+    runner = ground.spot_at(errand.spot, lane_y(race, errand.lane))
+    return (Point { x: runner.x + 34.0, y: runner.y }, errand.until - 1)
+  }
+
+  (ground.desk_at(lane_y(race, volunteer.lane)), volunteer.ready_at)
 }
 
 // Those on the home straight, each of whom reaches the line at exactly their true time.
