@@ -123,3 +123,33 @@ test "a tired runner's bubble sends help, and the key for friends doesn't" {
   wait(1s)
   expect tab.count(css(".pose-doubled_over")) == 0
 }
+
+// How far to the right each runner in the waiting photograph is drawn, from top to bottom.
+fn positions_in_photo(tab: BrowserTab) -> List<Int> {
+  List.filled_by(2, i => {
+    transform = tab.attribute(css(".call .sitter:nth-of-type({i + 1})"), "transform") else ""
+    (transform.strip_prefix("translate(") else "").cut(' ').0.to_int() else panic("no runner")
+  })
+}
+
+test "a photograph shows the true winner on the line, and calling it posts them in that order" {
+  runners = field.draw(:county, 1).runners
+  place = runners.find_where(it => it.quirk is :close_to_next(_)) else panic("none")
+  (winner, loser) = (runners[place].bib, runners[place + 1].bib)
+  tab = start_county()
+  expect becomes_true(1m, () => tab.is_visible("Who was first?"))
+  shown = numbers(tab, ".call .bib-number")
+  top = if shown == [winner, loser] { 0 } else { 1 }
+  expect shown[top] == winner and shown[1 - top] == loser
+
+  // The line is at 150, and a runner's chest is 15 ahead of their middle.
+  expect positions_in_photo(tab)[top] == 135 and positions_in_photo(tab)[1 - top] < 130
+  expect tab.count(css(".question")) == 2
+
+  (key, called) = each(("a", 0), ("z", 1))
+  tab.press(key)
+  expect not tab.is_visible("Who was first?") and tab.count(css(".question")) == 0
+  wait(2m)
+  expect numbers(tab, ".posted .bib")[place..place + 2] == [shown[called], shown[1 - called]]
+  expect tab.texts(css("figcaption"))[0].starts_with("{winner} beat {loser} by ")
+}

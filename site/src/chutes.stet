@@ -1,5 +1,6 @@
 // A race at the finish: the line, the funnel, the rope, the cards and the lanes. Time passes in
 // whole beats, so the same commands on the same beats always give the same records.
+import ./close_finish { CloseFinish }
 import ./crew { Volunteer }
 import ./field { Field }
 import ./holdups { Holdup }
@@ -19,7 +20,12 @@ const crush = 11
 const beats_to_close = 160
 
 // Lanes and volunteers count from 0.
-pub type Command = swing(lane: Int) | hand_card | send(volunteer: Int, lane: Int) | attend(Bib)
+pub type Command =
+  | swing(lane: Int)
+  | hand_card
+  | send(volunteer: Int, lane: Int)
+  | attend(Bib)
+  | call_first(Bib)
 
 // What went wrong, for the debrief. The results are posted without it.
 pub type Mishap = walked_off(Bib) | uncarded(bib: Bib, lane: Int) | swapped(Bib, Bib)
@@ -41,6 +47,7 @@ pub type Chutes {
   pub readonly beats_blocked: Int = 0,
   pub readonly mishaps: List<Mishap> = [],
   pub readonly holdups: List<Holdup> = [],
+  pub readonly close_finishes: List<CloseFinish> = [],
   have_held_up: Set<Bib> = Set(),
   rope_still_at: Int = 0,
   last_carded_lane: Int? = none,
@@ -78,6 +85,15 @@ pub fn Chutes.spare_volunteer(self) -> Int {
   @crew.find(least_busy else panic("a race has volunteers")) else panic("they're in the crew")
 }
 
+// The close finish that has waited longest for its call.
+pub fn Chutes.photo_to_call(self) -> CloseFinish? {
+  @close_finishes.first_where(finish => finish.awaits_call(@beat))
+}
+
+pub fn Chutes.is_disputed(self, bib: Bib) -> Bool {
+  @close_finishes.any(finish => finish.involves(bib) and finish.awaits_call(@beat))
+}
+
 pub fn Chutes.is_everyone_in_a_lane(self) -> Bool {
   @crossed == @field.runners.size and @funnel.is_empty()
 }
@@ -98,6 +114,7 @@ pub fn Chutes.obey(edit self, command: Command) {
     :hand_card => if @needs_card() and @cards_left() > 0 { @has_card_in_hand = true }
     :send(volunteer, lane) => @send(volunteer, lane)
     :attend(bib) => @attend(bib)
+    :call_first(bib) => @call_first(bib)
   }
 }
 
@@ -136,13 +153,28 @@ fn Chutes.helper_for(self, lane: Int) -> Int? {
   @crew.find(try free.min_by(it => (it.lane - lane).abs()))
 }
 
+fn Chutes.call_first(edit self, bib: Bib) {
+  index = @close_finishes.find_where(it => it.involves(bib) and it.awaits_call(@beat)) else return
+  finish = @close_finishes[index]
+  other = lane.traded(bib, finish.ahead, finish.behind)
+  if bib != finish.ahead { @trade(bib, other) }
+  @close_finishes[index] = CloseFinish { ..finish, ahead: bib, behind: other, is_called: true }
+}
+
+fn Chutes.trade(edit self, one: Bib, other: Bib) {
+  for edit waiting in @funnel { waiting.bib = lane.traded(waiting.bib, one, other) }
+  for edit each_lane in @lanes { each_lane.trade(one, other) }
+}
+
 // Plays one beat. It works from the desks back to the line, so that each part makes room for the
 // next.
 pub fn Chutes.advance(edit self) {
   @beat += 1
   @end_holdups()
   for volunteer in @crew {
-    if volunteer.is_at_desk(@beat) { @lanes[volunteer.lane].write() }
+    if volunteer.is_at_desk(@beat) and not @is_waiting_on_photo(volunteer.lane) {
+      @lanes[volunteer.lane].write()
+    }
   }
 
   for edit lane in @lanes { lane.shuffle() }
@@ -150,6 +182,11 @@ pub fn Chutes.advance(edit self) {
   @pass_rope()
   @cross_line()
   if @is_line_blocked() { @beats_blocked += 1 }
+}
+
+fn Chutes.is_waiting_on_photo(self, lane: Int) -> Bool {
+  front = @lanes[lane].queue.first() else return false
+  @is_disputed(front.line.bib)
 }
 
 fn Chutes.begin_holdups(edit self) {
@@ -167,7 +204,7 @@ fn Chutes.end_holdups(edit self) {
   for holdup in @holdups.filter(it => it.until <= @beat) {
     @lanes[holdup.lane].set_stopped(holdup.bib, false)
     if holdup.cause is :chat(friend) and not holdup.is_attended {
-      @lanes[holdup.lane].trade(holdup.bib, friend)
+      @trade(holdup.bib, friend)
       @mishaps.push(:swapped(holdup.bib, friend))
     }
   }
@@ -195,13 +232,27 @@ fn Chutes.give_card(edit self) -> Int? {
 }
 
 fn Chutes.cross_line(edit self) {
-  while @field.runners.get(@crossed) is some(runner) and runner.time <= @beat * beat_ms {
-    if @funnel.size >= crush {
-      @mishaps.push(:walked_off(runner.bib))
-    } else {
-      @funnel.push(Waiting { bib: runner.bib, ready_at: @beat + beats_through_funnel })
-    }
+  while @crossed < @field.runners.size {
+    group = @field.arriving_together(@crossed)
+    if group.any(runner => runner.time > @beat * beat_ms) { return }
+    @receive(group.map(runner => runner.bib))
+    @crossed += group.size
+  }
+}
 
-    @crossed += 1
+// The two runners in a close finish get into the funnel together, or not at all.
+fn Chutes.receive(edit self, bibs: [Bib]) {
+  if @funnel.size >= crush {
+    for bib in bibs { @mishaps.push(:walked_off(bib)) }
+    return
+  }
+
+  for bib in bibs {
+    @funnel.push(Waiting { bib, ready_at: @beat + beats_through_funnel })
+  }
+
+  if bibs is [ahead, behind] {
+    until = @beat + close_finish.beats_to_call
+    @close_finishes.push(CloseFinish { place: @crossed, ahead, behind, until })
   }
 }

@@ -88,7 +88,14 @@ test "the spare volunteer is the one with the shortest queue, outside the open l
 
 type Index = Int where -1 <= it <= 4
 type Pause = Int where 0 <= it <= 24
-type Move = swing(Index) | hand_card | send(Index, Index) | attend | wait(Pause)
+
+type Move =
+  | swing(Index)
+  | hand_card
+  | send(Index, Index)
+  | attend
+  | call(is_reversed: Bool)
+  | wait(Pause)
 
 fn make(edit race: Chutes, move: Move) {
   match move {
@@ -96,6 +103,9 @@ fn make(edit race: Chutes, move: Move) {
     :hand_card => race.obey(:hand_card)
     :send(volunteer, lane) => race.obey(:send(volunteer, lane))
     :attend => if race.holdups.first()?.bib is some(bib) { race.obey(:attend(bib)) }
+    :call(is_reversed) => if race.photo_to_call() is some(finish) {
+      race.obey(:call_first(if is_reversed { finish.behind } else { finish.ahead }))
+    }
     :wait(beats) => play_to_beat(edit race, race.beat + beats)
   }
 }

@@ -29,6 +29,12 @@ pub fn notes(race: Chutes) -> List<Text> {
     if mishap is :swapped(one, other) { lines.push("{numbers([one, other])} swapped places.") }
   }
 
+  for finish in race.close_finishes {
+    if race.field.place_of(finish.ahead) == finish.place { continue }
+    call = if finish.is_called { "was called the other way" } else { "wasn't called" }
+    lines.push("Number {finish.behind} beat {finish.ahead}, but their photograph {call}.")
+  }
+
   if not race.funnel.is_empty() {
     lines.push("{numbers(race.funnel.map(it => it.bib))} never got out of the funnel.")
   }

@@ -48,6 +48,23 @@ pub fn Field.wearer(self, bib: Bib) -> read Runner { @runners[@place_of(bib)] }
 
 pub fn Field.last_time(self) -> Int { @runners.last()?.time else 0 }
 
+// The runner in this place, with the next if they finish together, as they go into the funnel.
+pub fn Field.arriving_together(self, place: Int) -> List<Runner> {
+  match @runners[place].quirk {
+    :close_to_next(true) => [@runners[place + 1], @runners[place]]
+    :close_to_next(false) => [@runners[place], @runners[place + 1]]
+    else => [@runners[place]]
+  }
+}
+
+// The other runner in this one's close finish, if they have one.
+pub fn Field.rival_of(self, bib: Bib) -> Bib? {
+  place = @place_of(bib)
+  if @runners[place].quirk is :close_to_next(_) { return @runners[place + 1].bib }
+  ahead = try @runners.get(place - 1)
+  if ahead.quirk is :close_to_next(_) { ahead.bib } else { none }
+}
+
 // The same race and seed always give the same field.
 pub fn draw(race: Race, seed: Int) -> Field {
   var rng = random.stream(seed, Int(race))
@@ -80,13 +97,16 @@ fn draw_gap(edit rng: Rng, race: Race, place: Int) -> Int {
   (usual * (0.55 + 0.7 * rng.float()) + lull).to_int_clamped(200, 4000)
 }
 
-// Each trouble gets its own stretch of the field, so they're spread out and no pairs overlap.
+// The kinds of trouble take turns, each in its own stretch of the field. So they're spread out, and
+// no pairs overlap.
 fn draw_quirks(edit rng: Rng, race: Race) -> List<Quirk> {
   counts = races.troubles(race)
-  var troubles = List.filled(counts.tired, Quirk.tired)
-  troubles.grow_by(counts.friends, :friend_of_next)
-  for i in 0..counts.close { troubles.push(:close_to_next(i == 0 or rng.chance(0.5))) }
-  rng.shuffle(edit troubles)
+  var troubles = List<Quirk>()
+  for round in 0..max(counts.close, max(counts.tired, counts.friends)) {
+    if round < counts.close { troubles.push(:close_to_next(rng.chance(0.65))) }
+    if round < counts.friends { troubles.push(:friend_of_next) }
+    if round < counts.tired { troubles.push(:tired) }
+  }
 
   calm_start = 5
   var quirks = List.filled(race.runners, Quirk.steady)

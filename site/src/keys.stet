@@ -1,9 +1,18 @@
 // The keyboard.
 import widgets/shortcuts { Command, Keys }
+import ./camera
 import ./races { Race }
 import ./session
 
-pub type Control = lane(Int) | desk(Int) | card | help_tired | part_friends | pause
+pub type Control =
+  | lane(Int)
+  | desk(Int)
+  | card
+  | help_tired
+  | part_friends
+  | call_upper
+  | call_lower
+  | pause
 
 pub const lane_keys: List<Keys> = ["1", "2", "3", "4"]
 pub const desk_keys: List<Keys> = ["q", "w", "e", "r"]
@@ -13,6 +22,8 @@ pub fn commands(race: Race) -> List<Command<Control>> {
     Command { id: :card, label: "Hand out a card", keys: "c" },
     Command { id: :help_tired, label: "Help a tired runner", keys: "t" },
     Command { id: :part_friends, label: "Stop friends swapping", keys: "f" },
+    Command { id: :call_upper, label: "The upper runner was first", keys: "a" },
+    Command { id: :call_lower, label: "The lower runner was first", keys: "z" },
     Command { id: :pause, label: "Pause", keys: "p" },
   ]
   for i in 0..race.lanes {
@@ -30,6 +41,8 @@ pub fn work(control: Control) {
     :card => session.give(:hand_card)
     :help_tired => attend_oldest(is_chat: false)
     :part_friends => attend_oldest(is_chat: true)
+    :call_upper => call_photo(is_upper: true)
+    :call_lower => call_photo(is_upper: false)
     :pause => session.pause()
   }
 }
@@ -38,4 +51,10 @@ fn attend_oldest(is_chat: Bool) {
   waiting = session.scene.race.holdups.filter(holdup => not holdup.is_attended)
   oldest = waiting.first_where(holdup => (holdup.cause is :chat(_)) == is_chat) else return
   session.give(:attend(oldest.bib))
+}
+
+fn call_photo(is_upper: Bool) {
+  finish = session.scene.race.photo_to_call() else return
+  photo = camera.photograph(session.scene.race.field, finish.place)
+  session.give(:call_first(if is_upper { photo.upper.runner.bib } else { photo.lower.runner.bib }))
 }

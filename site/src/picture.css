@@ -26,3 +26,8 @@ svg { position: absolute; inset: 0; width: 100cqw; height: 100cqh }
 .blockage { fill: var(--alarm); opacity: 0.45 }
 .clipboard { fill: #fffdf5; stroke: #7a5230; stroke-width: 2.5 }
 .writing { stroke: #66707a; stroke-width: 1.4 }
+.question circle { fill: var(--ink) }
+.question text { fill: #fff; font-size: 14px; font-weight: 800; text-anchor: middle }
+.flash { fill: #fff; opacity: 0; animation: flash 0.4s }
+
+@keyframes flash { from { opacity: 0.8 } }

@@ -28,7 +28,11 @@ pub view Picture(scene: Scene, children: view()) {
           figure={figure}
           runner={race.field.wearer(figure.bib)}
           pose={pose(figure.bib, race)}
+          is_disputed={race.is_disputed(figure.bib)}
         />
+      }
+      if race.photo_to_call() is some(finish) {
+        <circle class="flash" key={finish.place} cx={ground.line_x} cy={middle} r="110"/>
       }
     </svg>
     children()
@@ -88,10 +92,11 @@ fn pose(bib: Bib, race: Chutes) -> Pose {
   if holdup.cause == :tiredness { :doubled_over } else { :turned_round }
 }
 
-view Finisher(figure: Figure, runner: Runner, pose: Pose) {
+view Finisher(figure: Figure, runner: Runner, pose: Pose, is_disputed: Bool) {
   <g transform={figure.body.at.translation()} opacity={figure.opacity}>
     <g class="upright finisher pose-{pose.name}">
       <people.Athlete runner={runner} stride={figure.body.stride}/>
+      if is_disputed { <QuestionMark/> }
       if figure.card is some(number) { <HeldCard number={number}/> }
     </g>
   </g>
@@ -101,4 +106,8 @@ view HeldCard(number: Int) {
   <g class="held-card" transform="translate(22 -34) rotate(10)">
     <people.MarkerCard number={number}/>
   </g>
+}
+
+view QuestionMark() {
+  <g class="question" transform="translate(0 -66)"><circle r="9"/><text y="5">"?"</text></g>
 }

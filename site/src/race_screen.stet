@@ -4,6 +4,7 @@ import widgets/dialog
 import ./bubbles { Bubbles }
 import ./chutes { Chutes, beat_ms }
 import ./controls { Controls }
+import ./photo { PhotoCall }
 import ./picture { Picture }
 import ./session
 import ./sheets { Sheets }
@@ -20,7 +21,13 @@ pub view RaceScreen() {
         <Icon name={icons.pause}/>
       </button>
     </header>
-    <Picture scene={session.scene}><Controls race={race}/> <Bubbles race={race}/></Picture>
+    <Picture scene={session.scene}>
+      <Controls race={race}/>
+      <Bubbles race={race}/>
+      if race.photo_to_call() is some(finish) {
+        <PhotoCall key={finish.place} race={race} finish={finish}/>
+      }
+    </Picture>
     <Sheets sheets={race.sheets()}/>
   </div>
   if session.phase == :briefing { <Briefing race={race}/> }

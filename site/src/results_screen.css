@@ -33,6 +33,10 @@ h2 { margin: 0; font-size: 1.15rem }
 .notes { margin: 0; padding-left: 1.1rem }
 .notes:empty { display: none }
 
+.album { display: grid; grid-template-columns: repeat(auto-fill, minmax(10rem, 1fr)); gap: 0.75rem }
+figure { margin: 0; padding: 0.4rem; background: #fff; box-shadow: 0 1px 3px #0003 }
+figcaption { padding-top: 0.3rem; color: inherit; font-size: 0.85rem; text-align: center }
+
 @media (max-width: 56rem) {
   .results { grid-template-columns: minmax(0, 1fr) }
   h1 { font-size: 1.5rem }

@@ -1,9 +1,11 @@
 // The screen that follows a race.
+import ./camera
 import ./chutes { Chutes }
 import ./comparison { Comparison }
 import ./cup_table { CupTable }
 import ./debrief
 import ./marking { Marks, Stars }
+import ./photo { Print }
 import ./records { Bib }
 import ./session
 import ./sheets { Sheets }
@@ -42,6 +44,7 @@ pub view ResultsScreen(race: Chutes) {
           really={race.field.runners}
         />
       </section>
+      if not race.close_finishes.is_empty() { <Album race={race}/> }
     </aside>
   </div>
 }
@@ -82,5 +85,20 @@ view Notes(race: Chutes) {
     <small class="muted">
       "One star is for 70% in order, and two for 90%. Three takes everyone, and a clear line."
     </small>
+  </section>
+}
+
+view Album(race: Chutes) {
+  <section>
+    <h2>"The photographs"</h2>
+    <div class="album">
+      for finish in race.close_finishes {
+        (winner, loser) = (race.field.runners[finish.place], race.field.runners[finish.place + 1])
+        <figure>
+          <Print photo={camera.photograph(race.field, finish.place)}/>
+          <figcaption>"{winner.bib} beat {loser.bib} by {loser.time - winner.time} ms"</figcaption>
+        </figure>
+      }
+    </div>
   </section>
 }

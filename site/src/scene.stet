@@ -2,7 +2,7 @@
 // positions to the next's. Nothing here has any effect on the records.
 import ./chutes { Chutes, Command, beat_ms }
 import ./crew { Volunteer }
-import ./field { Runner }
+import ./field { Field, Runner }
 import ./ground { Point }
 import ./records { Bib }
 
@@ -102,14 +102,21 @@ fn approaching(race: Chutes, clock: F64) -> List<Figure> {
   for runner in race.field.runners[race.crossed..] {
     x = ground.line_x + (clock - F64(runner.time)) * running_speed
     if x < -40.0 { break }
-    body = Body { at: Point { x, y: running_line(runner) }, stride: (x / 7.0).sin() }
+    body = Body { at: Point { x, y: running_line(runner, race.field) }, stride: (x / 7.0).sin() }
     figures.push(Figure { bib: runner.bib, body })
   }
 
   figures
 }
 
-fn running_line(runner: Runner) -> F64 { ground.middle + F64(runner.bib * 7 % 5 - 2) * 19.0 }
+// Those in a close finish run on either side of the track, as their photograph will show them.
+fn running_line(runner: Runner, field: Field) -> F64 {
+  if field.rival_of(runner.bib) is some(rival) {
+    return ground.middle + (if runner.bib < rival { -30.0 } else { 38.0 })
+  }
+
+  ground.middle + F64(runner.bib * 7 % 5 - 2) * 19.0
+}
 
 // Where those in the funnel and the lanes will be by the next beat.
 fn standing(race: Chutes) -> List<Figure> {

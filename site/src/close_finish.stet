@@ -1,0 +1,19 @@
+// Two runners who crossed together, and may have gone into the funnel the wrong way round. The
+// photograph never touches the results. It only tells the marshal who to stand in front.
+import ./records { Bib }
+
+// The desks wait this long for a call, and then write the two down as they stand.
+pub const beats_to_call = 40
+
+// `place` is the first of their two true places. `ahead` and `behind` are how they stand now.
+pub data CloseFinish {
+  key place: Int,
+  ahead: Bib,
+  behind: Bib,
+  until: Int,
+  is_called: Bool = false,
+}
+
+pub fn CloseFinish.involves(self, bib: Bib) -> Bool { bib == @ahead or bib == @behind }
+
+pub fn CloseFinish.awaits_call(self, beat: Int) -> Bool { not @is_called and beat < @until }
