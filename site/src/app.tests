@@ -153,3 +153,12 @@ test "a photograph shows the true winner on the line, and calling it posts them 
   expect numbers(tab, ".posted .bib")[place..place + 2] == [shown[called], shown[1 - called]]
   expect tab.texts(css("figcaption"))[0].starts_with("{winner} beat {loser} by ")
 }
+
+test "the head marshal asks for the card after a swing, and stops once it's handed out" {
+  tab = start_county()
+  wait(5s)
+  tab.click("Lane 2")
+  expect tab.texts(css(".coaching")) == ["Record the switch: hand out card 2."]
+  tab.click("Hand out a card")
+  expect tab.texts(css(".coaching")) == ["All in hand. Watch the open lane fill."]
+}

@@ -81,7 +81,9 @@ pub fn Chutes.volunteer_at(self, lane: Int) -> Int? {
 
 // The volunteer who would be missed least. The open lane is about to fill, however it looks now.
 pub fn Chutes.spare_volunteer(self) -> Int {
-  least_busy = @crew.min_by(it => (it.lane == @open_lane, @lanes[it.lane].queue.size))
+  is_filling = not @is_everyone_in_a_lane()
+  least_busy =
+    @crew.min_by(it => (is_filling and it.lane == @open_lane, @lanes[it.lane].queue.size))
   @crew.find(least_busy else panic("a race has volunteers")) else panic("they're in the crew")
 }
 

@@ -2,7 +2,7 @@
 .race {
   display: grid;
   gap: 0.6rem;
-  width: min(100%, max(44rem, (100dvh - 9rem) * 2), 96rem);
+  width: min(100%, max(44rem, (100dvh - 8rem) * 2), 96rem);
   margin: 0 auto;
 }
 
@@ -13,6 +13,19 @@ dl { display: flex; gap: 1.25rem; margin: 0 }
 dt, .forecast span { color: var(--muted-foreground); font-size: 0.75rem; white-space: nowrap }
 dd { margin: 0; font-size: 1.1rem; font-weight: 700; font-variant-numeric: tabular-nums }
 .bad dd { color: var(--alarm) }
+
+.coaching {
+  display: flex;
+  gap: 0.6rem;
+  align-items: center;
+  margin: 0;
+  padding: 0.35rem 0.8rem;
+  border-radius: 8px;
+  background: #e9e0c4;
+  font-size: 1rem;
+}
+
+.pressing { background: #1f4a31; color: #fff; font-weight: 600 }
 
 .forecast { display: grid; flex: 1; min-width: 0 }
 

@@ -3,6 +3,7 @@ import icons { Icon }
 import widgets/dialog
 import ./bubbles { Bubbles }
 import ./chutes { Chutes, beat_ms }
+import ./coach
 import ./controls { Controls }
 import ./photo { PhotoCall }
 import ./picture { Picture }
@@ -21,6 +22,7 @@ pub view RaceScreen() {
         <Icon name={icons.pause}/>
       </button>
     </header>
+    <Coaching race={race}/>
     <Picture scene={session.scene}>
       <Controls race={race}/>
       <Bubbles race={race}/>
@@ -43,6 +45,15 @@ view Counts(race: Chutes) {
       <dd>"{chutes.seconds(race.beats_blocked)} s"</dd>
     </div>
   </dl>
+}
+
+view Coaching(race: Chutes) {
+  advice = coach.advise(race)
+
+  <p class="coaching" class.pressing={advice is not none} role="status">
+    <Icon name={icons.megaphone}/>
+    {advice?.words(race) else coach.small_talk(race)}
+  </p>
 }
 
 // A tick for each runner who's due in the next fifteen seconds, so that a swing can wait for a

@@ -3,11 +3,11 @@
 // `peak_gap` is the usual time between finishers at the height of the flood, in milliseconds.
 pub table Race | title: Str | runners: Size | peak_gap: Int | lanes: Size | crew: Size
     | cards: Int {
-  fun_run     | "The Fun Run"         | 24 | 700 | 2 | 2 | 6
-  juniors     | "Junior Trials"       | 36 | 560 | 3 | 2 | 8
+  fun_run     | "The Fun Run"         | 28 | 560 | 2 | 2 | 6
+  juniors     | "Junior Trials"       | 36 | 540 | 3 | 2 | 8
   schools_cup | "Four Schools Cup"    | 48 | 520 | 3 | 2 | 10
   district    | "District Final"      | 60 | 480 | 4 | 2 | 12
-  county      | "County Championship" | 90 | 380 | 4 | 3 | 15
+  county      | "County Championship" | 90 | 425 | 4 | 3 | 15
 }
 
 // How many runners stall, how many pairs of friends swap, and how many finishes need the camera.

@@ -1,11 +1,14 @@
 // The race that's being played, and all that the player can do to it.
 import ./chutes { Chutes, Command }
+import ./coach
 import ./field
 import ./races { Race }
 import ./scene { Scene }
 
 // A hidden tab gets no frames, so a long gap between two counts as a short one.
 const longest_frame_ms = 250.0
+
+const wind_down_speed = 2.5
 
 pub type Phase = briefing | running | paused | finished
 
@@ -51,13 +54,18 @@ pub fn choose_desk(lane: Int) {
   }
 }
 
+fn is_only_writing_left(race: Chutes) -> Bool {
+  race.is_everyone_in_a_lane() and coach.advise(race) is none
+}
+
 task play {
   run while @phase == :running
 
   var last_frame = await Window.next_frame()
   while not @scene.race.is_over() {
     now = await Window.next_frame()
-    @scene.play(min(now - last_frame, longest_frame_ms))
+    speed = if is_only_writing_left(@scene.race) { wind_down_speed } else { 1.0 }
+    @scene.play(speed * min(now - last_frame, longest_frame_ms))
     last_frame = now
   }
 
