@@ -1,5 +1,6 @@
 import widgets/shortcuts
 import ./keys
+import ./menu_screen { MenuScreen }
 import ./race_screen { RaceScreen }
 import ./results_screen { ResultsScreen }
 import ./session
@@ -16,6 +17,7 @@ view Page() {
 
   <main class="light" tabindex="-1" on.keydown={press(event)}>
     match session.phase {
+      :choosing => <MenuScreen/>
       :briefing | :running | :paused => <RaceScreen/>
       :finished => <ResultsScreen race={session.scene.race}/>
     }

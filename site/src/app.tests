@@ -1,15 +1,11 @@
 import test_tabs { BrowserTab, becomes_true, css, open_tab, wait }
 import ./field
+import ./page_helpers { numbers }
 
 with test_tabs
 
-// The County Championship has four lanes and three volunteers. Its leader finishes after 3 seconds.
-fn start_county() -> BrowserTab {
-  tab = open_tab("/")
-  tab.set_frame_rate(4)
-  tab.click("Start the race")
-  tab
-}
+// The County Classic has four lanes and three volunteers. Its leader finishes after 3 seconds.
+fn start_county() -> BrowserTab { page_helpers.start("County Classic") }
 
 fn open_lane(tab: BrowserTab) -> List<Text> { tab.texts(css(".lane[aria-pressed=true] b")) }
 fn card_button(tab: BrowserTab) -> List<Text> { tab.texts(css(".cards b")) }
@@ -75,6 +71,7 @@ test "a lane that's left open fills up, and then the line is blocked" {
 test "nothing moves before the start or during a pause, and the keys do nothing" {
   tab = open_tab("/")
   tab.set_frame_rate(4)
+  tab.click("County Classic")
   tab.press("2")
   wait(10s)
   tab.click("Start the race")
@@ -90,10 +87,6 @@ test "nothing moves before the start or during a pause, and the keys do nothing"
   expect counts(tab) != before
   tab.press("2")
   expect open_lane(tab) == ["2"]
-}
-
-fn numbers(tab: BrowserTab, selector: Str) -> List<Int> {
-  tab.texts(css(selector)).map(text => text.to_int() else panic("{text} isn't a number"))
 }
 
 test "even a shambles ends, with every runner listed once beside the true order" {

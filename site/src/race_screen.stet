@@ -1,10 +1,10 @@
 // The screen on which a race is played.
 import icons { Icon }
-import widgets/dialog
 import ./bubbles { Bubbles }
 import ./chutes { Chutes, beat_ms }
 import ./coach
 import ./controls { Controls }
+import ./dialogs { Briefing, PauseMenu }
 import ./photo { PhotoCall }
 import ./picture { Picture }
 import ./session
@@ -32,8 +32,8 @@ pub view RaceScreen() {
     </Picture>
     <Sheets sheets={race.sheets()}/>
   </div>
-  if session.phase == :briefing { <Briefing race={race}/> }
-  if session.phase == :paused { <PauseMenu/> }
+  if session.phase == :briefing { <Briefing race={race.race}/> }
+  if session.phase == :paused { <PauseMenu race={race.race}/> }
 }
 
 view Counts(race: Chutes) {
@@ -71,24 +71,4 @@ view Forecast(race: Chutes) {
       </g>
     </svg>
   </div>
-}
-
-view Briefing(race: Chutes) {
-  <dialog.AlertDialog aria-label="Briefing" on.close={}>
-    <h2>{race.race.title}</h2>
-    <footer>
-      <button class="primary" autofocus on.click={session.run()}>"Start the race"</button>
-    </footer>
-  </dialog.AlertDialog>
-}
-
-view PauseMenu() {
-  <dialog.Dialog
-    aria-label="Paused"
-    on.close={session.run()}
-    on.keydown={if event.key == "p" and not event.repeat { session.run() }}
-  >
-    <h2>"Paused"</h2>
-    <footer><button class="primary" autofocus on.click={session.run()}>"Carry on"</button></footer>
-  </dialog.Dialog>
 }

@@ -6,6 +6,7 @@ import ./cup_table { CupTable }
 import ./debrief
 import ./marking { Marks, Stars }
 import ./photo { Print }
+import ./races
 import ./records { Bib }
 import ./session
 import ./sheets { Sheets }
@@ -24,10 +25,12 @@ pub view ResultsScreen(race: Chutes) {
         <h1 tabindex="-1" autofocus>{headline(@stars)} <StarRow stars={@stars}/></h1>
       </hgroup>
       <div class="row">
+        <button on.click={session.leave()}>"All races"</button>
         <button on.click={session.run_again()}>"Run it again"</button>
-        <button on.click={session.prepare(race.race, Random.below(1_000_000))}>
-          "New runners"
-        </button>
+        <button on.click={session.enter(race.race, Random.below(1_000_000))}>"New runners"</button>
+        if races.after(race.race) is some(next) {
+          <button class="primary" on.click={session.enter(next)}>"Next race"</button>
+        }
       </div>
     </header>
     <Totals marks={@marks} race={race}/>

@@ -2,25 +2,29 @@
 import ./chutes { Chutes, Command }
 import ./coach
 import ./field
+import ./frames
+import ./marking
+import ./progress
 import ./races { Race }
 import ./scene { Scene }
 
-// A hidden tab gets no frames, so a long gap between two counts as a short one.
-const longest_frame_ms = 250.0
+// Everyone's first try at a race has the same runners, so friends can compare their stars.
+const usual_seed = 1
 
+const relaxed_speed = 0.6
 const wind_down_speed = 2.5
 
-pub type Phase = briefing | running | paused | finished
+pub type Phase = choosing | briefing | running | paused | finished
 
-pub var phase = Phase.briefing
-pub var scene = Scene(Chutes(:county, field.draw(:county, 1)))
+pub var phase = Phase.choosing
+pub var scene = Scene(Chutes(:fun_run, field.draw(:fun_run, usual_seed)))
 
 // A volunteer whom the player has singled out to be moved next.
 pub var picked: Int? = none
 
 pub live next_to_move = @picked else @scene.race.spare_volunteer()
 
-pub fn prepare(race: Race, seed: Int) { begin(Chutes(race, field.draw(race, seed))) }
+pub fn enter(race: Race, seed: Int = usual_seed) { begin(Chutes(race, field.draw(race, seed))) }
 
 pub fn run_again() { begin(Chutes(@scene.race.race, @scene.race.field)) }
 
@@ -29,6 +33,8 @@ fn begin(take race: Chutes) {
   @picked = none
   @phase = :briefing
 }
+
+pub fn leave() { @phase = :choosing }
 
 pub fn run() { @phase = :running }
 
@@ -54,8 +60,10 @@ pub fn choose_desk(lane: Int) {
   }
 }
 
-fn is_only_writing_left(race: Chutes) -> Bool {
-  race.is_everyone_in_a_lane() and coach.advise(race) is none
+// The race hurries on once there's nothing left to do but watch the volunteers write.
+fn speed(race: Chutes) -> F64 {
+  if race.is_everyone_in_a_lane() and coach.advise(race) is none { return wind_down_speed }
+  if progress.is_relaxed { relaxed_speed } else { 1.0 }
 }
 
 task play {
@@ -63,12 +71,12 @@ task play {
 
   var last_frame = await Window.next_frame()
   while not @scene.race.is_over() {
-    now = await Window.next_frame()
-    speed = if is_only_writing_left(@scene.race) { wind_down_speed } else { 1.0 }
-    @scene.play(speed * min(now - last_frame, longest_frame_ms))
-    last_frame = now
+    elapsed = await frames.next(edit last_frame)
+    @scene.play(elapsed * speed(@scene.race))
   }
 
+  race = @scene.race
+  progress.record(race.race, marking.mark(race.post(), race.field).stars(race.beats_blocked > 0))
   @phase = :finished
 }
 

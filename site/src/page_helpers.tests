@@ -1,0 +1,17 @@
+// Steps and questions that the page tests share.
+import test_tabs { BrowserTab, css, open_tab }
+
+// Each frame is then one beat of the race.
+pub fn start(title: Str) -> BrowserTab {
+  tab = open_tab("/")
+  tab.set_frame_rate(4)
+  tab.click(title)
+  tab.click("Start the race")
+  tab
+}
+
+pub fn numbers(tab: BrowserTab, selector: Str) -> List<Int> {
+  tab.texts(css(selector)).map(text => text.to_int() else panic("{text} isn't a number"))
+}
+
+pub fn stars(tab: BrowserTab, within: Str) -> Int { tab.count(css("{within} .won")) }

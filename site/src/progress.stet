@@ -1,0 +1,22 @@
+// What the browser remembers between visits.
+import json { Json }
+import storage
+import ./marking { Stars }
+import ./races { Race }
+
+// `best` is by each race's name.
+data Saved { best: Map<Text, Stars> = Map(), is_relaxed: Bool = false }
+Saved is Json
+
+live saved = storage.slot("finish-chutes", Saved {})
+
+// At a relaxed pace, the same race plays more slowly.
+pub live is_relaxed = @saved.value.is_relaxed
+
+pub fn best(race: Race) -> Stars { @saved.value.best.get(race.name) else 0 }
+
+pub fn record(race: Race, stars: Stars) {
+  @saved.change(it => it.best[race.name] = max(stars, it.best.get(race.name) else 0))
+}
+
+pub fn set_relaxed(is_on: Bool) { @saved.change(it => it.is_relaxed = is_on) }

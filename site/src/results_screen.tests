@@ -1,0 +1,77 @@
+import test_tabs { BrowserTab, css, wait }
+import ./page_helpers { numbers, start }
+
+with test_tabs
+
+const true_order: List<Int> = [
+  16, 3, 14, 5, 22, 7, 8, 23, 25, 13, 6, 1, 12, 21, 19, 26, 28, 24, 11, 18, 9, 2, 4, 17, 10, 27, 15,
+  20,
+]
+
+// The Fun Run, with two late cards. Number 3 goes into lane 2 before card 2, and 22 goes back into
+// lane 1 before card 3.
+fn sloppy_fun_run() -> BrowserTab {
+  tab = start("The Fun Run")
+  for (pause, keys) in [
+    (4s, "2"),
+    (1500ms, "c"),
+    (2s, "1"),
+    (1500ms, "c"),
+    (4s, "2c"),
+    (4s, "1c"),
+  ] {
+    wait(pause)
+    for key in keys.chars { tab.press("{key}") }
+  }
+
+  wait(30s)
+  tab
+}
+
+test "late cards leave one runner unresolved and one misplaced, as the sheets show" {
+  tab = sloppy_fun_run()
+  expect tab.texts(css(".sheet:nth-child(1) li"))[..5] == ["Card 1", "16", "22", "Card 3", "7"]
+  expect tab.texts(css(".sheet:nth-child(2) li"))[..6] == ["3", "Card 2", "14", "5", "Card 4", "12"]
+  expect numbers(tab, ".posted .bib") == [16, 22, 14, 5] + true_order[5..]
+  expect numbers(tab, ".posted .place") == List.filled_by(27, i => i + 1)
+  expect numbers(tab, ".posted .wrong .bib") == [22]
+  expect numbers(tab, ".posted li:has(.card-tag) .bib") == [16, 14, 7, 12, 9]
+  expect numbers(tab, ".unresolved .bib") == [3]
+  expect tab.texts(css(".unresolved small")) == ["under no card"]
+  expect numbers(tab, ".true-order .bib") == true_order
+  expect tab.texts(css(".true-order small"))[..3] == ["winner", "+0.94", "+1.77"]
+}
+
+test "the totals, the notes and the cup follow from those lists" {
+  tab = sloppy_fun_run()
+  expect tab.texts(css(".totals dd")) == ["26 of 28", "1", "1", "0.0 s"]
+  expect page_helpers.stars(tab, "h1") == 2
+  expect tab.texts(css(".notes li")) == [
+    "Number 22 went into lane 1 with no card for the switch.",
+    "Number 3 went into lane 2 with no card for the switch.",
+  ]
+  expect tab.texts(css(".scores td")) == [
+    "Kingsmead", "30", "35", "Brookside", "32", "35", "Ashgrove", "35", "38", "Thornhill", "44",
+    "31",
+  ]
+  expect tab.is_visible("Kingsmead take the cup, but Thornhill really won it.")
+}
+
+test "a thread joins a runner's two rows, and pointing at one picks them out everywhere" {
+  tab = sloppy_fun_run()
+  expect tab.count(css(".comparison path")) == 28
+  expect tab.attribute(css("path.wrong"), "d") == some("M0 1.5C5 1.5 5 4.5 10 4.5")
+  expect tab.attribute(css("path.lost"), "d") == some("M0 28.5C5 28.5 5 1.5 10 1.5")
+  tab.hover(css(".posted .wrong"))
+  expect numbers(tab, ".traced .bib") == [22, 22] and numbers(tab, ".sheet .traced") == [22]
+  expect tab.count(css("path.wrong.traced")) == 1
+}
+
+test "running it again keeps the runners, and asking for new ones doesn't" {
+  tab = sloppy_fun_run()
+  button = each("Run it again", "New runners")
+  tab.click(button)
+  tab.click("Start the race")
+  wait(80s)
+  expect (numbers(tab, ".true-order .bib") == true_order) == (button == "Run it again")
+}
