@@ -23,3 +23,19 @@ h1, h2 { font-family: var(--font-heading); font-weight: 700 }
 
 button:not(.plain, .primary, .ghost, th *) { background: var(--paper); box-shadow: 0 1px 3px #0003 }
 button:not(.plain, .primary, .ghost, th *):hover { background: #fff5cf }
+
+/* On a tall screen the ground is flipped about its diagonal, so that the runners come down it. The
+   same flip undoes itself, and stands each figure back up. */
+@media (orientation: portrait) and (max-width: 50rem) {
+  main { padding: 0.4rem 0.5rem 1.5rem }
+  .race .upright { transform: matrix(0, 1, 1, 0, 0, 0) }
+}
+
+/* There are no keys to show on a touch screen. */
+@media (hover: none) and (pointer: coarse) {
+  kbd.shortcut { display: none }
+}
+
+@media (prefers-reduced-motion: reduce) {
+  * { animation: none !important }
+}

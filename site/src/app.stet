@@ -8,6 +8,13 @@ import ./session
 view Page() {
   var listener = shortcuts.Listener()
 
+  // Each screen starts at its top, wherever the last one had been scrolled to.
+  task scroll_to_top {
+    restart on session.phase
+
+    Window.scroll("html", 0, 0)
+  }
+
   // A key that's held down counts once, or it would swing the rope and then hand out the card too.
   fn press(event: KeyEvent) {
     if session.phase != :running or event.repeat { return }

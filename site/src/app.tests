@@ -155,3 +155,29 @@ test "the head marshal asks for the card after a swing, and stops once it's hand
   tab.click("Hand out a card")
   expect tab.texts(css(".coaching")) == ["All in hand. Watch the open lane fill."]
 }
+
+test "on a phone the lanes stand side by side, within reach, and no screen scrolls sideways" {
+  set_time_limit(3m)
+  tab = open_tab("/")
+  tab.set_frame_rate(4)
+  tab.resize(390, 780)
+  expect not tab.overflows_horizontally(css("html"))
+  tab.click("The Fun Run")
+  tab.click("Start the race")
+  (first, second) = (tab.bounding_box("Lane 1"), tab.bounding_box("Lane 2"))
+  expect first.y == second.y and first.width >= 44.0 and first.x + first.width <= second.x
+  desk = tab.bounding_box("Desk 2")
+  expect desk.y + desk.height <= 780.0 and not tab.overflows_horizontally(css("html"))
+  wait(60s)
+  expect tab.is_visible("As posted") and not tab.overflows_horizontally(css("html"))
+}
+
+test "a race is in view, though its button had to be scrolled to" {
+  tab = open_tab("/")
+  tab.set_frame_rate(4)
+  tab.resize(844, 390)
+  tab.click("County Classic")
+  tab.click("Start the race")
+  picture = tab.bounding_box(css(".picture"))
+  expect picture.y > 0.0 and picture.y + picture.height <= 390.0
+}

@@ -33,3 +33,8 @@
 .bubble::before { content: ""; position: absolute; inset: -10px -10px -22px }
 
 @keyframes pop { from { scale: 0.4 } }
+
+@media (orientation: portrait) and (max-width: 50rem) {
+  .bubble { translate: calc(76 * var(--unit)) calc(-84 * var(--unit)) }
+  .chat { translate: calc(76 * var(--unit)) calc(-110 * var(--unit)) }
+}

@@ -58,3 +58,8 @@ small, .tagline { color: #55513f; font-size: 0.8rem }
   color: #fff;
   font-size: 0.85rem;
 }
+
+@media (max-width: 40rem) {
+  .caption { right: 0.3rem; bottom: 0.2rem; font-size: 0.65rem }
+  li:last-child { grid-column: 1 / -1 }
+}

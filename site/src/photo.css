@@ -13,7 +13,7 @@ text { fill: #e8e2d0; font-size: 12px; font-weight: 700; letter-spacing: 1px; te
   display: grid;
   grid-template-columns: 2.1fr 1fr;
   gap: 0.3em 0.5em;
-  width: max(16rem, 31cqmax);
+  width: max(12.5rem, 31cqmax);
   padding: 0.55em 0.55em 0.4em;
   border-radius: 6px;
   background: #fff;
@@ -42,3 +42,7 @@ button:hover { background: #ffe680 }
 .fuse { grid-column: 1 / -1; height: 5px; border-radius: 3px; background: var(--alarm); transition: width 250ms linear }
 
 @keyframes develop { from { translate: 0 30%; opacity: 0 } }
+
+@media (orientation: portrait) and (max-width: 50rem) {
+  .call { inset: 1cqmax 3cqmin auto; width: auto; grid-template-columns: 1.25fr 1fr }
+}

@@ -31,3 +31,23 @@ svg { position: absolute; inset: 0; width: 100cqw; height: 100cqh }
 .flash { fill: #fff; opacity: 0; animation: flash 0.4s }
 
 @keyframes flash { from { opacity: 0.8 } }
+
+/* style.css says how a race is turned to fit a tall screen. */
+@media (orientation: portrait) and (max-width: 50rem) {
+  :global(.race) .picture {
+    justify-self: center;
+    width: min(100%, max(18rem, (100svh - 6.5rem) / 2));
+    aspect-ratio: 0.5;
+  }
+
+  :global(.race) svg {
+    width: 100cqh;
+    max-width: none;
+    height: 100cqw;
+    transform: matrix(0, 1, 1, 0, 0, 0);
+    transform-origin: 0 0;
+  }
+
+  :global(.race) .question { transform: translate(-27px, -30px) }
+  .pin { left: var(--across); top: var(--along) }
+}

@@ -2,7 +2,7 @@
 .race {
   display: grid;
   gap: 0.6rem;
-  width: min(100%, max(44rem, (100dvh - 8rem) * 2), 96rem);
+  width: min(100%, max(35rem, (100dvh - 8rem) * 2), 96rem);
   margin: 0 auto;
 }
 
@@ -39,3 +39,13 @@ dd { margin: 0; font-size: 1.1rem; font-weight: 700; font-variant-numeric: tabul
 
 .forecast g { transition: translate 250ms linear }
 .forecast path { stroke: #1f5c3a; stroke-width: 3; vector-effect: non-scaling-stroke }
+
+@media (max-width: 50rem), (max-height: 32rem) {
+  .race { grid-template-columns: minmax(0, 1fr); gap: 0.35rem }
+  header { gap: 0.7rem }
+  h1 { position: absolute; clip-path: inset(50%) }
+  dl { gap: 0.7rem }
+  dd { font-size: 0.95rem }
+  dt, .forecast span { font-size: 0.68rem }
+  .coaching { height: 2.4rem; padding-block: 0; font-size: 0.82rem; line-height: 1.15 }
+}

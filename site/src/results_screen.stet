@@ -22,7 +22,9 @@ pub view ResultsScreen(race: Chutes) {
     <header>
       <hgroup>
         <p>"{race.race.title}: results"</p>
-        <h1 tabindex="-1" autofocus>{headline(@stars)} <StarRow stars={@stars}/></h1>
+        <h1 tabindex="-1" autofocus>
+          {headline(@stars, @marks.is_perfect())} <StarRow stars={@stars}/>
+        </h1>
       </hgroup>
       <div class="row">
         <button on.click={session.leave()}>"All races"</button>
@@ -52,11 +54,12 @@ pub view ResultsScreen(race: Chutes) {
   </div>
 }
 
-table headline(stars: Stars) -> Str {
-  3    => "Not a runner out of place"
-  2    => "A few parents want a word"
-  1    => "There's a queue at the results table"
-  else => "Nobody believes a word of it"
+table headline(stars: Stars, is_perfect: Bool) -> Str {
+  3 | _    => "Not a runner out of place"
+  _ | true => "The right order, but what a crush"
+  2 | _    => "A few parents want a word"
+  1 | _    => "There's a queue at the results table"
+  _ | _    => "Nobody believes a word of it"
 }
 
 view Totals(marks: Marks, race: Chutes) {
