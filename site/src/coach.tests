@@ -18,7 +18,7 @@ fn coached(event: Race, seed: Int, beats_to_act: Int) -> Chutes {
 }
 
 fn stars(race: Chutes) -> Int {
-  marking.mark(race.post(), race.field).stars(race.beats_blocked > 0)
+  marking.mark(race.post(), race.field).stars(race.beats_blocked)
 }
 
 test "one piece of advice a second earns three stars in each race's first field" {
@@ -37,11 +37,11 @@ test "taking the advice recovers the order of all who get into the funnel" (
   expect event == :county or race.mishaps.is_empty()
 }
 
-test "no race can be won by standing still" {
+test "standing still earns one star at most" {
   event = each(Race.all)
   var race = Chutes(event, field.draw(event, 1))
   helpers.play_out(edit race)
-  expect stars(race) < 3
+  expect stars(race) <= 1
 }
 
 test "the advice follows a switch from the full lane to the empty desk" {

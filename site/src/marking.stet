@@ -2,6 +2,9 @@
 import ./field { Field }
 import ./records { Bib, Posting }
 
+// The line can be blocked for three seconds before that costs a second star.
+const forgivable_beats = 12
+
 pub type Stars = Int where 0 <= it <= 3
 
 pub data Marks { in_order: Int, out_of_order: List<Bib>, unresolved: Int }
@@ -37,8 +40,8 @@ pub fn Marks.field_size(self) -> Int { @in_order + @out_of_order.size + @unresol
 
 pub fn Marks.is_perfect(self) -> Bool { @out_of_order.is_empty() and @unresolved == 0 }
 
-pub fn Marks.stars(self, was_line_blocked: Bool) -> Stars {
-  if @is_perfect() and not was_line_blocked { return 3 }
-  if @in_order * 10 >= @field_size() * 9 { return 2 }
+pub fn Marks.stars(self, beats_blocked: Int) -> Stars {
+  if @is_perfect() and beats_blocked == 0 { return 3 }
+  if @in_order * 10 >= @field_size() * 9 and beats_blocked <= forgivable_beats { return 2 }
   if @in_order * 10 >= @field_size() * 7 { 1 } else { 0 }
 }

@@ -18,13 +18,14 @@ test "a missing runner puts nobody out of order" {
 }
 
 test "the stars are for 70%, for 90%, and for a perfect list with a clear line" {
-  expect marks_of(10, [1, 2, 3, 4, 5, 6]).stars(false) == 0
-  expect marks_of(10, [1, 2, 3, 4, 5, 6, 7]).stars(false) == 1
-  expect marks_of(10, [1, 2, 3, 4, 5, 6, 7, 8]).stars(false) == 1
-  expect marks_of(10, [1, 2, 3, 4, 5, 6, 7, 8, 9]).stars(false) == 2
-  expect marks_of(10, [1, 2, 3, 4, 5, 6, 7, 8, 10, 9]).stars(false) == 2
-  expect marks_of(3, [1, 2, 3]).stars(true) == 2
-  expect marks_of(3, [1, 2, 3]).stars(false) == 3
+  expect marks_of(10, [1, 2, 3, 4, 5, 6]).stars(0) == 0
+  expect marks_of(10, [1, 2, 3, 4, 5, 6, 7]).stars(0) == 1
+  expect marks_of(10, [1, 2, 3, 4, 5, 6, 7, 8]).stars(0) == 1
+  expect marks_of(10, [1, 2, 3, 4, 5, 6, 7, 8, 9]).stars(0) == 2
+  expect marks_of(10, [1, 2, 3, 4, 5, 6, 7, 8, 10, 9]).stars(0) == 2
+  expect marks_of(3, [1, 2, 3]).stars(each(1, 12)) == 2
+  expect marks_of(3, [1, 2, 3]).stars(13) == 1
+  expect marks_of(3, [1, 2, 3]).stars(0) == 3
 }
 
 // Tries keeping each number and leaving it out.

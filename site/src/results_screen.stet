@@ -16,7 +16,7 @@ pub view ResultsScreen(race: Chutes) {
   var traced: Bib? = none
   live posting = race.post()
   live marks = marking.mark(@posting, race.field)
-  live stars = @marks.stars(race.beats_blocked > 0)
+  live stars = @marks.stars(race.beats_blocked)
 
   <div class="results">
     <header>
@@ -89,7 +89,8 @@ view Notes(race: Chutes) {
       for i, note in notes key i { <li>{note}</li> }
     </ul>
     <small class="muted">
-      "One star is for 70% in order, and two for 90%. Three takes everyone, and a clear line."
+      "One star is for 70% in order. Two are for 90%, with the line blocked for 3 s at most. Three "
+      "are for everyone, with the line never blocked."
     </small>
   </section>
 }

@@ -76,7 +76,7 @@ task play {
   }
 
   race = @scene.race
-  progress.record(race.race, marking.mark(race.post(), race.field).stars(race.beats_blocked > 0))
+  progress.record(race.race, marking.mark(race.post(), race.field).stars(race.beats_blocked))
   @phase = :finished
 }
 
