@@ -48,7 +48,7 @@ pub type Chutes {
   pub readonly mishaps: List<Mishap> = [],
   pub readonly holdups: List<Holdup> = [],
   pub readonly close_finishes: List<CloseFinish> = [],
-  have_held_up: Set<Bib> = Set(),
+  pub readonly have_held_up: Set<Bib> = Set(),
   rope_still_at: Int = 0,
   last_carded_lane: Int? = none,
 }

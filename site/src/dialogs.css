@@ -6,3 +6,4 @@ ul { display: grid; gap: 0.6rem; margin: 1rem 0; padding: 0; list-style: none }
 li { display: grid; grid-template-columns: auto 1fr auto; gap: 0 0.6rem; align-items: center; margin: 0 }
 li p { grid-column: 2 / -1; margin: 0; color: #4b4a3e; font-size: 0.875rem; line-height: 1.35 }
 .keys { display: flex; gap: 0.25rem }
+.settings { --gap: 1.5rem }

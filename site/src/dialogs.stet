@@ -44,7 +44,7 @@ pub view Briefing(race: Race) {
       </p>
     </hgroup>
     <Lessons race={race} explains_all={false}/>
-    <PaceSwitch/>
+    <Settings/>
     <footer>
       <button on.click={session.leave()}>"All races"</button>
       <button class="primary" autofocus on.click={session.run()}>"Start the race"</button>
@@ -61,7 +61,7 @@ pub view PauseMenu(race: Race) {
   >
     <h2>"Paused"</h2>
     <Lessons race={race} explains_all={true}/>
-    <PaceSwitch/>
+    <Settings/>
     <footer>
       <button on.click={session.leave()}>"All races"</button>
       <button on.click={session.run_again()}>"Start over"</button>
@@ -98,14 +98,15 @@ table icon_for(lesson: Lesson) -> icons.Drawing {
   :photo      => icons.camera
 }
 
-view PaceSwitch() {
+view Settings() {
+  <div class="row settings">
+    <Switch label="Relaxed pace" is_on={progress.is_relaxed} on.flip={progress.set_relaxed(value)}/>
+    <Switch label="Sound" is_on={progress.has_sound} on.flip={progress.set_sound(value)}/>
+  </div>
+}
+
+view Switch(label: Str, is_on: Bool, on.flip: Bool) {
   <label>
-    <input
-      type="checkbox"
-      role="switch"
-      checked={progress.is_relaxed}
-      on.change={progress.set_relaxed(checked)}
-    />
-    "Relaxed pace"
+    <input type="checkbox" role="switch" checked={is_on} on.change={on.flip(checked)}/>{label}
   </label>
 }

@@ -60,6 +60,16 @@ test "at a relaxed pace, ten seconds are six of the race's" {
   expect tab.texts(css("header dd"))[0] == "3/28"
 }
 
+test "the sound can be turned off, and stays off" {
+  tab = open_tab("/")
+  tab.click("The Fun Run")
+  expect tab.is_checked("Sound")
+  tab.click("Sound")
+  tab.reload()
+  tab.click("The Fun Run")
+  expect not tab.is_checked("Sound") and not tab.is_checked("Relaxed pace")
+}
+
 test "the demonstration plays by itself" {
   tab = open_tab("/")
   tab.set_frame_rate(4)

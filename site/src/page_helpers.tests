@@ -1,11 +1,13 @@
 // Steps and questions that the page tests share.
 import test_tabs { BrowserTab, css, open_tab }
 
-// Each frame is then one beat of the race.
+// Each frame is one beat of the race. The sound is turned off, since the simulated browser has
+// none.
 pub fn start(title: Str) -> BrowserTab {
   tab = open_tab("/")
   tab.set_frame_rate(4)
   tab.click(title)
+  tab.click("Sound")
   tab.click("Start the race")
   tab
 }

@@ -1,12 +1,14 @@
 // The race that's being played, and all that the player can do to it.
 import ./chutes { Chutes, Command }
 import ./coach
+import ./cues
 import ./field
 import ./frames
 import ./marking
 import ./progress
 import ./races { Race }
 import ./scene { Scene }
+import ./sound
 
 // Everyone's first try at a race has the same runners, so friends can compare their stars.
 const usual_seed = 1
@@ -66,13 +68,24 @@ fn speed(race: Chutes) -> F64 {
   if progress.is_relaxed { relaxed_speed } else { 1.0 }
 }
 
+fn sound_changes(edit heard: cues.Tally) {
+  now = cues.tally(@scene.race)
+  for cue in cues.between(heard, now) {
+    if progress.has_sound { sound.play(cue) }
+  }
+
+  heard = now
+}
+
 task play {
   run while @phase == :running
 
   var last_frame = await Window.next_frame()
+  var heard = cues.tally(@scene.race)
   while not @scene.race.is_over() {
     elapsed = await frames.next(edit last_frame)
     @scene.play(elapsed * speed(@scene.race))
+    sound_changes(edit heard)
   }
 
   race = @scene.race
