@@ -8,11 +8,11 @@ fn layout(photo: Photograph) -> List<(Int, Int)> {
 }
 
 test "the winner is on the line, whether they're drawn above or below" {
-  expect layout(finish(3, 8, 20)) == [(3, 0), (8, 12)]
-  expect layout(finish(8, 3, 20)) == [(3, 12), (8, 0)]
+  expect layout(finish(1, 2, 20)) == [(1, 0), (2, 12)]
+  expect layout(finish(2, 1, 20)) == [(1, 12), (2, 0)]
 }
 
 test "a millisecond can be seen, and a minute is still in the picture" {
-  expect layout(finish(3, 8, 1)) == [(3, 0), (8, 7)]
-  expect layout(finish(3, 8, 60_000)) == [(3, 0), (8, 40)]
+  expect layout(finish(1, 2, 1)) == [(1, 0), (2, 7)]
+  expect layout(finish(1, 2, 60_000)) == [(1, 0), (2, 40)]
 }

@@ -52,6 +52,7 @@ pub type Chutes {
   rope_still_at: Int = 0,
   last_carded_lane: Int? = none,
 }
+  claim @cards_given + (if @has_card_in_hand { 1 } else { 0 }) <= @race.cards
 
 // Whole beats, as a number of seconds to show.
 pub fn seconds(beats: Int) -> Text { (F64(beats * beat_ms) / 1000.0).to_fixed(1) }
@@ -62,7 +63,18 @@ pub fn Chutes.new(race: Race, field: Field) -> Chutes {
 
 pub fn Chutes.sheets(self) -> List<Sheet> { @lanes.map(lane => lane.sheet) }
 
-pub fn Chutes.post(self) -> Posting { records.post(@field.runners.size, @sheets()) }
+pub fn Chutes.post(self) -> Posting {
+  // However the race was run, nobody is left off the board or is on it twice.
+  claim every runner in @field.runners {
+    result.placed.count(p => p.bib == runner.bib)
+        + result.unresolved.count(u => u.bib == runner.bib)
+      == 1
+  }
+
+  claim result == records.post(@field.runners.size, @sheets())
+
+  records.post(@field.runners.size, @sheets())
+}
 
 pub fn Chutes.is_line_blocked(self) -> Bool { @funnel.size > funnel_capacity }
 
@@ -111,6 +123,11 @@ pub fn Chutes.is_over(self) -> Bool {
 
 // A command that makes no sense just now does nothing.
 pub fn Chutes.obey(edit self, command: Command) {
+  // Nothing that the marshal does can rewrite a sheet, not even the call on a photograph.
+  claim @lanes.size == old @lanes.size
+  claim every i in 0..@lanes.size { @lanes[i].sheet == (old @lanes)[i].sheet }
+  claim @field == old @field
+
   match command {
     :swing(lane) => @swing(lane)
     :hand_card => if @needs_card() and @cards_left() > 0 { @has_card_in_hand = true }
@@ -171,6 +188,8 @@ fn Chutes.trade(edit self, one: Bib, other: Bib) {
 // Plays one beat. It works from the desks back to the line, so that each part makes room for the
 // next.
 pub fn Chutes.advance(edit self) {
+  claim @field == old @field
+
   @beat += 1
   @end_holdups()
   for volunteer in @crew {

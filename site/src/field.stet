@@ -23,6 +23,7 @@ pub data Runner { key bib: Bib, name: Text, school: School, time: Int, quirk: Qu
 
 // The runners are in their true order, and there are no dead heats.
 pub type Field { pub readonly runners: List<Runner> }
+  claim every runner in @runners { 1 <= runner.bib <= @runners.size }
   claim every later in 0..@runners.size {
     every earlier in 0..later { @runners[earlier].time < @runners[later].time }
   }
@@ -30,8 +31,12 @@ pub type Field { pub readonly runners: List<Runner> }
 // Takes the runners in their finishing order. Anyone whose time isn't after the last one's is put a
 // millisecond behind them.
 pub fn Field.new(finishers: [Runner]) -> Field {
+  require finishers.all(runner => 1 <= runner.bib <= finishers.size)
+
   var runners = List<Runner>()
   for runner in finishers {
+    invariant every earlier in runners { 1 <= earlier.bib <= finishers.size }
+
     earliest = if runners.last() is some(ahead) { ahead.time + 1 } else { 0 }
     runners.push(Runner { ..runner, time: max(runner.time, earliest) })
   }
