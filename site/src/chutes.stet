@@ -71,6 +71,7 @@ pub fn Chutes.post(self) -> Posting {
       == 1
   }
 
+  // Nothing else about the race has any say in the results.
   claim result == records.post(@field.runners.size, @sheets())
 
   records.post(@field.runners.size, @sheets())

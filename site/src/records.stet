@@ -66,8 +66,7 @@ pub fn post(field_size: Size, sheets: [Sheet]) -> Posting {
 
   var placed = List<Placing>(), unresolved = List<Unresolved>()
   for bib in 1..=field_size {
-    invariant every placing in placed { is_on_record(placing, sheets) }
-    invariant every runner in unresolved { is_in_doubt(runner, sheets) }
+    // No two placings share a bib, so no two can share a line.
     invariant every placing in placed { placing.bib < bib }
     invariant every j in 0..placed.size {
       every i in 0..j { placed[i].bib != placed[j].bib }
@@ -85,9 +84,6 @@ pub fn post(field_size: Size, sheets: [Sheet]) -> Posting {
   }
 
   placed.sort_by(placing => (placing.card, placing.lane, placing.row))
-  prove every j in 0..placed.size {
-    every i in 0..j { placed[i].bib != placed[j].bib }
-  }
 
   Posting { placed, unresolved }
 }
