@@ -181,3 +181,38 @@ test "a race is in view, though its button had to be scrolled to" {
   picture = tab.bounding_box(css(".picture"))
   expect picture.y > 0.0 and picture.y + picture.height <= 390.0
 }
+
+test "the forecast has a tick for each runner due, and then counts down to closing time" {
+  tab = page_helpers.start("The Fun Run")
+  wait(20s)
+
+  // The last two finish at 20.967 and 22.238 seconds, and the desks close 40 seconds after that.
+  expect tab.count(css(".forecast path")) == 2
+  expect tab.attribute(css(".forecast path:last-child"), "d") == some("M-22238 1v8")
+  wait(3s)
+  expect tab.is_visible("Closing in 39 s")
+}
+
+test "leaving the tab pauses the race" {
+  tab = start_county()
+  wait(4s)
+  tab.hide()
+  wait(10s)
+  tab.show()
+  finished = field.draw(:county, 1).runners.count(it => it.time <= 4000)
+  expect tab.is_visible("Paused") and counts(tab)[0] == "{finished}/90"
+}
+
+test "F stops two friends from swapping, and without it they swap" {
+  tab = page_helpers.start("Four Schools Cup")
+  expect becomes_true(1m, () => tab.count(css(".bubble.chat")) == 1)
+  is_stopped = each(true, false)
+  if is_stopped { tab.press("f") }
+  wait(2m)
+  runners = field.draw(:schools_cup, 1).runners
+  place = runners.find_where(it => it.quirk == :friend_of_next) else panic("none")
+  (first, second) = (runners[place].bib, runners[place + 1].bib)
+  expected: List<Int> = if is_stopped { [first, second] } else { [second, first] }
+  expect numbers(tab, ".posted .bib")[place..place + 2] == expected
+  expect tab.is_visible("Numbers {first} and {second} swapped places.") == not is_stopped
+}

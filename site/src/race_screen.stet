@@ -62,7 +62,13 @@ view Forecast(race: Chutes) {
   now = race.beat * beat_ms
 
   <div class="forecast">
-    <span>"Still to come"</span>
+    <span>
+      if race.crossed < race.field.runners.size {
+        "Still to come"
+      } else {
+        "Closing in {(race.beats_until_closing() * beat_ms).ceil_div(1000)} s"
+      }
+    </span>
     <svg viewBox="-15000 0 15000 10" preserveAspectRatio="none" role="img" aria-label="Runners due">
       <g style.translate="{now}px 0">
         for runner in race.field.runners[race.crossed..] {

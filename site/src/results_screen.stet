@@ -89,6 +89,7 @@ view Notes(race: Chutes) {
       for i, note in notes key i { <li>{note}</li> }
     </ul>
     <small class="muted">
+      "Those out of order are the fewest who'd have to move to mend the list. "
       "One star is for 70% in order. Two are for 90%, with the line blocked for 3 s at most. Three "
       "are for everyone, with the line never blocked."
     </small>
