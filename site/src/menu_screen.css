@@ -49,17 +49,17 @@ small, .tagline { color: #55513f; font-size: 0.8rem }
 
 .caption {
   position: absolute;
-  right: 0.75rem;
+  left: 0.75rem;
   bottom: 0.6rem;
   margin: 0;
   padding: 0.15rem 0.7rem;
   border-radius: 1rem;
-  background: #14301ac0;
+  background: #1f4a31;
   color: #fff;
   font-size: 0.85rem;
 }
 
 @media (max-width: 40rem) {
-  .caption { right: 0.3rem; bottom: 0.2rem; font-size: 0.65rem }
+  .caption { left: 0.3rem; bottom: 0.2rem; font-size: 0.65rem }
   li:last-child { grid-column: 1 / -1 }
 }

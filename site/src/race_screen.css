@@ -1,9 +1,15 @@
 /* The picture is twice as wide as it's high, and has to fit the window along with the bars. */
 .race {
+  --bars: 8rem;
   display: grid;
   gap: 0.6rem;
-  width: min(100%, max(35rem, (100dvh - 8rem) * 2), 96rem);
+  width: min(100%, max(35rem, (100dvh - var(--bars)) * 2), 96rem);
   margin: 0 auto;
+}
+
+/* A taller window has room for the sheets as well. */
+@media (min-height: 44rem) {
+  .race { --bars: 12.5rem }
 }
 
 header { display: flex; gap: 1.5rem; align-items: center }

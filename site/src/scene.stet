@@ -141,7 +141,7 @@ fn standing(race: Chutes) -> List<Figure> {
 fn leaving(figure: Figure, ms: F64) -> Figure {
   var body = figure.body
   (step, at) = (leaving_speed * ms, body.at)
-  (forward, aside) = if at.x > ground.neck_x { (step, 0.6 * step) } else { (0.0, 2.0 * step) }
+  (forward, aside) = if at.x > ground.neck_x { (0.7 * step, 0.8 * step) } else { (0.0, 2.0 * step) }
   body.move_to(Point { x: at.x + forward, y: at.y + aside })
   Figure { bib: figure.bib, body, opacity: max(figure.opacity - ms / ms_to_fade, 0.0) }
 }

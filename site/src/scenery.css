@@ -24,3 +24,7 @@
 
 .pennant { fill: var(--alarm) }
 text { fill: #fff; font-size: 16px; font-weight: 800; text-anchor: middle }
+
+.canopy { fill: var(--kit) }
+.legs, .string { stroke: #f3efe2; stroke-width: 2.5 }
+.school { font-size: 11px }

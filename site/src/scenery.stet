@@ -1,4 +1,5 @@
 // The parts of the ground that never move.
+import ./field { School }
 import ./ground { Point, lane_end_x, lane_half_width, line_x, middle, mouth_x, neck_x }
 import ./people
 
@@ -31,6 +32,13 @@ pub view Scenery(lanes: Int) {
   for lane in 0..lanes { <Lane y={ground.lane_y(lane, lanes)}/> }
   for i, (x, y, size) in trees key i { <Tree x={x} y={y} look={i} size={F64(size) / 10.0}/> }
   for i, (x, y) in spectators key i { <Spectator x={x} y={y} look={i}/> }
+  for i, school in School.all key i {
+    <Gazebo
+      school={school}
+      at={Point { x: 640.0 + 104.0 * F64(i), y: ground.lane_y(0, lanes) / 2.0 - 6.0 }}
+    />
+  }
+  <Bunting y={(ground.lane_y(lanes - 1, lanes) + ground.height) / 2.0 + 16.0}/>
   <FinishFlag/>
 }
 
@@ -86,4 +94,26 @@ view FinishFlag() {
       <text x="38" y="-58">"FINISH"</text>
     </g>
   </g>
+}
+
+view Gazebo(school: School, at: Point) {
+  <g transform={at.translation()}>
+    <g class="upright kit-{school.name}">
+      <ellipse class="shade" rx="40" ry="7"/>
+      <path class="legs" d="M-33 0v-26M33 0v-26"/>
+      <path class="canopy" d="M-38 -20v-14L0 -54L38 -34v14z"/>
+      <path class="sunlit" d="M-38 -34L0 -54L38 -34z"/>
+      <text class="school" y="-23">{school.title}</text>
+    </g>
+  </g>
+}
+
+view Bunting(y: F64) {
+  <path class="string" d="M560 {y}h616"/>
+  for i in 0..28 {
+    <path
+      class="canopy kit-{School.all[i % School.all.size].name}"
+      d="M{563 + 22 * i} {y}h16l-8 16z"
+    />
+  }
 }
