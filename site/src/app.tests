@@ -216,3 +216,20 @@ test "F stops two friends from swapping, and without it they swap" {
   expect numbers(tab, ".posted .bib")[place..place + 2] == expected
   expect tab.is_visible("Numbers {first} and {second} swapped places.") == not is_stopped
 }
+
+test "a double click on a bubble doesn't fall through to the lane beneath" {
+  tab = page_helpers.start("Four Schools Cup")
+  tab.double_click("Lane 2")
+  expect becomes_true(1m, () => tab.count(css(".bubble.chat")) == 1)
+  box = tab.bounding_box(css(".bubble.chat"))
+  lane = tab.bounding_box("Lane 1")
+  expect box.y < lane.y + lane.height
+  tab.point_at(css(".bubble.chat"), box.width / 2.0, 2.0)
+  for _ in 0..2 {
+    tab.pointer_down()
+    tab.pointer_up()
+    wait(250ms)
+  }
+
+  expect open_lane(tab) == ["2"]
+}

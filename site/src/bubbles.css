@@ -18,6 +18,7 @@
 }
 
 .chat { --tint: #ffb3cf }
+.attended { background: #dcebc9; cursor: default }
 
 /* This is its tail. */
 .bubble::after {

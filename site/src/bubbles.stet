@@ -8,11 +8,11 @@ import ./scene
 import ./session
 
 pub view Bubbles(race: Chutes) {
-  for holdup in race.holdups {
-    if not holdup.is_attended { <Bubble holdup={holdup} race={race}/> }
-  }
+  for holdup in race.holdups { <Bubble holdup={holdup} race={race}/> }
 }
 
+// It lingers after it's pressed, or the second half of a double click would swing the rope to the
+// lane underneath.
 view Bubble(holdup: Holdup, race: Chutes) {
   feet = ground.spot_at(holdup.spot, scene.lane_y(race, holdup.lane))
   percent_left = 100 * (holdup.until - race.beat) / holdups.beats_unattended(holdup.cause)
@@ -22,13 +22,18 @@ view Bubble(holdup: Holdup, race: Chutes) {
     <button
       class="plain bubble"
       class.chat={is_chat}
+      class.attended={holdup.is_attended}
       style.--left="{percent_left}%"
       on.click={session.give(:attend(holdup.bib))}
     >
-      if is_chat { "No swapping!" } else { "Help {holdup.bib}" }
-      <span aria-hidden="true">
-        <KeyCaps keys={if is_chat { "f" } else { "t" }}/>
-      </span>
+      if holdup.is_attended {
+        if is_chat { "Sorry, marshal!" } else { "Help is coming" }
+      } else {
+        if is_chat { "No swapping!" } else { "Help {holdup.bib}" }
+        <span aria-hidden="true">
+          <KeyCaps keys={if is_chat { "f" } else { "t" }}/>
+        </span>
+      }
     </button>
   </Pin>
 }

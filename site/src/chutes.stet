@@ -11,6 +11,7 @@ import ./records { Bib, Line, Posting, Sheet }
 pub const beat_ms = 250
 const beats_through_funnel = 3
 const beats_to_swing = 5
+const beats_to_say_sorry = 3
 
 // A longer queue than the funnel holds stands on the line. Past `crush`, finishers won't wait.
 pub const funnel_capacity = 8
@@ -161,7 +162,7 @@ fn Chutes.attend(edit self, bib: Bib) {
     helper = @helper_for(holdup.lane) else return
     @crew[helper].go_and_help(holdup.lane, holdup.spot, @beat)
   } else {
-    @beat + 1
+    @beat + beats_to_say_sorry
   }
 
   @holdups[index] = Holdup { ..holdup, until: min(holdup.until, ends), is_attended: true }

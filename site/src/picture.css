@@ -18,7 +18,10 @@ svg { position: absolute; inset: 0; width: 100cqw; height: 100cqh }
   left: var(--along);
   top: var(--across);
   translate: -50% -50%;
+  pointer-events: none;
 }
+
+.pin > :global(*) { pointer-events: auto }
 
 .way { fill: none; stroke: #cdb98a; stroke-width: 38; opacity: 0.8 }
 .rope { fill: none; stroke: #a8321b; stroke-width: 6; stroke-linecap: round }
