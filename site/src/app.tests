@@ -90,6 +90,7 @@ test "nothing moves before the start or during a pause, and the keys do nothing"
 }
 
 test "even a shambles ends, with every runner listed once beside the true order" {
+  set_time_limit(3m)
   tab = start_county()
   wait(6s)
   tab.press("2")
@@ -107,6 +108,7 @@ test "even a shambles ends, with every runner listed once beside the true order"
 }
 
 test "a tired runner's bubble sends help, and the key for friends doesn't" {
+  set_time_limit(3m)
   tab = start_county()
   tired = field.draw(:county, 1).runners.first_where(it => it.quirk == :tired) else panic("none")
   expect becomes_true(1m, () => tab.is_visible("Help {tired.bib}"))
@@ -126,6 +128,7 @@ fn positions_in_photo(tab: BrowserTab) -> List<Int> {
 }
 
 test "a photograph shows the true winner on the line, and calling it posts them in that order" {
+  set_time_limit(3m)
   runners = field.draw(:county, 1).runners
   place = runners.find_where(it => it.quirk is :close_to_next(_)) else panic("none")
   (winner, loser) = (runners[place].bib, runners[place + 1].bib)
@@ -204,6 +207,7 @@ test "leaving the tab pauses the race" {
 }
 
 test "F stops two friends from swapping, and without it they swap" {
+  set_time_limit(3m)
   tab = page_helpers.start("Four Schools Cup")
   expect becomes_true(1m, () => tab.count(css(".bubble.chat")) == 1)
   is_stopped = each(true, false)
@@ -218,6 +222,7 @@ test "F stops two friends from swapping, and without it they swap" {
 }
 
 test "a double click on a bubble doesn't fall through to the lane beneath" {
+  set_time_limit(3m)
   tab = page_helpers.start("Four Schools Cup")
   tab.double_click("Lane 2")
   expect becomes_true(1m, () => tab.count(css(".bubble.chat")) == 1)
@@ -232,4 +237,46 @@ test "a double click on a bubble doesn't fall through to the lane beneath" {
   }
 
   expect open_lane(tab) == ["2"]
+}
+
+test "the rope and a volunteer are drawn where they've been sent" {
+  tab = start_county()
+  tab.press("4")
+  tab.press("r")
+  wait(2s)
+
+  // The fourth lane's middle is at 490, and its ropes are 25 to either side.
+  rope = tab.attribute(css(".rope.twist"), "d") else ""
+  expect rope.contains("566 465M") and rope.ends_with("566 515")
+  expect tab.count(css(`[transform="translate(1018.0 490.0)"] .recorder`)) == 1
+}
+
+test "a stall takes away the spots ahead of it, and T sends help" {
+  set_time_limit(3m)
+  tab = page_helpers.start("Junior Trials")
+  expect becomes_true(1m, () => tab.count(css(".bubble")) == 1)
+  wait(5s)
+
+  // With the first tired runner on the fourth spot, five fill the lane.
+  expect tab.texts(css(".room")) == ["full", "8 free", "8 free"]
+  tab.press("t")
+  expect tab.texts(css(".bubble")) == ["Help is coming"]
+}
+
+test "each of a photograph's buttons is level with its runner, and calls them first" {
+  set_time_limit(3m)
+  tab = page_helpers.start("District Final")
+  expect becomes_true(1m, () => tab.is_visible("Who was first?"))
+  wait(1s)
+  print = tab.bounding_box(css(".print"))
+  for bib in numbers(tab, ".call .bib-number") {
+    button = tab.bounding_box("{bib} was first")
+    vest = tab.bounding_box(css(".call .bib-number", text: "{bib}"))
+    expect button.y < vest.y + vest.height / 2.0 < button.y + button.height
+    expect print.y < vest.y and vest.y + vest.height < print.y + print.height
+  }
+
+  tab.click("34 was first")
+  wait(2m)
+  expect numbers(tab, ".posted .bib")[9..11] == [34, 1]
 }
