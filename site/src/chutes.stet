@@ -72,10 +72,19 @@ pub fn Chutes.post(self) -> Posting {
       == 1
   }
 
+  // A line on the board is one real runner's, so it can't stand for two of them or for nobody.
+  claim result.placed.size + result.unresolved.size == @field.runners.size
+  claim every p in result.placed { @field.runners.count(runner => runner.bib == p.bib) == 1 }
+  claim every u in result.unresolved { @field.runners.count(runner => runner.bib == u.bib) == 1 }
+
   // Nothing else about the race has any say in the results.
   claim result == records.post(@field.runners.size, @sheets())
 
-  records.post(@field.runners.size, @sheets())
+  posting = records.post(@field.runners.size, @sheets())
+  proof field.every_number_is_worn_once(@field)
+  prove every p in posting.placed { 1 <= p.bib <= @field.runners.size }
+  prove every u in posting.unresolved { 1 <= u.bib <= @field.runners.size }
+  posting
 }
 
 pub fn Chutes.is_line_blocked(self) -> Bool { @funnel.size > funnel_capacity }

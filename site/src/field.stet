@@ -21,9 +21,10 @@ pub type Quirk = steady | tired | friend_of_next | close_to_next(is_muddled: Boo
 // `time` is when they cross the line, in milliseconds.
 pub data Runner { key bib: Bib, name: Text, school: School, time: Int, quirk: Quirk = :steady }
 
-// The runners are in their true order, and there are no dead heats.
+// The runners are in their true order. No two share a number, and there are no dead heats.
 pub type Field { pub readonly runners: List<Runner> }
   claim every runner in @runners { 1 <= runner.bib <= @runners.size }
+  claim @runners.all_distinct(runner => runner.bib)
   claim every later in 0..@runners.size {
     every earlier in 0..later { @runners[earlier].time < @runners[later].time }
   }
@@ -31,12 +32,13 @@ pub type Field { pub readonly runners: List<Runner> }
 // Takes the runners in their finishing order. Anyone whose time isn't after the last one's is put a
 // millisecond behind them.
 pub fn Field.new(finishers: [Runner]) -> Field {
-  require finishers.all(runner => 1 <= runner.bib <= finishers.size)
+  require is_numbered(finishers)
+  proved require is_numbered(finishers)
+  claim result.runners.size == finishers.size
+  claim every i, runner in result.runners { runner == Runner { ..finishers[i], time: runner.time } }
 
   var runners = List<Runner>()
   for runner in finishers {
-    invariant every earlier in runners { 1 <= earlier.bib <= finishers.size }
-
     earliest = if runners.last() is some(ahead) { ahead.time + 1 } else { 0 }
     runners.push(Runner { ..runner, time: max(runner.time, earliest) })
   }
@@ -44,8 +46,23 @@ pub fn Field.new(finishers: [Runner]) -> Field {
   Field { runners }
 }
 
+// The results name runners by their numbers alone, so each number from 1 up needs just one wearer.
+fn is_numbered(finishers: [Runner]) -> Bool {
+  every i, runner in finishers {
+    1 <= runner.bib <= finishers.size and every ahead in 0..i { finishers[ahead].bib != runner.bib }
+  }
+}
+
+pub proof fn every_number_is_worn_once(field: Field) {
+  claim every bib in 1..=field.runners.size { field.runners.count(it => it.bib == bib) == 1 }
+
+  pigeonhole_in_range(field.runners, runner => runner.bib, 1, field.runners.size + 1)
+}
+
 // Places count from 0.
 pub fn Field.place_of(self, bib: Bib) -> Int {
+  claim 0 <= result < @runners.size and @runners[result].bib == bib
+
   @runners.find_where(runner => runner.bib == bib) else panic("nobody wears {bib}")
 }
 
@@ -72,14 +89,19 @@ pub fn Field.rival_of(self, bib: Bib) -> Bib? {
 
 // The same race and seed always give the same field.
 pub fn draw(race: Race, seed: Int) -> Field {
+  claim result.runners.size == race.runners
+
   var rng = random.stream(seed, Int(race))
   var bibs = List.filled_by(race.runners, i => i + 1)
   rng.shuffle(edit bibs)
+  prove bibs.all_distinct(bib => bib)
   names = draw_names(edit rng, race.runners)
   quirks = draw_quirks(edit rng, race)
 
   var runners = List<Runner>(), time = first_finish
   for place, quirk in quirks {
+    invariant runners.map(runner => runner.bib) == bibs[..place]
+
     is_friend = place > 0 and quirks[place - 1] == :friend_of_next
     school = if is_friend { runners[place - 1].school } else { School.all[bibs[place] % 4] }
     runners.push(Runner { bib: bibs[place], name: names[place], school, time, quirk })
@@ -105,6 +127,8 @@ fn draw_gap(edit rng: Rng, race: Race, place: Int) -> Int {
 // The kinds of trouble take turns, each in its own stretch of the field. So they're spread out, and
 // no pairs overlap.
 fn draw_quirks(edit rng: Rng, race: Race) -> List<Quirk> {
+  claim result.size == race.runners
+
   counts = races.troubles(race)
   var troubles = List<Quirk>()
   for round in 0..max(counts.close, max(counts.tired, counts.friends)) {

@@ -1,3 +1,6 @@
+import sim
+import tasks
+
 test "a field has every number once, and no two names alike" (race: Race, seed: u32) {
   runners = draw(race, seed).runners
   expect runners.map(runner => runner.bib).sorted() == List.filled_by(race.runners, i => i + 1)
@@ -33,4 +36,20 @@ test "a dead heat is split, in the order given" {
   runner = Runner { bib: 2, name: "Ada", school: :ashgrove, time: 500 }
   field = Field([runner, Runner { ..runner, bib: 1 }])
   expect field.runners.map(it => (it.bib, it.time)) == [(2, 500), (1, 501)]
+}
+
+fn wearing(bibs: [Bib]) -> List<Runner> {
+  bibs.map(bib => Runner { bib, name: "Ada", school: :ashgrove, time: 500 })
+}
+
+fn is_refused(finishers: [Runner]) -> Bool {
+  sim.allow_panics(1)
+  _ = tasks.isolated(() => Field(finishers)) catch _ { return true }
+  false
+}
+
+test "a field is refused unless each number from 1 up is worn once" {
+  expect not is_refused(wearing([2, 3, 1])) and not is_refused([])
+  expect is_refused(wearing([1, 1])) and is_refused(wearing([2, 1, 2]))
+  expect is_refused(wearing([0, 1])) and is_refused(wearing([1, 3]))
 }

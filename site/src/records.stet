@@ -52,6 +52,8 @@ pub fn post(field_size: Size, sheets: [Sheet]) -> Posting {
       == if 1 <= bib <= field_size { 1 } else { 0 }
   }
 
+  claim result.placed.size + result.unresolved.size == field_size
+
   // Nobody is given a place without a line and a card, or is denied one without a reason.
   claim every placing in result.placed { is_on_record(placing, sheets) }
   claim every runner in result.unresolved { is_in_doubt(runner, sheets) }
