@@ -1,11 +1,10 @@
-import ./field
-import ./helpers
-import ./marking
+import ./entries
+import ./helpers { stars }
 import ./races { Race }
 
 // Plays as a person might, who does one thing every so many beats.
 fn coached(event: Race, seed: Int, beats_to_act: Int) -> Chutes {
-  var race = Chutes(event, field.draw(event, seed))
+  var race = entries.line_up(event, seed)
   while not race.is_over() {
     if race.beat % beats_to_act == 0 and advise(race) is some(advice) {
       race.obey(advice.command(race))
@@ -17,12 +16,12 @@ fn coached(event: Race, seed: Int, beats_to_act: Int) -> Chutes {
   race
 }
 
-fn stars(race: Chutes) -> Int {
-  marking.mark(race.post(), race.field).stars(race.beats_blocked)
-}
-
 test "one piece of advice a second earns three stars in each race's first field" {
   expect stars(coached(each(Race.all), 1, 4)) == 3
+}
+
+test "the Fun Runs that can't be won by standing still can be won by playing" (seed: u32) {
+  expect stars(coached(:fun_run, seed, 4)) == 3
 }
 
 // The coach doesn't plan ahead, and about one County field in a thousand swamps every lane at once.
@@ -35,13 +34,6 @@ test "taking the advice recovers the order of all who get into the funnel" (
   expect helpers.posted_order(race)
     == true_order.filter(bib => not race.mishaps.has(:walked_off(bib)))
   expect event == :county or race.mishaps.is_empty()
-}
-
-test "standing still earns one star at most" {
-  event = each(Race.all)
-  var race = Chutes(event, field.draw(event, 1))
-  helpers.play_out(edit race)
-  expect stars(race) <= 1
 }
 
 test "the advice follows a switch from the full lane to the empty desk" {

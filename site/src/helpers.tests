@@ -1,6 +1,7 @@
 // Small races whose outcome can be worked out by hand.
 import ./chutes { Chutes }
 import ./field { Field, Quirk, Runner }
+import ./marking
 import ./records { Bib }
 
 // Runners 1, 2, 3… finish in that order, a second apart from the first second on, into four lanes.
@@ -26,3 +27,7 @@ pub fn play_out(edit race: Chutes) {
 }
 
 pub fn posted_order(race: Chutes) -> List<Bib> { race.post().placed.map(placing => placing.bib) }
+
+pub fn stars(race: Chutes) -> Int {
+  marking.mark(race.post(), race.field).stars(race.beats_blocked)
+}

@@ -75,3 +75,15 @@ test "running it again keeps the runners, and asking for new ones doesn't" {
   wait(80s)
   expect (numbers(tab, ".true-order .bib") == true_order) == (button == "Run it again")
 }
+
+test "standing still earns one star at most with new runners too" {
+  set_time_limit(3m)
+  tab = start("The Fun Run")
+  wait(80s)
+  for _ in 0..4 {
+    tab.click("New runners")
+    tab.click("Start the race")
+    wait(80s)
+    expect tab.is_visible("As posted") and page_helpers.stars(tab, "h1") <= 1
+  }
+}

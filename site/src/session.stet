@@ -2,7 +2,7 @@
 import ./chutes { Chutes, Command }
 import ./coach
 import ./cues
-import ./field
+import ./entries
 import ./frames
 import ./marking
 import ./progress
@@ -19,14 +19,14 @@ const wind_down_speed = 2.5
 pub type Phase = choosing | briefing | running | paused | finished
 
 pub var phase = Phase.choosing
-pub var scene = Scene(Chutes(:fun_run, field.draw(:fun_run, usual_seed)))
+pub var scene = Scene(entries.line_up(:fun_run, usual_seed))
 
 // A volunteer whom the player has singled out to be moved next.
 pub var picked: Int? = none
 
 pub live next_to_move = @picked else @scene.race.spare_volunteer()
 
-pub fn enter(race: Race, seed: Int = usual_seed) { begin(Chutes(race, field.draw(race, seed))) }
+pub fn enter(race: Race, seed: Int = usual_seed) { begin(entries.line_up(race, seed)) }
 
 pub fn run_again() { begin(Chutes(@scene.race.race, @scene.race.field)) }
 
