@@ -55,6 +55,16 @@ pub type Chutes {
 }
   claim @cards_given + (if @has_card_in_hand { 1 } else { 0 }) <= @race.cards
 
+  // Whatever happens, the true order stands, and a sheet only gains lines at its foot.
+  claim every method {
+    @field == old @field and @race == old @race and are_sheets_kept(old @lanes, @lanes)
+  }
+
+spec fn are_sheets_kept(before: [Lane], after: [Lane]) -> Bool {
+  after.size == before.size
+    and every i in 0..before.size { lane.is_kept(before[i].sheet, after[i].sheet) }
+}
+
 // Whole beats, as a number of seconds to show.
 pub fn seconds(beats: Int) -> Text { (F64(beats * beat_ms) / 1000.0).to_fixed(1) }
 
@@ -137,7 +147,6 @@ pub fn Chutes.obey(edit self, command: Command) {
   // Nothing that the marshal does can rewrite a sheet, not even the call on a photograph.
   claim @lanes.size == old @lanes.size
   claim every i in 0..@lanes.size { @lanes[i].sheet == (old @lanes)[i].sheet }
-  claim @field == old @field
 
   match command {
     :swing(lane) => @swing(lane)
@@ -199,8 +208,6 @@ fn Chutes.trade(edit self, one: Bib, other: Bib) {
 // Plays one beat. It works from the desks back to the line, so that each part makes room for the
 // next.
 pub fn Chutes.advance(edit self) {
-  claim @field == old @field
-
   @beat += 1
   @end_holdups()
   for volunteer in @crew {

@@ -15,6 +15,12 @@ pub type Lane {
   pub readonly sheet: Sheet = [],
   pub readonly beats_spent_writing: Int = 0,
 }
+  claim every method { is_kept(old @sheet, @sheet) }
+
+// Lines have only been added at the foot.
+pub spec fn is_kept(before: [Line], after: [Line]) -> Bool {
+  before.size <= after.size and after[..before.size] == before
+}
 
 pub fn Lane.new() -> Lane { Lane {} }
 
