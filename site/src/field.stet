@@ -18,6 +18,8 @@ pub table School | title: Str {
 // `is_muddled` says that the two of them go into the funnel the wrong way round.
 pub type Quirk = steady | tired | friend_of_next | close_to_next(is_muddled: Bool)
 
+pub fn Quirk.involves_next(self) -> Bool { self is :friend_of_next | :close_to_next(_) }
+
 // `time` is when they cross the line, in milliseconds.
 pub data Runner { key bib: Bib, name: Text, school: School, time: Int, quirk: Quirk = :steady }
 
@@ -25,6 +27,7 @@ pub data Runner { key bib: Bib, name: Text, school: School, time: Int, quirk: Qu
 pub type Field { pub readonly runners: List<Runner> }
   claim every runner in @runners { 1 <= runner.bib <= @runners.size }
   claim @runners.all_distinct(runner => runner.bib)
+  claim are_pairs_apart(@runners)
   claim every later in 0..@runners.size {
     every earlier in 0..later { @runners[earlier].time < @runners[later].time }
   }
@@ -32,8 +35,8 @@ pub type Field { pub readonly runners: List<Runner> }
 // Takes the runners in their finishing order. Anyone whose time isn't after the last one's is put a
 // millisecond behind them.
 pub fn Field.new(finishers: [Runner]) -> Field {
-  require is_numbered(finishers)
-  proved require is_numbered(finishers)
+  require is_numbered(finishers) and are_pairs_apart(finishers)
+  proved require is_numbered(finishers) and are_pairs_apart(finishers)
   claim result.runners.size == finishers.size
   claim every i, runner in result.runners { runner == Runner { ..finishers[i], time: runner.time } }
 
@@ -50,6 +53,15 @@ pub fn Field.new(finishers: [Runner]) -> Field {
 fn is_numbered(finishers: [Runner]) -> Bool {
   every i, runner in finishers {
     1 <= runner.bib <= finishers.size and every ahead in 0..i { finishers[ahead].bib != runner.bib }
+  }
+}
+
+// The second runner of a pair exists, and has no trouble of their own. Otherwise one of a pair
+// could be moved, and written down, while the other was still waiting to change places with them.
+fn are_pairs_apart(runners: [Runner]) -> Bool {
+  every place, runner in runners {
+    not runner.quirk.involves_next()
+      or (place + 1 < runners.size and runners[place + 1].quirk == :steady)
   }
 }
 
@@ -101,6 +113,7 @@ pub fn draw(race: Race, seed: Int) -> Field {
   var runners = List<Runner>(), time = first_finish
   for place, quirk in quirks {
     invariant runners.map(runner => runner.bib) == bibs[..place]
+    invariant runners.map(runner => runner.quirk) == quirks[..place]
 
     is_friend = place > 0 and quirks[place - 1] == :friend_of_next
     school = if is_friend { runners[place - 1].school } else { School.all[bibs[place] % 4] }
@@ -128,6 +141,9 @@ fn draw_gap(edit rng: Rng, race: Race, place: Int) -> Int {
 // no pairs overlap.
 fn draw_quirks(edit rng: Rng, race: Race) -> List<Quirk> {
   claim result.size == race.runners
+  claim every place, quirk in result {
+    quirk == :steady or (place + 1 < result.size and result[place + 1] == :steady)
+  }
 
   counts = races.troubles(race)
   var troubles = List<Quirk>()
@@ -139,8 +155,15 @@ fn draw_quirks(edit rng: Rng, race: Race) -> List<Quirk> {
 
   calm_start = 5
   var quirks = List.filled(race.runners, Quirk.steady)
+  stretch = (race.runners - calm_start) / max(troubles.size, 1)
   for i, trouble in troubles {
-    stretch = (race.runners - calm_start) / troubles.size
+    invariant every place, quirk in quirks {
+      quirk == :steady
+        or (place + 1 < calm_start + i * stretch
+          and place + 1 < quirks.size
+          and quirks[place + 1] == :steady)
+    }
+
     quirks[calm_start + i * stretch + rng.below(stretch - 2)] = trouble
   }
 

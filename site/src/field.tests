@@ -53,3 +53,14 @@ test "a field is refused unless each number from 1 up is worn once" {
   expect is_refused(wearing([1, 1])) and is_refused(wearing([2, 1, 2]))
   expect is_refused(wearing([0, 1])) and is_refused(wearing([1, 3]))
 }
+
+fn with_quirks(quirks: [Quirk]) -> List<Runner> {
+  List.filled_by(quirks.size, i => Runner { ..wearing([i + 1])[0], quirk: quirks[i] })
+}
+
+test "a field is refused if a pair has no second runner, or shares them with another trouble" {
+  pair = each(Quirk.friend_of_next, :close_to_next(true))
+  expect not is_refused(with_quirks([:tired, pair, :steady, pair, :steady]))
+  expect is_refused(with_quirks([:steady, pair]))
+  expect is_refused(with_quirks([pair, each(Quirk.tired, :close_to_next(false)), :steady]))
+}
