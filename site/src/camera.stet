@@ -35,6 +35,6 @@ pub fn photograph(field: Field, place: Int) -> Photograph {
 }
 
 // The picture is 240 units wide, with 150 of them before the line.
-spec fn is_shown_first(subject: Subject, rival: Subject) -> Bool {
+pub spec fn is_shown_first(subject: Subject, rival: Subject) -> Bool {
   subject.short_of_line == 0 and 5 <= rival.short_of_line <= 100
 }

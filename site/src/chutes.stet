@@ -1,5 +1,6 @@
 // A race at the finish: the line, the funnel, the rope, the cards and the lanes. Time passes in
 // whole beats, so the same commands on the same beats always give the same records.
+import ./camera { Photograph }
 import ./close_finish { CloseFinish }
 import ./crew { Volunteer }
 import ./field { Field }
@@ -54,6 +55,11 @@ pub type Chutes {
   last_carded_lane: Int? = none,
 }
   claim @cards_given + (if @has_card_in_hand { 1 } else { 0 }) <= @race.cards
+  claim 0 <= @crossed <= @field.runners.size
+
+  // Each close finish is of two runners who have really crossed together, and is on file once.
+  claim every finish in @close_finishes { finish.is_in(@field) and finish.place + 1 < @crossed }
+  claim @close_finishes.all_distinct(finish => finish.place)
 
   // Whatever happens, the true order stands, and a sheet only gains lines at its foot.
   claim every method {
@@ -122,7 +128,24 @@ pub fn Chutes.spare_volunteer(self) -> Int {
 
 // The close finish that has waited longest for its call.
 pub fn Chutes.photo_to_call(self) -> CloseFinish? {
+  claim if result is some(finish) { @close_finishes.has(finish) and finish.awaits_call(@beat) }
+  claim (result is none) == every finish in @close_finishes { not finish.awaits_call(@beat) }
+
   @close_finishes.first_where(finish => finish.awaits_call(@beat))
+}
+
+pub fn Chutes.photograph(self, finish: CloseFinish) -> Photograph {
+  // It shows the two runners whom a call on it reorders, and the earlier of them is on the line.
+  claim if @close_finishes.has(finish) {
+    (upper, lower) = (result.upper, result.lower)
+    finish.is_between(upper.runner.bib, lower.runner.bib)
+      and @field.runners.has(upper.runner)
+      and @field.runners.has(lower.runner)
+      and camera.is_shown_first(upper, lower) == (upper.runner.time < lower.runner.time)
+      and camera.is_shown_first(lower, upper) == (lower.runner.time < upper.runner.time)
+  }
+
+  camera.photograph(@field, finish.place)
 }
 
 pub fn Chutes.is_disputed(self, bib: Bib) -> Bool {
@@ -148,6 +171,20 @@ pub fn Chutes.obey(edit self, command: Command) {
   claim @lanes.size == old @lanes.size
   claim every i in 0..@lanes.size { @lanes[i].sheet == (old @lanes)[i].sheet }
 
+  // A call puts the runner who's named in front of their rival, and moves nobody else. No other
+  // command moves anyone.
+  claim every i, finish in old @close_finishes {
+    if finish.awaits_call(@beat) and command is :call_first(bib) and finish.involves(bib) {
+      (@close_finishes[i].place, @close_finishes[i].ahead) == (finish.place, bib)
+        and @close_finishes[i].is_called
+        and if bib == finish.behind { are_exchanged(old self, self, finish.ahead, finish.behind) }
+    }
+  }
+
+  claim (@funnel == old @funnel and @lanes == old @lanes) or any finish in old @close_finishes {
+    finish.awaits_call(@beat) and command == :call_first(finish.behind)
+  }
+
   match command {
     :swing(lane) => @swing(lane)
     :hand_card => if @needs_card() and @cards_left() > 0 { @has_card_in_hand = true }
@@ -155,6 +192,15 @@ pub fn Chutes.obey(edit self, command: Command) {
     :attend(bib) => @attend(bib)
     :call_first(bib) => @call_first(bib)
   }
+}
+
+// Each of the two stands where the other did, and every card and every other runner has stayed put.
+spec fn are_exchanged(before: Chutes, after: Chutes, one: Bib, other: Bib) -> Bool {
+  after.funnel == before.funnel.map(it => Waiting { ..it, bib: lane.traded(it.bib, one, other) })
+    and after.lanes.size == before.lanes.size
+    and every i in 0..before.lanes.size {
+      after.lanes[i].queue == before.lanes[i].queue_after_trade(one, other)
+    }
 }
 
 fn Chutes.swing(edit self, lane: Int) {
@@ -195,12 +241,18 @@ fn Chutes.helper_for(self, lane: Int) -> Int? {
 fn Chutes.call_first(edit self, bib: Bib) {
   index = @close_finishes.find_where(it => it.involves(bib) and it.awaits_call(@beat)) else return
   finish = @close_finishes[index]
+  prove every i, it in @close_finishes {
+    if it.involves(bib) { i == index }
+  }
+
   other = lane.traded(bib, finish.ahead, finish.behind)
-  if bib != finish.ahead { @trade(bib, other) }
+  if bib != finish.ahead { @trade(finish.ahead, finish.behind) }
   @close_finishes[index] = CloseFinish { ..finish, ahead: bib, behind: other, is_called: true }
 }
 
 fn Chutes.trade(edit self, one: Bib, other: Bib) {
+  claim are_exchanged(old self, self, one, other)
+
   for edit waiting in @funnel { waiting.bib = lane.traded(waiting.bib, one, other) }
   for edit each_lane in @lanes { each_lane.trade(one, other) }
 }
@@ -274,13 +326,15 @@ fn Chutes.cross_line(edit self) {
   while @crossed < @field.runners.size {
     group = @field.arriving_together(@crossed)
     if group.any(runner => runner.time > @beat * beat_ms) { return }
-    @receive(group.map(runner => runner.bib))
-    @crossed += group.size
+    @receive_next()
   }
 }
 
 // The two runners in a close finish get into the funnel together, or not at all.
-fn Chutes.receive(edit self, bibs: [Bib]) {
+fn Chutes.receive_next(edit self) {
+  place = @crossed
+  bibs = @field.arriving_together(place).map(runner => runner.bib)
+  @crossed += bibs.size
   if @funnel.size >= crush {
     for bib in bibs { @mishaps.push(:walked_off(bib)) }
     return
@@ -292,6 +346,6 @@ fn Chutes.receive(edit self, bibs: [Bib]) {
 
   if bibs is [ahead, behind] {
     until = @beat + close_finish.beats_to_call
-    @close_finishes.push(CloseFinish { place: @crossed, ahead, behind, until })
+    @close_finishes.push(CloseFinish { place, ahead, behind, until })
   }
 }

@@ -1,5 +1,4 @@
 // In a procession, runner n crosses the line on beat 4n, and can pass the rope on beat 4n + 3.
-import ./camera
 import ./helpers { play_out, play_to_beat, posted_order, procession }
 
 test "the first runner is given card 1 without being asked" {
@@ -199,7 +198,7 @@ fn play_carded(edit race: Chutes, moves: [Move], is_careful: Bool) -> List<Bib> 
 fn see_to_pairs(edit race: Chutes) {
   for holdup in race.holdups.filter(it => it.cause is :chat(_)) { race.obey(:attend(holdup.bib)) }
   while race.photo_to_call() is some(finish) {
-    photo = camera.photograph(race.field, finish.place)
+    photo = race.photograph(finish)
     on_line = if photo.upper.short_of_line == 0 { photo.upper } else { photo.lower }
     race.obey(:call_first(on_line.runner.bib))
   }

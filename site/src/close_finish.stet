@@ -1,5 +1,6 @@
 // Two runners who crossed together, and may have gone into the funnel the wrong way round. The
 // photograph never touches the results. It only tells the marshal who to stand in front.
+import ./field { Field }
 import ./records { Bib }
 
 // The desks wait this long for a call, and then write the two down as they stand.
@@ -17,3 +18,14 @@ pub data CloseFinish {
 pub fn CloseFinish.involves(self, bib: Bib) -> Bool { bib == @ahead or bib == @behind }
 
 pub fn CloseFinish.awaits_call(self, beat: Int) -> Bool { not @is_called and beat < @until }
+
+// Its two runners are the two who finished together in its place.
+pub spec fn CloseFinish.is_in(self, field: Field) -> Bool {
+  0 <= @place < field.runners.size - 1
+    and field.runners[@place].quirk is :close_to_next(_)
+    and @is_between(field.runners[@place].bib, field.runners[@place + 1].bib)
+}
+
+pub spec fn CloseFinish.is_between(self, one: Bib, other: Bib) -> Bool {
+  (@ahead, @behind) == (one, other) or (@ahead, @behind) == (other, one)
+}

@@ -1,6 +1,6 @@
 // The head marshal, who says what most needs doing. They know only what the player can see.
-import ./camera
 import ./chutes { Chutes, Command }
+import ./close_finish { CloseFinish }
 import ./records { Bib }
 
 // A swing costs a card and a pause, so it isn't worth making for less room than this.
@@ -10,7 +10,7 @@ pub type Advice =
   | hand_card
   | swing(lane: Int)
   | part_friends(Bib)
-  | study_photo(place: Int)
+  | study_photo(CloseFinish)
   | help(Bib)
   | send(lane: Int)
 
@@ -26,7 +26,7 @@ pub fn advise(race: Chutes) -> Advice? {
   }
 
   if waiting.first() is some(stall) { return :help(stall.bib) }
-  if race.photo_to_call() is some(finish) { return :study_photo(finish.place) }
+  if race.photo_to_call() is some(finish) { return :study_photo(finish) }
   neglected_lane(race).map(lane => :send(lane))
 }
 
@@ -81,8 +81,8 @@ pub fn Advice.command(self, race: Chutes) -> Command {
     :swing(lane) => :swing(lane)
     :part_friends(bib) | :help(bib) => :attend(bib)
     :send(lane) => :send(race.spare_volunteer(), lane)
-    :study_photo(place) => {
-      photo = camera.photograph(race.field, place)
+    :study_photo(finish) => {
+      photo = race.photograph(finish)
       on_line = if photo.upper.short_of_line == 0 { photo.upper } else { photo.lower }
       :call_first(on_line.runner.bib)
     }

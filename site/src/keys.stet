@@ -1,6 +1,5 @@
 // The keyboard.
 import widgets/shortcuts { Command, Keys }
-import ./camera
 import ./races { Race }
 import ./session
 
@@ -55,6 +54,6 @@ fn attend_oldest(is_chat: Bool) {
 
 fn call_photo(is_upper: Bool) {
   finish = session.scene.race.photo_to_call() else return
-  photo = camera.photograph(session.scene.race.field, finish.place)
+  photo = session.scene.race.photograph(finish)
   session.give(:call_first(if is_upper { photo.upper.runner.bib } else { photo.lower.runner.bib }))
 }

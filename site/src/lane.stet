@@ -80,10 +80,18 @@ pub fn Lane.set_stopped(edit self, bib: Bib, is_stopped: Bool) {
 pub fn Lane.trade(edit self, one: Bib, other: Bib) {
   claim @sheet == old @sheet
   claim @queue.map(walker => walker.line.card) == old @queue.map(walker => walker.line.card)
+  claim @queue == old @queue_after_trade(one, other)
 
   for edit walker in @queue { walker.line.bib = traded(walker.line.bib, one, other) }
 }
 
+pub spec fn Lane.queue_after_trade(self, one: Bib, other: Bib) -> [Walker] {
+  @queue.map(it => Walker { ..it, line: Line { ..it.line, bib: traded(it.line.bib, one, other) } })
+}
+
 pub fn traded(bib: Bib, one: Bib, other: Bib) -> Bib {
+  claim (result == one) == (bib == other) and (result == other) == (bib == one)
+  claim result == bib or bib == one or bib == other
+
   if bib == one { other } else if bib == other { one } else { bib }
 }

@@ -43,7 +43,7 @@ fn position(subject: Subject) -> Text {
 
 // The photograph that's waiting for a call, with a button beside each of its runners.
 pub view PhotoCall(race: Chutes, finish: CloseFinish) {
-  photo = camera.photograph(race.field, finish.place)
+  photo = race.photograph(finish)
 
   <section class="call" aria-label="Photo finish">
     <Print photo={photo}/>

@@ -1,5 +1,4 @@
 // The screen that follows a race.
-import ./camera
 import ./chutes { Chutes }
 import ./comparison { Comparison }
 import ./cup_table { CupTable }
@@ -103,7 +102,7 @@ view Album(race: Chutes) {
       for finish in race.close_finishes {
         (winner, loser) = (race.field.runners[finish.place], race.field.runners[finish.place + 1])
         <figure>
-          <Print photo={camera.photograph(race.field, finish.place)}/>
+          <Print photo={race.photograph(finish)}/>
           <figcaption>"{winner.bib} beat {loser.bib} by {loser.time - winner.time} ms"</figcaption>
         </figure>
       }
