@@ -8,6 +8,7 @@ import ./holdups { Holdup }
 import ./lane { Lane }
 import ./races { Race }
 import ./records { Bib, Line, Posting, Sheet }
+import ./roll
 
 pub const beat_ms = 250
 const beats_through_funnel = 3
@@ -55,11 +56,25 @@ pub type Chutes {
   last_carded_lane: Int? = none,
 }
   claim @cards_given + (if @has_card_in_hand { 1 } else { 0 }) <= @race.cards
-  claim 0 <= @crossed <= @field.runners.size
+
+  // Nobody is lost or doubled between the line and the sheets.
+  claim roll.is_answered(@field, @crossed, @funnel, @lanes, @mishaps)
 
   // Each close finish is of two runners who have really crossed together, and is on file once.
   claim every finish in @close_finishes { finish.is_in(@field) and finish.place + 1 < @crossed }
   claim @close_finishes.all_distinct(finish => finish.place)
+
+  // Two runners who may yet change places are both still there to do it.
+  claim every finish in @close_finishes {
+    if finish.awaits_call(@beat) {
+      roll.can_move(finish.ahead, @lanes, @mishaps)
+        and roll.can_move(finish.behind, @lanes, @mishaps)
+    }
+  }
+  claim every holdup in @holdups {
+    holdup.is_in(@field, @lanes) and @have_held_up.has(holdup.bib)
+  }
+  claim @holdups.all_distinct(holdup => holdup.bib)
 
   // Whatever happens, the true order stands, and a sheet only gains lines at its foot.
   claim every method {
@@ -251,10 +266,34 @@ fn Chutes.call_first(edit self, bib: Bib) {
 }
 
 fn Chutes.trade(edit self, one: Bib, other: Bib) {
+  proved require roll.can_move(one, @lanes, @mishaps) and roll.can_move(other, @lanes, @mishaps)
+  proved require roll.times_found(one, @funnel, @lanes, @mishaps) == 1
+    and roll.times_found(other, @funnel, @lanes, @mishaps) == 1
+  proved require every holdup in @holdups {
+    if holdup.cause is :chat(friend) {
+      holdup.bib != one and holdup.bib != other and friend != one and friend != other
+    }
+  }
+
   claim are_exchanged(old self, self, one, other)
 
   for edit waiting in @funnel { waiting.bib = lane.traded(waiting.bib, one, other) }
   for edit each_lane in @lanes { each_lane.trade(one, other) }
+  prove every bib: Bib {
+    roll.times_found(bib, @funnel, @lanes, @mishaps)
+      == roll.times_found(bib, old @funnel, old @lanes, @mishaps)
+  } by {
+    roll.trading_moves_the_counts(
+      old @funnel,
+      old @lanes,
+      @funnel,
+      @lanes,
+      @mishaps,
+      one,
+      other,
+      bib,
+    )
+  }
 }
 
 // Plays one beat. It works from the desks back to the line, so that each part makes room for the
@@ -262,56 +301,100 @@ fn Chutes.trade(edit self, one: Bib, other: Bib) {
 pub fn Chutes.advance(edit self) {
   @beat += 1
   @end_holdups()
-  for volunteer in @crew {
-    if volunteer.is_at_desk(@beat) and not @is_waiting_on_photo(volunteer.lane) {
-      @lanes[volunteer.lane].write()
-    }
-  }
-
-  for edit lane in @lanes { lane.shuffle() }
+  for volunteer in @crew.filter(it => it.is_at_desk(@beat)) { @work_desk(volunteer.lane) }
+  for index in 0..@lanes.size { @shuffle(index) }
   @begin_holdups()
   @pass_rope()
   @cross_line()
   if @is_line_blocked() { @beats_blocked += 1 }
 }
 
-fn Chutes.is_waiting_on_photo(self, lane: Int) -> Bool {
-  front = @lanes[lane].queue.first() else return false
-  @is_disputed(front.line.bib)
+// Nobody is written down while their photograph awaits a call.
+fn Chutes.work_desk(edit self, lane: Int) {
+  front = @lanes[lane].queue.first() else return
+  if not @is_disputed(front.line.bib) { @lanes[lane].write() }
 }
+
+fn Chutes.shuffle(edit self, lane: Int) { @lanes[lane].shuffle() }
 
 fn Chutes.begin_holdups(edit self) {
   for index in 0..@lanes.size {
-    for holdup in holdups.brewing(@lanes[index], index, @field, @beat) {
-      if @have_held_up.has(holdup.bib) { continue }
-      @have_held_up.add(holdup.bib)
-      @lanes[index].set_stopped(holdup.bib, true)
-      @holdups.push(holdup)
+    brewing = holdups.brewing(@lanes[index], index, @field, @beat)
+    for holdup in brewing {
+      invariant every it in brewing {
+        if it.cause is :chat(friend) { @lanes[index].are_together(it.bib, friend) }
+      }
+
+      if not @have_held_up.has(holdup.bib) { @begin_holdup(holdup) }
     }
   }
 }
 
-fn Chutes.end_holdups(edit self) {
-  for holdup in @holdups.filter(it => it.until <= @beat) {
-    @lanes[holdup.lane].set_stopped(holdup.bib, false)
-    if holdup.cause is :chat(friend) and not holdup.is_attended {
-      @trade(holdup.bib, friend)
-      @mishaps.push(:swapped(holdup.bib, friend))
-    }
+fn Chutes.begin_holdup(edit self, holdup: Holdup) {
+  proved require 0 <= holdup.lane < @lanes.size and not @have_held_up.has(holdup.bib)
+  proved require if holdup.cause is :chat(friend) {
+    holdups.are_friends(@field, holdup.bib, friend)
+      and @lanes[holdup.lane].are_together(holdup.bib, friend)
   }
 
-  beat = @beat
-  @holdups.retain(it => it.until > beat)
+  claim @lanes[holdup.lane].queue.map(it => it.line)
+    == (old @lanes)[holdup.lane].queue.map(it => it.line)
+
+  @have_held_up.add(holdup.bib)
+  @lanes[holdup.lane].set_stopped(holdup.bib, true)
+  @holdups.push(holdup)
+}
+
+fn Chutes.end_holdups(edit self) {
+  while @holdups.find_where(it => it.until <= @beat) is some(index) {
+    holdup = @holdups[index]
+    if holdup.cause is :chat(friend) and not holdup.is_attended {
+      @let_friends_swap(index, friend)
+    } else {
+      @release(index)
+    }
+  }
+}
+
+fn Chutes.release(edit self, index: Int) {
+  holdup = @holdups.remove(index)
+  @lanes[holdup.lane].set_stopped(holdup.bib, false)
+}
+
+fn Chutes.let_friends_swap(edit self, index: Int, friend: Bib) {
+  proved require 0 <= index < @holdups.size and @holdups[index].cause == :chat(friend)
+
+  bib = @holdups[index].bib
+  proof roll.those_queueing_can_move(
+    @field,
+    @crossed,
+    @funnel,
+    @lanes,
+    @mishaps,
+    @holdups[index].lane,
+    bib,
+  )
+  proof roll.those_queueing_can_move(
+    @field,
+    @crossed,
+    @funnel,
+    @lanes,
+    @mishaps,
+    @holdups[index].lane,
+    friend,
+  )
+  @release(index)
+  @trade(bib, friend)
+  @mishaps.push(:swapped(bib, friend))
 }
 
 fn Chutes.pass_rope(edit self) {
   next = @funnel.first() else return
   if next.ready_at > @beat or @is_rope_swinging() or not @lanes[@open_lane].can_admit() { return }
 
-  bib = @funnel.remove(0).bib
-  if @needs_card() { @mishaps.push(:uncarded(bib, @open_lane)) }
+  if @needs_card() { @mishaps.push(:uncarded(next.bib, @open_lane)) }
   card = @give_card()
-  @lanes[@open_lane].admit(Line { bib, card })
+  @lanes[@open_lane].admit(Line { bib: @funnel.remove(0).bib, card })
 }
 
 fn Chutes.give_card(edit self) -> Int? {
@@ -334,6 +417,12 @@ fn Chutes.cross_line(edit self) {
 fn Chutes.receive_next(edit self) {
   place = @crossed
   bibs = @field.arriving_together(place).map(runner => runner.bib)
+  prove every later in place..@field.runners.size {
+    roll.can_move(@field.runners[later].bib, @lanes, @mishaps)
+  } by {
+    roll.those_still_running_can_move(@field, @crossed, @funnel, @lanes, @mishaps, later)
+  }
+
   @crossed += bibs.size
   if @funnel.size >= crush {
     for bib in bibs { @mishaps.push(:walked_off(bib)) }

@@ -19,6 +19,23 @@ pub data Holdup {
   is_attended: Bool = false,
 }
 
+// Two who are chatting are a pair of friends, and the first has stopped with the second behind
+// them.
+pub spec fn Holdup.is_in(self, field: Field, lanes: [Lane]) -> Bool {
+  0 <= @lane < lanes.size
+    and if @cause is :chat(friend) {
+      are_friends(field, @bib, friend) and lanes[@lane].is_holding(@bib, friend)
+    }
+}
+
+pub spec fn are_friends(field: Field, first: Bib, second: Bib) -> Bool {
+  any place in 0..field.runners.size - 1 {
+    field.runners[place].quirk == :friend_of_next
+      and field.runners[place].bib == first
+      and field.runners[place + 1].bib == second
+  }
+}
+
 pub table beats_unattended(cause: Cause) -> Int {
   :tiredness => 44
   :chat(_)   => 18
@@ -26,6 +43,13 @@ pub table beats_unattended(cause: Cause) -> Int {
 
 // The holdups that those in this lane would begin now, if they haven't had theirs already.
 pub fn brewing(lane: Lane, index: Int, field: Field, beat: Int) -> List<Holdup> {
+  claim every holdup in result {
+    holdup.lane == index
+      and if holdup.cause is :chat(friend) {
+        are_friends(field, holdup.bib, friend) and lane.are_together(holdup.bib, friend)
+      }
+  }
+
   var found = List<Holdup>()
   for position, walker in lane.queue {
     cause = cause_at(position, lane, field) else continue

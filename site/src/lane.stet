@@ -25,7 +25,19 @@ pub spec fn is_kept(before: [Line], after: [Line]) -> Bool {
 pub fn Lane.new() -> Lane { Lane {} }
 
 // Everyone who has come into the lane, whether they've been written down yet or not.
-spec fn Lane.lines(self) -> [Line] { @sheet + @queue.map(walker => walker.line) }
+pub spec fn Lane.lines(self) -> [Line] { @sheet + @queue.map(walker => walker.line) }
+
+pub spec fn Lane.are_together(self, first: Bib, second: Bib) -> Bool {
+  any i in 1..@queue.size {
+    @queue[i - 1].line.bib == first and @queue[i].line.bib == second
+  }
+}
+
+pub spec fn Lane.is_holding(self, first: Bib, second: Bib) -> Bool {
+  any i in 1..@queue.size {
+    @queue[i - 1].line.bib == first and @queue[i - 1].is_stopped and @queue[i].line.bib == second
+  }
+}
 
 // How many more runners would find a place between the ropes. The spots ahead of someone who has
 // stopped can't be reached.
@@ -40,13 +52,24 @@ pub fn Lane.can_admit(self) -> Bool { @room() > 0 and @queue.all(walker => walke
 
 pub fn Lane.admit(edit self, line: Line) {
   claim @lines() == old @lines() + [line]
+  claim @sheet == old @sheet
+  claim every first: Bib {
+    every second: Bib {
+      if (old self).is_holding(first, second) { @is_holding(first, second) }
+    }
+  }
 
   @queue.push(Walker { line, spot: entrance })
 }
 
 // Moves up everyone who has a free spot in front of them.
 pub fn Lane.shuffle(edit self) {
-  claim @lines() == old @lines()
+  claim @lines() == old @lines() and @sheet == old @sheet
+  claim every first: Bib {
+    every second: Bib {
+      if (old self).is_holding(first, second) { @is_holding(first, second) }
+    }
+  }
 
   var first_free = 0
   for edit walker in @queue {
@@ -58,6 +81,13 @@ pub fn Lane.shuffle(edit self) {
 // Does a beat's work at the desk. The sheet gets the runners in the order that they're standing.
 pub fn Lane.write(edit self) {
   claim @lines() == old @lines()
+  claim @sheet == old @sheet
+    or (old @queue.size > 0 and @sheet == old @sheet + [(old @queue)[0].line])
+  claim every first: Bib {
+    every second: Bib {
+      if (old self).is_holding(first, second) { @is_holding(first, second) }
+    }
+  }
 
   front = @queue.first() else return
   if front.spot > 0 or front.is_stopped { return }
@@ -68,7 +98,9 @@ pub fn Lane.write(edit self) {
 }
 
 pub fn Lane.set_stopped(edit self, bib: Bib, is_stopped: Bool) {
-  claim @lines() == old @lines()
+  claim @lines() == old @lines() and @sheet == old @sheet
+  claim @queue
+    == (old @queue).map(it => if it.line.bib == bib { Walker { ..it, is_stopped } } else { it })
 
   for edit walker in @queue {
     if walker.line.bib == bib { walker.is_stopped = is_stopped }
