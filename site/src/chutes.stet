@@ -1,6 +1,7 @@
 // A race at the finish: the line, the funnel, the rope, the cards and the lanes. Time passes in
 // whole beats, so the same commands on the same beats always give the same records.
 import ./camera { Photograph }
+import ./cards
 import ./close_finish { CloseFinish }
 import ./crew { Volunteer }
 import ./field { Field }
@@ -57,6 +58,11 @@ pub type Chutes {
 }
   claim @cards_given + (if @has_card_in_hand { 1 } else { 0 }) <= @race.cards
 
+  // Each card is used once, in the order of the switches, and none is spent without a switch.
+  claim cards.are_each_used_once(cards_in(@lanes), @cards_given)
+  claim cards.is_latest_in(cards_in(@lanes), @cards_given, @last_carded_lane)
+  claim not (@has_card_in_hand and @last_carded_lane == some(@open_lane))
+
   // Nobody is lost or doubled between the line and the sheets.
   claim roll.is_answered(@field, @crossed, @funnel, @lanes, @mishaps)
 
@@ -75,6 +81,13 @@ pub type Chutes {
     holdup.is_in(@field, @lanes) and @have_held_up.has(holdup.bib)
   }
   claim @holdups.all_distinct(holdup => holdup.bib)
+
+  // Only a runner's passing the rope gives out a card, and only the marshal moves the rope.
+  claim every method except [advance, pass_rope] { are_cards_unchanged(old self, self) }
+  claim every method except [obey, swing] { @open_lane == old @open_lane }
+  claim every method except [advance, pass_rope, obey, swing] {
+    @has_card_in_hand == old @has_card_in_hand
+  }
 
   // Whatever happens, the true order stands, and a sheet only gains lines at its foot.
   claim every method {
@@ -185,6 +198,9 @@ pub fn Chutes.obey(edit self, command: Command) {
   // Nothing that the marshal does can rewrite a sheet, not even the call on a photograph.
   claim @lanes.size == old @lanes.size
   claim every i in 0..@lanes.size { @lanes[i].sheet == (old @lanes)[i].sheet }
+
+  // A switch can always be recorded while there's a card left.
+  claim if command == :hand_card and @cards_left() > 0 { not @needs_card() }
 
   // A call puts the runner who's named in front of their rival, and moves nobody else. No other
   // command moves anyone.
@@ -299,6 +315,8 @@ fn Chutes.trade(edit self, one: Bib, other: Bib) {
 // Plays one beat. It works from the desks back to the line, so that each part makes room for the
 // next.
 pub fn Chutes.advance(edit self) {
+  claim are_cards_unchanged(old self, self) or has_one_passed_rope(old self, self)
+
   @beat += 1
   @end_holdups()
   for volunteer in @crew.filter(it => it.is_at_desk(@beat)) { @work_desk(volunteer.lane) }
@@ -308,6 +326,27 @@ pub fn Chutes.advance(edit self) {
   @cross_line()
   if @is_line_blocked() { @beats_blocked += 1 }
 }
+
+spec fn cards_in(lanes: [Lane]) -> [[Int?]] { lanes.map(lane => lane.cards()) }
+
+spec fn are_cards_unchanged(before: Chutes, after: Chutes) -> Bool {
+  cards_in(after.lanes) == cards_in(before.lanes)
+    and (after.cards_given, after.last_carded_lane) == (before.cards_given, before.last_carded_lane)
+    and times_uncarded(after.mishaps) == times_uncarded(before.mishaps)
+}
+
+// One runner has joined the back of the open lane, with the next card in number if it was in hand.
+// If they needed a card and there was none, that's noted.
+spec fn has_one_passed_rope(before: Chutes, after: Chutes) -> Bool {
+  (lanes, open) = (cards_in(before.lanes), before.open_lane)
+  card = if before.has_card_in_hand { some(after.cards_given) } else { none }
+  0 <= open < lanes.size
+    and cards_in(after.lanes) == lanes.with_item_at(open, lanes[open] + [card])
+    and after.cards_given == before.cards_given + Int(before.has_card_in_hand)
+    and times_uncarded(after.mishaps) == times_uncarded(before.mishaps) + Int(before.needs_card())
+}
+
+spec fn times_uncarded(mishaps: [Mishap]) -> Int { mishaps.count(it => it is :uncarded(_, _)) }
 
 // Nobody is written down while their photograph awaits a call.
 fn Chutes.work_desk(edit self, lane: Int) {
@@ -389,20 +428,19 @@ fn Chutes.let_friends_swap(edit self, index: Int, friend: Bib) {
 }
 
 fn Chutes.pass_rope(edit self) {
+  claim are_cards_unchanged(old self, self) or has_one_passed_rope(old self, self)
+
   next = @funnel.first() else return
   if next.ready_at > @beat or @is_rope_swinging() or not @lanes[@open_lane].can_admit() { return }
 
   if @needs_card() { @mishaps.push(:uncarded(next.bib, @open_lane)) }
-  card = @give_card()
+  card = if @has_card_in_hand { some(@cards_given + 1) } else { none }
   @lanes[@open_lane].admit(Line { bib: @funnel.remove(0).bib, card })
-}
-
-fn Chutes.give_card(edit self) -> Int? {
-  if not @has_card_in_hand { return none }
-  @has_card_in_hand = false
-  @last_carded_lane = @open_lane
-  @cards_given += 1
-  @cards_given
+  if @has_card_in_hand {
+    @has_card_in_hand = false
+    @last_carded_lane = @open_lane
+    @cards_given += 1
+  }
 }
 
 fn Chutes.cross_line(edit self) {

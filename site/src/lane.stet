@@ -27,6 +27,8 @@ pub fn Lane.new() -> Lane { Lane {} }
 // Everyone who has come into the lane, whether they've been written down yet or not.
 pub spec fn Lane.lines(self) -> [Line] { @sheet + @queue.map(walker => walker.line) }
 
+pub spec fn Lane.cards(self) -> [Int?] { @lines().map(line => line.card) }
+
 pub spec fn Lane.are_together(self, first: Bib, second: Bib) -> Bool {
   any i in 1..@queue.size {
     @queue[i - 1].line.bib == first and @queue[i].line.bib == second
@@ -111,7 +113,7 @@ pub fn Lane.set_stopped(edit self, bib: Bib, is_stopped: Bool) {
 // spot, since it marks where a group begins.
 pub fn Lane.trade(edit self, one: Bib, other: Bib) {
   claim @sheet == old @sheet
-  claim @queue.map(walker => walker.line.card) == old @queue.map(walker => walker.line.card)
+  claim @cards() == old @cards()
   claim @queue == old @queue_after_trade(one, other)
 
   for edit walker in @queue { walker.line.bib = traded(walker.line.bib, one, other) }
