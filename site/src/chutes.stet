@@ -10,6 +10,7 @@ import ./lane { Lane }
 import ./races { Race }
 import ./records { Bib, Line, Posting, Sheet }
 import ./roll
+import ./snapshot { Snapshot, are_exchanged }
 
 pub const beat_ms = 250
 const beats_through_funnel = 3
@@ -53,18 +54,18 @@ pub type Chutes {
   pub readonly holdups: List<Holdup> = [],
   pub readonly close_finishes: List<CloseFinish> = [],
   pub readonly have_held_up: Set<Bib> = Set(),
+  pub readonly last_carded_lane: Int? = none,
   rope_still_at: Int = 0,
-  last_carded_lane: Int? = none,
 }
   claim @cards_given + (if @has_card_in_hand { 1 } else { 0 }) <= @race.cards
 
   // Each card is used once, in the order of the switches, and none is spent without a switch.
-  claim cards.are_each_used_once(cards_in(@lanes), @cards_given)
-  claim cards.is_latest_in(cards_in(@lanes), @cards_given, @last_carded_lane)
+  claim cards.are_each_used_once(cards.by_lane(@lanes), @cards_given)
+  claim cards.is_latest_in(cards.by_lane(@lanes), @cards_given, @last_carded_lane)
   claim not (@has_card_in_hand and @last_carded_lane == some(@open_lane))
 
   // Nobody is lost or doubled between the line and the sheets.
-  claim roll.is_answered(@field, @crossed, @funnel, @lanes, @mishaps)
+  claim roll.is_answered(@snapshot())
 
   // Each close finish is of two runners who have really crossed together, and is on file once.
   claim every finish in @close_finishes { finish.is_in(@field) and finish.place + 1 < @crossed }
@@ -73,8 +74,7 @@ pub type Chutes {
   // Two runners who may yet change places are both still there to do it.
   claim every finish in @close_finishes {
     if finish.awaits_call(@beat) {
-      roll.can_move(finish.ahead, @lanes, @mishaps)
-        and roll.can_move(finish.behind, @lanes, @mishaps)
+      roll.can_move(@snapshot(), finish.ahead) and roll.can_move(@snapshot(), finish.behind)
     }
   }
   claim every holdup in @holdups {
@@ -83,7 +83,7 @@ pub type Chutes {
   claim @holdups.all_distinct(holdup => holdup.bib)
 
   // Only a runner's passing the rope gives out a card, and only the marshal moves the rope.
-  claim every method except [advance, pass_rope] { are_cards_unchanged(old self, self) }
+  claim every method except [advance, pass_rope] { cards.are_unchanged(old self, self) }
   claim every method except [obey, swing] { @open_lane == old @open_lane }
   claim every method except [advance, pass_rope, obey, swing] {
     @has_card_in_hand == old @has_card_in_hand
@@ -93,6 +93,17 @@ pub type Chutes {
   claim every method {
     @field == old @field and @race == old @race and are_sheets_kept(old @lanes, @lanes)
   }
+
+spec fn Chutes.snapshot(self) -> Snapshot {
+  Snapshot {
+    field: @field,
+    crossed: @crossed,
+    funnel: @funnel,
+    lanes: @lanes,
+    mishaps: @mishaps,
+    finishes: @close_finishes,
+  }
+}
 
 spec fn are_sheets_kept(before: [Lane], after: [Lane]) -> Bool {
   after.size == before.size
@@ -208,7 +219,9 @@ pub fn Chutes.obey(edit self, command: Command) {
     if finish.awaits_call(@beat) and command is :call_first(bib) and finish.involves(bib) {
       (@close_finishes[i].place, @close_finishes[i].ahead) == (finish.place, bib)
         and @close_finishes[i].is_called
-        and if bib == finish.behind { are_exchanged(old self, self, finish.ahead, finish.behind) }
+        and if bib == finish.behind {
+          are_exchanged(old @snapshot(), @snapshot(), finish.ahead, finish.behind)
+        }
     }
   }
 
@@ -223,15 +236,6 @@ pub fn Chutes.obey(edit self, command: Command) {
     :attend(bib) => @attend(bib)
     :call_first(bib) => @call_first(bib)
   }
-}
-
-// Each of the two stands where the other did, and every card and every other runner has stayed put.
-spec fn are_exchanged(before: Chutes, after: Chutes, one: Bib, other: Bib) -> Bool {
-  after.funnel == before.funnel.map(it => Waiting { ..it, bib: lane.traded(it.bib, one, other) })
-    and after.lanes.size == before.lanes.size
-    and every i in 0..before.lanes.size {
-      after.lanes[i].queue == before.lanes[i].queue_after_trade(one, other)
-    }
 }
 
 fn Chutes.swing(edit self, lane: Int) {
@@ -277,45 +281,30 @@ fn Chutes.call_first(edit self, bib: Bib) {
   }
 
   other = lane.traded(bib, finish.ahead, finish.behind)
-  if bib != finish.ahead { @trade(finish.ahead, finish.behind) }
   @close_finishes[index] = CloseFinish { ..finish, ahead: bib, behind: other, is_called: true }
+  if bib != finish.ahead {
+    trade(edit @funnel, edit @lanes, finish.ahead, finish.behind)
+    proof roll.survives_trade(old @snapshot(), @snapshot(), finish.ahead, finish.behind)
+  }
 }
 
-fn Chutes.trade(edit self, one: Bib, other: Bib) {
-  proved require roll.can_move(one, @lanes, @mishaps) and roll.can_move(other, @lanes, @mishaps)
-  proved require roll.times_found(one, @funnel, @lanes, @mishaps) == 1
-    and roll.times_found(other, @funnel, @lanes, @mishaps) == 1
-  proved require every holdup in @holdups {
-    if holdup.cause is :chat(friend) {
-      holdup.bib != one and holdup.bib != other and friend != one and friend != other
-    }
+fn trade(edit funnel: List<Waiting>, edit lanes: List<Lane>, one: Bib, other: Bib) {
+  claim funnel == (old funnel).map(it => Waiting { ..it, bib: lane.traded(it.bib, one, other) })
+  claim lanes.size == old lanes.size and every i in 0..lanes.size {
+    lanes[i].sheet == (old lanes)[i].sheet
+      and lanes[i].queue == (old lanes)[i].queue_after_trade(one, other)
   }
 
-  claim are_exchanged(old self, self, one, other)
+  claim cards.by_lane(lanes) == cards.by_lane(old lanes)
 
-  for edit waiting in @funnel { waiting.bib = lane.traded(waiting.bib, one, other) }
-  for edit each_lane in @lanes { each_lane.trade(one, other) }
-  prove every bib: Bib {
-    roll.times_found(bib, @funnel, @lanes, @mishaps)
-      == roll.times_found(bib, old @funnel, old @lanes, @mishaps)
-  } by {
-    roll.trading_moves_the_counts(
-      old @funnel,
-      old @lanes,
-      @funnel,
-      @lanes,
-      @mishaps,
-      one,
-      other,
-      bib,
-    )
-  }
+  for edit waiting in funnel { waiting.bib = lane.traded(waiting.bib, one, other) }
+  for edit each_lane in lanes { each_lane.trade(one, other) }
 }
 
 // Plays one beat. It works from the desks back to the line, so that each part makes room for the
 // next.
 pub fn Chutes.advance(edit self) {
-  claim are_cards_unchanged(old self, self) or has_one_passed_rope(old self, self)
+  claim cards.are_unchanged(old self, self) or cards.has_one_passed_rope(old self, self)
 
   @beat += 1
   @end_holdups()
@@ -326,27 +315,6 @@ pub fn Chutes.advance(edit self) {
   @cross_line()
   if @is_line_blocked() { @beats_blocked += 1 }
 }
-
-spec fn cards_in(lanes: [Lane]) -> [[Int?]] { lanes.map(lane => lane.cards()) }
-
-spec fn are_cards_unchanged(before: Chutes, after: Chutes) -> Bool {
-  cards_in(after.lanes) == cards_in(before.lanes)
-    and (after.cards_given, after.last_carded_lane) == (before.cards_given, before.last_carded_lane)
-    and times_uncarded(after.mishaps) == times_uncarded(before.mishaps)
-}
-
-// One runner has joined the back of the open lane, with the next card in number if it was in hand.
-// If they needed a card and there was none, that's noted.
-spec fn has_one_passed_rope(before: Chutes, after: Chutes) -> Bool {
-  (lanes, open) = (cards_in(before.lanes), before.open_lane)
-  card = if before.has_card_in_hand { some(after.cards_given) } else { none }
-  0 <= open < lanes.size
-    and cards_in(after.lanes) == lanes.with_item_at(open, lanes[open] + [card])
-    and after.cards_given == before.cards_given + Int(before.has_card_in_hand)
-    and times_uncarded(after.mishaps) == times_uncarded(before.mishaps) + Int(before.needs_card())
-}
-
-spec fn times_uncarded(mishaps: [Mishap]) -> Int { mishaps.count(it => it is :uncarded(_, _)) }
 
 // Nobody is written down while their photograph awaits a call.
 fn Chutes.work_desk(edit self, lane: Int) {
@@ -403,32 +371,24 @@ fn Chutes.release(edit self, index: Int) {
 fn Chutes.let_friends_swap(edit self, index: Int, friend: Bib) {
   proved require 0 <= index < @holdups.size and @holdups[index].cause == :chat(friend)
 
-  bib = @holdups[index].bib
-  proof roll.those_queueing_can_move(
-    @field,
-    @crossed,
-    @funnel,
-    @lanes,
-    @mishaps,
-    @holdups[index].lane,
-    bib,
-  )
-  proof roll.those_queueing_can_move(
-    @field,
-    @crossed,
-    @funnel,
-    @lanes,
-    @mishaps,
-    @holdups[index].lane,
-    friend,
-  )
+  (bib, lane) = (@holdups[index].bib, @holdups[index].lane)
+  proof roll.those_queueing_can_move(@snapshot(), lane, bib)
+  proof roll.those_queueing_can_move(@snapshot(), lane, friend)
   @release(index)
-  @trade(bib, friend)
+  spec released = @snapshot()
+  prove every holdup in @holdups {
+    if holdup.cause is :chat(other) {
+      holdup.bib != bib and holdup.bib != friend and other != bib and other != friend
+    }
+  }
+
+  trade(edit @funnel, edit @lanes, bib, friend)
   @mishaps.push(:swapped(bib, friend))
+  proof roll.survives_trade(released, @snapshot(), bib, friend)
 }
 
 fn Chutes.pass_rope(edit self) {
-  claim are_cards_unchanged(old self, self) or has_one_passed_rope(old self, self)
+  claim cards.are_unchanged(old self, self) or cards.has_one_passed_rope(old self, self)
 
   next = @funnel.first() else return
   if next.ready_at > @beat or @is_rope_swinging() or not @lanes[@open_lane].can_admit() { return }
@@ -453,14 +413,9 @@ fn Chutes.cross_line(edit self) {
 
 // The two runners in a close finish get into the funnel together, or not at all.
 fn Chutes.receive_next(edit self) {
+  proof roll.those_still_running_can_move(@snapshot())
   place = @crossed
   bibs = @field.arriving_together(place).map(runner => runner.bib)
-  prove every later in place..@field.runners.size {
-    roll.can_move(@field.runners[later].bib, @lanes, @mishaps)
-  } by {
-    roll.those_still_running_can_move(@field, @crossed, @funnel, @lanes, @mishaps, later)
-  }
-
   @crossed += bibs.size
   if @funnel.size >= crush {
     for bib in bibs { @mishaps.push(:walked_off(bib)) }
