@@ -39,3 +39,26 @@ pub spec fn has_one_passed_rope(before: Chutes, after: Chutes) -> Bool {
     and after.cards_given == before.cards_given + Int(before.has_card_in_hand)
     and times_missed(after.mishaps) == times_missed(before.mishaps) + Int(before.needs_card())
 }
+
+// Cards rise down each lane, and none is above the latest.
+pub spec fn are_in_order(lanes: [[Int?]], given: Int) -> Bool {
+  every lane in lanes {
+    every row in 0..lane.size {
+      if lane[row] is some(card) {
+        card <= given and every above in 0..row {
+          if lane[above] is some(earlier) { earlier < card }
+        }
+      }
+    }
+  }
+}
+
+pub proof fn each_is_in_one_lane(lanes: [Lane], given: Int, card: Int, a: Int, b: Int) {
+  require are_each_used_once(by_lane(lanes), given) and 0 <= a < lanes.size and 0 <= b < lanes.size
+  require lanes[a].cards().has(some(card)) and lanes[b].cards().has(some(card))
+  claim a == b
+
+  held = by_lane(lanes)
+  prove held[a].count(it => it == some(card)) >= 1 and held[b].count(it => it == some(card)) >= 1
+  prove held.sum(lane => lane.count(it => it == some(card))) <= 1
+}

@@ -11,6 +11,7 @@ import ./races { Race }
 import ./records { Bib, Line, Posting, Sheet }
 import ./roll
 import ./snapshot { Snapshot, are_exchanged }
+import ./standing
 
 pub const beat_ms = 250
 const beats_through_funnel = 3
@@ -61,6 +62,7 @@ pub type Chutes {
 
   // Each card is used once, in the order of the switches, and none is spent without a switch.
   claim cards.are_each_used_once(cards.by_lane(@lanes), @cards_given)
+  claim cards.are_in_order(cards.by_lane(@lanes), @cards_given)
   claim cards.is_latest_in(cards.by_lane(@lanes), @cards_given, @last_carded_lane)
   claim not (@has_card_in_hand and @last_carded_lane == some(@open_lane))
 
@@ -70,6 +72,14 @@ pub type Chutes {
   // Each close finish is of two runners who have really crossed together, and is on file once.
   claim every finish in @close_finishes { finish.is_in(@field) and finish.place + 1 < @crossed }
   claim @close_finishes.all_distinct(finish => finish.place)
+
+  // No close finish goes unphotographed, unless its runners walked off.
+  claim every place, runner in @field.runners {
+    if place < @crossed and runner.quirk is :close_to_next(_) {
+      @mishaps.has(:walked_off(runner.bib))
+        or any finish in @close_finishes { finish.place == place }
+    }
+  }
 
   // Two runners who may yet change places are both still there to do it.
   claim every finish in @close_finishes {
@@ -81,6 +91,18 @@ pub type Chutes {
     holdup.is_in(@field, @lanes) and @have_held_up.has(holdup.bib)
   }
   claim @holdups.all_distinct(holdup => holdup.bib)
+
+  // Runners stand in their true order, apart from the pairs that are known to be turned round.
+  claim standing.is_orderly(@snapshot())
+
+  // Friends swap only once, and not before they've both crossed the line.
+  claim every mishap in @mishaps {
+    if mishap is :swapped(first, second) {
+      @have_held_up.has(first)
+        and roll.has_crossed(@snapshot(), second)
+        and every holdup in @holdups { holdup.bib != first }
+    }
+  }
 
   // Only a runner's passing the rope gives out a card, and only the marshal moves the rope.
   claim every method except [advance, pass_rope] { cards.are_unchanged(old self, self) }
@@ -132,13 +154,53 @@ pub fn Chutes.post(self) -> Posting {
   claim every p in result.placed { @field.runners.count(runner => runner.bib == p.bib) == 1 }
   claim every u in result.unresolved { @field.runners.count(runner => runner.bib == u.bib) == 1 }
 
+  // With a card at every switch, everyone who's written down is placed, and they're in their true
+  // order apart from the pairs that were left turned round.
+  spec is_carded = cards.times_missed(@mishaps) == 0
+  claim if is_carded {
+    every u in result.unresolved { u.doubt == :never_written }
+  }
+
+  claim if is_carded {
+    every later in 0..result.placed.size {
+      every earlier in 0..later {
+        standing.rank(@snapshot(), result.placed[earlier].bib)
+          < standing.rank(@snapshot(), result.placed[later].bib)
+      }
+    }
+  }
+
+  // So a marshal who makes no mistake never posts anyone ahead of a runner who beat them.
+  spec are_friends_parted = every mishap in @mishaps { mishap is not :swapped(_, _) }
+  spec are_photos_right = every finish in @close_finishes {
+    finish.ahead == @field.runners[finish.place].bib
+  }
+
+  claim if is_carded and are_friends_parted and are_photos_right {
+    every a in @field.runners {
+      every b in @field.runners {
+        if result.is_ahead(a.bib, b.bib) { a.time < b.time }
+      }
+    }
+  }
+
+  // Whoever stands ahead in a close finish, by a call or without one, isn't posted behind.
+  claim if is_carded {
+    every finish in @close_finishes { not result.is_ahead(finish.behind, finish.ahead) }
+  }
+
   // Nothing else about the race has any say in the results.
   claim result == records.post(@field.runners.size, @sheets())
 
-  posting = records.post(@field.runners.size, @sheets())
+  sheets = @sheets()
+  posting = records.post(@field.runners.size, sheets)
+  proof if is_carded {
+    standing.is_recovered(@snapshot(), @cards_given, sheets, posting)
+  }
+
+  proof if are_friends_parted and are_photos_right { standing.ranks_are_true(@snapshot()) }
   proof field.every_number_is_worn_once(@field)
-  prove every p in posting.placed { 1 <= p.bib <= @field.runners.size }
-  prove every u in posting.unresolved { 1 <= u.bib <= @field.runners.size }
+  proof standing.calls_set_ranks(@snapshot())
   posting
 }
 
@@ -285,6 +347,13 @@ fn Chutes.call_first(edit self, bib: Bib) {
   if bib != finish.ahead {
     trade(edit @funnel, edit @lanes, finish.ahead, finish.behind)
     proof roll.survives_trade(old @snapshot(), @snapshot(), finish.ahead, finish.behind)
+    proof standing.survives_trade(
+      old @snapshot(),
+      @snapshot(),
+      finish.ahead,
+      finish.behind,
+      finish.place,
+    )
   }
 }
 
@@ -384,7 +453,20 @@ fn Chutes.let_friends_swap(edit self, index: Int, friend: Bib) {
 
   trade(edit @funnel, edit @lanes, bib, friend)
   @mishaps.push(:swapped(bib, friend))
+  prove every holdup in @holdups { holdup.is_in(@field, @lanes) } by {
+    if holdup.cause is :chat(other) {
+      released.lanes[holdup.lane].keeps_holding(@lanes[holdup.lane], bib, friend, holdup.bib, other)
+    }
+  }
+
   proof roll.survives_trade(released, @snapshot(), bib, friend)
+  proof standing.survives_trade(
+    released,
+    @snapshot(),
+    bib,
+    friend,
+    standing.true_place(@field, bib),
+  )
 }
 
 fn Chutes.pass_rope(edit self) {
@@ -401,6 +483,8 @@ fn Chutes.pass_rope(edit self) {
     @last_carded_lane = @open_lane
     @cards_given += 1
   }
+
+  proof standing.survives_passing(old @snapshot(), @snapshot(), @open_lane, card, @cards_given)
 }
 
 fn Chutes.cross_line(edit self) {
@@ -418,16 +502,15 @@ fn Chutes.receive_next(edit self) {
   bibs = @field.arriving_together(place).map(runner => runner.bib)
   @crossed += bibs.size
   if @funnel.size >= crush {
-    for bib in bibs { @mishaps.push(:walked_off(bib)) }
-    return
+    @mishaps += bibs.map(bib => Mishap.walked_off(bib))
+  } else {
+    ready_at = @beat + beats_through_funnel
+    @funnel += bibs.map(bib => Waiting { bib, ready_at })
+    if bibs is [ahead, behind] {
+      until = @beat + close_finish.beats_to_call
+      @close_finishes.push(CloseFinish { place, ahead, behind, until })
+    }
   }
 
-  for bib in bibs {
-    @funnel.push(Waiting { bib, ready_at: @beat + beats_through_funnel })
-  }
-
-  if bibs is [ahead, behind] {
-    until = @beat + close_finish.beats_to_call
-    @close_finishes.push(CloseFinish { place, ahead, behind, until })
-  }
+  proof standing.survives_crossing(old @snapshot(), @snapshot())
 }

@@ -129,3 +129,10 @@ pub fn traded(bib: Bib, one: Bib, other: Bib) -> Bib {
 
   if bib == one { other } else if bib == other { one } else { bib }
 }
+
+// A trade between two other runners doesn't disturb a pair who have stopped.
+pub proof fn Lane.keeps_holding(self, after: Lane, one: Bib, other: Bib, first: Bib, second: Bib) {
+  require after.queue == @queue_after_trade(one, other) and @is_holding(first, second)
+  require first != one and first != other and second != one and second != other
+  claim after.is_holding(first, second)
+}

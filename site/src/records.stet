@@ -17,6 +17,13 @@ pub type Doubt = never_written | no_card
 pub data Unresolved { key bib: Bib, doubt: Doubt }
 pub data Posting { placed: List<Placing>, unresolved: List<Unresolved> }
 
+// Both are placed, in this order.
+pub spec fn Posting.is_ahead(self, first: Bib, second: Bib) -> Bool {
+  any later in 0..@placed.size {
+    @placed[later].bib == second and any earlier in 0..later { @placed[earlier].bib == first }
+  }
+}
+
 // A card covers its own line and those below it, down to the next card on the same sheet.
 spec fn is_under_card(sheet: [Line], row: Int, card: Int) -> Bool {
   any top in 0..=row {
@@ -24,14 +31,14 @@ spec fn is_under_card(sheet: [Line], row: Int, card: Int) -> Bool {
   }
 }
 
-spec fn is_on_record(placing: Placing, sheets: [Sheet]) -> Bool {
+pub spec fn is_on_record(placing: Placing, sheets: [Sheet]) -> Bool {
   0 <= placing.lane < sheets.size
     and 0 <= placing.row < sheets[placing.lane].size
     and sheets[placing.lane][placing.row].bib == placing.bib
     and is_under_card(sheets[placing.lane], placing.row, placing.card)
 }
 
-spec fn is_in_doubt(runner: Unresolved, sheets: [Sheet]) -> Bool {
+pub spec fn is_in_doubt(runner: Unresolved, sheets: [Sheet]) -> Bool {
   match runner.doubt {
     :never_written => every sheet in sheets {
       every line in sheet { line.bib != runner.bib }
@@ -44,6 +51,10 @@ spec fn is_in_doubt(runner: Unresolved, sheets: [Sheet]) -> Bool {
   }
 }
 
+pub spec fn comes_before(a: Placing, b: Placing) -> Bool {
+  a.card <= b.card and if a.card == b.card and a.lane == b.lane { a.row < b.row }
+}
+
 // Merges the sheets in the order of their cards.
 pub fn post(field_size: Size, sheets: [Sheet]) -> Posting {
   // Every runner appears exactly once, and nobody else appears at all.
@@ -53,6 +64,8 @@ pub fn post(field_size: Size, sheets: [Sheet]) -> Posting {
   }
 
   claim result.placed.size + result.unresolved.size == field_size
+  claim every p in result.placed { 1 <= p.bib <= field_size }
+  claim every u in result.unresolved { 1 <= u.bib <= field_size }
 
   // Nobody is given a place without a line and a card, or is denied one without a reason.
   claim every placing in result.placed { is_on_record(placing, sheets) }
@@ -60,10 +73,7 @@ pub fn post(field_size: Size, sheets: [Sheet]) -> Posting {
 
   // The places go by card, and under one card they go down the sheet.
   claim every later in 0..result.placed.size {
-    every earlier in 0..later {
-      (a, b) = (result.placed[earlier], result.placed[later])
-      a.card <= b.card and if a.card == b.card and a.lane == b.lane { a.row < b.row }
-    }
+    every earlier in 0..later { comes_before(result.placed[earlier], result.placed[later]) }
   }
 
   var placed = List<Placing>(), unresolved = List<Unresolved>()

@@ -78,3 +78,21 @@ pub proof fn survives_trade(before: Snapshot, after: Snapshot, one: Bib, other: 
       == before.lanes.map(lane => lane.lines().count(it => it.bib == was))
   }
 }
+
+pub proof fn those_found_have_crossed(now: Snapshot) {
+  require is_answered(now)
+  claim every waiting in now.funnel { has_crossed(now, waiting.bib) } by {
+    prove times_found(now, waiting.bib) >= 1
+  }
+
+  claim every each_lane in now.lanes {
+    every line in each_lane.lines() { has_crossed(now, line.bib) }
+  } by {
+    prove each_lane.lines().count(it => it.bib == line.bib) >= 1
+    prove times_found(now, line.bib) >= 1
+  }
+}
+
+pub spec fn has_crossed(now: Snapshot, bib: Bib) -> Bool {
+  any place, runner in now.field.runners { place < now.crossed and runner.bib == bib }
+}

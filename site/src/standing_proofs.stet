@@ -1,0 +1,233 @@
+// Why each change to a race leaves its runners standing in order.
+part of standing
+
+// The pair in `place` has changed spots and been turned round, so each spot keeps its rank.
+pub proof fn survives_trade(before: Snapshot, after: Snapshot, one: Bib, other: Bib, place: Int) {
+  require is_orderly(before) and are_exchanged(before, after, one, other)
+  require roll.can_move(before, one) and roll.can_move(before, other)
+  require cards.by_lane(after.lanes) == cards.by_lane(before.lanes)
+  require cards.times_missed(after.mishaps) == cards.times_missed(before.mishaps)
+  require 0 <= place < before.field.runners.size - 1
+    and before.field.runners[place].quirk.involves_next()
+  require (true_place(before.field, one), true_place(before.field, other)) == (place, place + 1)
+    or (true_place(before.field, one), true_place(before.field, other)) == (place + 1, place)
+  require every at in 0..before.field.runners.size {
+    (is_turned(after, at) != is_turned(before, at)) == (at == place)
+  }
+
+  claim is_orderly(after)
+
+  prove not is_turned(before, place - 1) and not is_turned(before, place + 1)
+  prove every bib: Bib {
+    rank(after, lane.traded(bib, one, other)) == rank(before, bib)
+  }
+
+  prove funnel_ranks(after) == funnel_ranks(before)
+  prove every i in 0..before.lanes.size { lane_ranks(after)[i] == lane_ranks(before)[i] } by {
+    prove after.lanes[i].lines().size == before.lanes[i].lines().size
+    prove every row in 0..before.lanes[i].lines().size {
+      after.lanes[i].lines()[row].bib == lane.traded(before.lanes[i].lines()[row].bib, one, other)
+    }
+  }
+
+  prove lane_ranks(after) == lane_ranks(before)
+}
+
+// The first in the funnel has gone to the back of lane `open`. Unless a card was missed, they
+// either brought the latest card or have joined its lane.
+pub proof fn survives_passing(
+  before: Snapshot,
+  after: Snapshot,
+  open: Int,
+  card: Int?,
+  latest: Int,
+) {
+  require is_orderly(before) and 0 <= open < before.lanes.size and before.funnel.size > 0
+  require after.field == before.field
+    and after.crossed == before.crossed
+    and after.finishes == before.finishes
+  require after.funnel == before.funnel[1..] and after.lanes.size == before.lanes.size
+  require after.lanes[open].lines()
+    == before.lanes[open].lines() + [Line { bib: before.funnel[0].bib, card }]
+  require every i in 0..before.lanes.size { i == open or after.lanes[i] == before.lanes[i] }
+  require after.mishaps == before.mishaps + [:uncarded(before.funnel[0].bib, open)]
+    or (after.mishaps == before.mishaps
+      and (card == some(latest) or (card is none and before.lanes[open].cards().has(some(latest)))))
+  require cards.are_in_order(cards.by_lane(before.lanes), latest)
+  claim is_orderly(after)
+
+  (ranks, held, newcomer) =
+    (lane_ranks(before), cards.by_lane(before.lanes), funnel_ranks(before)[0])
+  prove turned(after) == turned(before)
+  prove funnel_ranks(after) == funnel_ranks(before)[1..]
+  prove lane_ranks(after)[open] == ranks[open] + [newcomer]
+  prove lane_ranks(after) == ranks.with_item_at(open, ranks[open] + [newcomer])
+  prove cards.by_lane(after.lanes) == held.with_item_at(open, held[open] + [card])
+  passing_keeps_single_file(ranks, funnel_ranks(before), before.crossed, open)
+  if cards.times_missed(after.mishaps) == 0 {
+    passing_keeps_it_carded(ranks, held, open, newcomer, card, latest)
+  }
+}
+
+proof fn passing_keeps_single_file(lanes: [[Int]], funnel: [Int], crossed: Int, open: Int) {
+  require is_single_file(lanes, funnel, crossed) and 0 <= open < lanes.size and funnel.size > 0
+  claim is_single_file(lanes.with_item_at(open, lanes[open] + [funnel[0]]), funnel[1..], crossed)
+  claim every lane in lanes {
+    every rank in lane { rank < funnel[0] }
+  }
+}
+
+proof fn passing_keeps_it_carded(
+  ranks: [[Int]],
+  held: [[Int?]],
+  open: Int,
+  newcomer: Int,
+  card: Int?,
+  latest: Int,
+) {
+  require is_fully_carded(ranks, held) and 0 <= open < ranks.size and ranks.size == held.size
+  require every lane in ranks {
+    every earlier in lane { earlier < newcomer }
+  }
+
+  require cards.are_in_order(held, latest)
+  require card == some(latest) or (card is none and held[open].has(some(latest)))
+  claim is_fully_carded(
+    ranks.with_item_at(open, ranks[open] + [newcomer]),
+    held.with_item_at(open, held[open] + [card]),
+  )
+
+  prove has_reached(held[open] + [card], held[open].size, latest)
+}
+
+// The next runner or pair has crossed the line, and has joined the funnel or walked off.
+pub proof fn survives_crossing(before: Snapshot, after: Snapshot) {
+  require is_orderly(before) and roll.is_answered(before)
+  require after.field == before.field
+    and after.lanes == before.lanes
+    and before.crossed <= after.crossed <= after.field.runners.size
+  require cards.times_missed(after.mishaps) == cards.times_missed(before.mishaps)
+  require every place in 0..before.crossed { is_turned(after, place) == is_turned(before, place) }
+  require after.funnel.size >= before.funnel.size
+    and after.funnel[..before.funnel.size] == before.funnel
+  require every i in before.funnel.size..after.funnel.size {
+    rank(after, after.funnel[i].bib) == before.crossed + i - before.funnel.size < after.crossed
+  }
+
+  claim is_orderly(after)
+
+  roll.those_found_have_crossed(before)
+  prove every bib: Bib {
+    if true_place(before.field, bib) < before.crossed { rank(after, bib) == rank(before, bib) }
+  }
+
+  prove every i in 0..before.lanes.size { lane_ranks(after)[i] == lane_ranks(before)[i] }
+  prove lane_ranks(after) == lane_ranks(before)
+  arriving = funnel_ranks(after)[before.funnel.size..]
+  prove funnel_ranks(after) == funnel_ranks(before) + arriving
+  crossing_keeps_single_file(
+    lane_ranks(before),
+    funnel_ranks(before),
+    before.crossed,
+    arriving,
+    after.crossed,
+  )
+}
+
+proof fn crossing_keeps_single_file(
+  lanes: [[Int]],
+  funnel: [Int],
+  crossed: Int,
+  arriving: [Int],
+  now_crossed: Int,
+) {
+  require is_single_file(lanes, funnel, crossed) and crossed <= now_crossed
+  require is_rising(arriving) and every rank in arriving { crossed <= rank < now_crossed }
+  claim is_single_file(lanes, funnel + arriving, now_crossed)
+}
+
+// With no card missed, the order of the cards and the rows is the order of the ranks.
+pub proof fn is_recovered(now: Snapshot, given: Int, sheets: [Sheet], posting: Posting) {
+  require is_orderly(now) and sheets == now.lanes.map(lane => lane.sheet)
+  require cards.are_each_used_once(cards.by_lane(now.lanes), given)
+    and cards.are_in_order(cards.by_lane(now.lanes), given)
+  require every placing in posting.placed { records.is_on_record(placing, sheets) }
+  require every runner in posting.unresolved { records.is_in_doubt(runner, sheets) }
+  require every later in 0..posting.placed.size {
+    every earlier in 0..later {
+      records.comes_before(posting.placed[earlier], posting.placed[later])
+    }
+  }
+
+  require cards.times_missed(now.mishaps) == 0
+  claim every runner in posting.unresolved { runner.doubt == :never_written }
+  claim every later in 0..posting.placed.size {
+    every earlier in 0..later {
+      rank(now, posting.placed[earlier].bib) < rank(now, posting.placed[later].bib)
+    }
+  } by {
+    earlier_card_is_earlier_rank(now, given, sheets, posting.placed[earlier], posting.placed[later])
+  }
+
+  prove every i in 0..sheets.size { sheets[i].size == 0 or sheets[i][0].card is not none } by {
+    prove sheets[i].size == 0 or cards.by_lane(now.lanes)[i][0] == sheets[i][0].card
+  }
+}
+
+proof fn earlier_card_is_earlier_rank(
+  now: Snapshot,
+  given: Int,
+  sheets: [Sheet],
+  a: Placing,
+  b: Placing,
+) {
+  require is_orderly(now)
+    and sheets == now.lanes.map(lane => lane.sheet)
+    and cards.times_missed(now.mishaps) == 0
+  require cards.are_each_used_once(cards.by_lane(now.lanes), given)
+    and cards.are_in_order(cards.by_lane(now.lanes), given)
+  require records.is_on_record(a, sheets)
+    and records.is_on_record(b, sheets)
+    and records.comes_before(a, b)
+  claim rank(now, a.bib) < rank(now, b.bib)
+
+  (ranks, held) = (lane_ranks(now), cards.by_lane(now.lanes))
+  prove ranks[a.lane][a.row] == rank(now, a.bib) and ranks[b.lane][b.row] == rank(now, b.bib)
+  prove is_rising(ranks[a.lane]) and is_rising(ranks[b.lane])
+  prove every i in 0..sheets.size {
+    every row in 0..sheets[i].size { held[i][row] == sheets[i][row].card }
+  }
+
+  prove held[a.lane].has(some(a.card)) and held[b.lane].has(some(b.card))
+  if a.card == b.card {
+    cards.each_is_in_one_lane(now.lanes, given, a.card, a.lane, b.lane)
+  } else {
+    prove not has_reached(held[a.lane], a.row, b.card)
+    prove every top in 0..=b.row {
+      if held[b.lane][top] == some(b.card) { ranks[a.lane][a.row] < ranks[b.lane][top] }
+    }
+  }
+}
+
+pub proof fn ranks_are_true(now: Snapshot) {
+  require every mishap in now.mishaps { mishap is not :swapped(_, _) }
+  require every finish in now.finishes {
+    finish.is_in(now.field) and finish.ahead == now.field.runners[finish.place].bib
+  }
+
+  claim every a in now.field.runners {
+    every b in now.field.runners { (rank(now, a.bib) < rank(now, b.bib)) == (a.time < b.time) }
+  }
+
+  prove every place in 0..now.field.runners.size { not is_turned(now, place) }
+  prove every place, runner in now.field.runners { rank(now, runner.bib) == place }
+}
+
+pub proof fn calls_set_ranks(now: Snapshot) {
+  require every finish in now.finishes { finish.is_in(now.field) }
+  require now.finishes.all_distinct(finish => finish.place)
+  claim every finish in now.finishes { rank(now, finish.ahead) < rank(now, finish.behind) } by {
+    prove is_turned(now, finish.place) == (finish.ahead == now.field.runners[finish.place + 1].bib)
+    prove not is_turned(now, finish.place - 1) and not is_turned(now, finish.place + 1)
+  }
+}
