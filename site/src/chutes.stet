@@ -395,12 +395,7 @@ fn Chutes.shuffle(edit self, lane: Int) { @lanes[lane].shuffle() }
 
 fn Chutes.begin_holdups(edit self) {
   for index in 0..@lanes.size {
-    brewing = holdups.brewing(@lanes[index], index, @field, @beat)
-    for holdup in brewing {
-      invariant every it in brewing {
-        if it.cause is :chat(friend) { @lanes[index].are_together(it.bib, friend) }
-      }
-
+    for holdup in holdups.brewing(@lanes[index], index, @field, @beat) {
       if not @have_held_up.has(holdup.bib) { @begin_holdup(holdup) }
     }
   }

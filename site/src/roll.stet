@@ -36,10 +36,6 @@ pub proof fn those_queueing_can_move(now: Snapshot, index: Int, bib: Bib) {
   prove now.field.runners[..now.crossed].count(it => it.bib == bib) <= 1
   prove lanes[index].queue.map(it => it.line).count(it => it.bib == bib) >= 1
   prove lanes.sum(lane => lane.lines().count(it => it.bib == bib)) >= 1
-  prove lanes.sum(lane => lane.lines().count(it => it.bib == bib)) == 1
-  prove every i in 0..lanes.size {
-    if i != index { lanes[i].lines().count(it => it.bib == bib) == 0 }
-  }
 
   prove every i in 0..lanes.size { lanes[i].sheet.count(it => it.bib == bib) == 0 }
 }
@@ -51,7 +47,6 @@ pub proof fn those_still_running_can_move(now: Snapshot) {
   } by {
     bib = now.field.runners[place].bib
     prove times_found(now, bib) == 0
-    prove every lane in now.lanes { lane.lines().count(it => it.bib == bib) == 0 }
   }
 }
 
@@ -73,9 +68,6 @@ pub proof fn survives_trade(before: Snapshot, after: Snapshot, one: Bib, other: 
       after.lanes[i].lines().count(it => it.bib == bib)
         == before.lanes[i].lines().count(it => it.bib == was)
     }
-
-    prove after.lanes.map(lane => lane.lines().count(it => it.bib == bib))
-      == before.lanes.map(lane => lane.lines().count(it => it.bib == was))
   }
 }
 
@@ -88,7 +80,6 @@ pub proof fn those_found_have_crossed(now: Snapshot) {
   claim every each_lane in now.lanes {
     every line in each_lane.lines() { has_crossed(now, line.bib) }
   } by {
-    prove each_lane.lines().count(it => it.bib == line.bib) >= 1
     prove times_found(now, line.bib) >= 1
   }
 }

@@ -61,7 +61,6 @@ pub proof fn survives_passing(
   prove turned(after) == turned(before)
   prove funnel_ranks(after) == funnel_ranks(before)[1..]
   prove lane_ranks(after)[open] == ranks[open] + [newcomer]
-  prove lane_ranks(after) == ranks.with_item_at(open, ranks[open] + [newcomer])
   prove cards.by_lane(after.lanes) == held.with_item_at(open, held[open] + [card])
   passing_keeps_single_file(ranks, funnel_ranks(before), before.crossed, open)
   if cards.times_missed(after.mishaps) == 0 {
@@ -96,8 +95,6 @@ proof fn passing_keeps_it_carded(
     ranks.with_item_at(open, ranks[open] + [newcomer]),
     held.with_item_at(open, held[open] + [card]),
   )
-
-  prove has_reached(held[open] + [card], held[open].size, latest)
 }
 
 // The next runner or pair has crossed the line, and has joined the funnel or walked off.
@@ -125,25 +122,6 @@ pub proof fn survives_crossing(before: Snapshot, after: Snapshot) {
   prove lane_ranks(after) == lane_ranks(before)
   arriving = funnel_ranks(after)[before.funnel.size..]
   prove funnel_ranks(after) == funnel_ranks(before) + arriving
-  crossing_keeps_single_file(
-    lane_ranks(before),
-    funnel_ranks(before),
-    before.crossed,
-    arriving,
-    after.crossed,
-  )
-}
-
-proof fn crossing_keeps_single_file(
-  lanes: [[Int]],
-  funnel: [Int],
-  crossed: Int,
-  arriving: [Int],
-  now_crossed: Int,
-) {
-  require is_single_file(lanes, funnel, crossed) and crossed <= now_crossed
-  require is_rising(arriving) and every rank in arriving { crossed <= rank < now_crossed }
-  claim is_single_file(lanes, funnel + arriving, now_crossed)
 }
 
 // With no card missed, the order of the cards and the rows is the order of the ranks.
@@ -168,10 +146,6 @@ pub proof fn is_recovered(now: Snapshot, given: Int, sheets: [Sheet], posting: P
   } by {
     earlier_card_is_earlier_rank(now, given, sheets, posting.placed[earlier], posting.placed[later])
   }
-
-  prove every i in 0..sheets.size { sheets[i].size == 0 or sheets[i][0].card is not none } by {
-    prove sheets[i].size == 0 or cards.by_lane(now.lanes)[i][0] == sheets[i][0].card
-  }
 }
 
 proof fn earlier_card_is_earlier_rank(
@@ -193,15 +167,14 @@ proof fn earlier_card_is_earlier_rank(
 
   (ranks, held) = (lane_ranks(now), cards.by_lane(now.lanes))
   prove ranks[a.lane][a.row] == rank(now, a.bib) and ranks[b.lane][b.row] == rank(now, b.bib)
-  prove is_rising(ranks[a.lane]) and is_rising(ranks[b.lane])
   prove every i in 0..sheets.size {
     every row in 0..sheets[i].size { held[i][row] == sheets[i][row].card }
   }
 
-  prove held[a.lane].has(some(a.card)) and held[b.lane].has(some(b.card))
   if a.card == b.card {
     cards.each_is_in_one_lane(now.lanes, given, a.card, a.lane, b.lane)
   } else {
+    // No card as late as b's is above a, so a passed the rope before that card was given.
     prove not has_reached(held[a.lane], a.row, b.card)
     prove every top in 0..=b.row {
       if held[b.lane][top] == some(b.card) { ranks[a.lane][a.row] < ranks[b.lane][top] }
@@ -218,16 +191,10 @@ pub proof fn ranks_are_true(now: Snapshot) {
   claim every a in now.field.runners {
     every b in now.field.runners { (rank(now, a.bib) < rank(now, b.bib)) == (a.time < b.time) }
   }
-
-  prove every place in 0..now.field.runners.size { not is_turned(now, place) }
-  prove every place, runner in now.field.runners { rank(now, runner.bib) == place }
 }
 
 pub proof fn calls_set_ranks(now: Snapshot) {
   require every finish in now.finishes { finish.is_in(now.field) }
   require now.finishes.all_distinct(finish => finish.place)
-  claim every finish in now.finishes { rank(now, finish.ahead) < rank(now, finish.behind) } by {
-    prove is_turned(now, finish.place) == (finish.ahead == now.field.runners[finish.place + 1].bib)
-    prove not is_turned(now, finish.place - 1) and not is_turned(now, finish.place + 1)
-  }
+  claim every finish in now.finishes { rank(now, finish.ahead) < rank(now, finish.behind) }
 }
