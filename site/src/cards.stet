@@ -34,10 +34,11 @@ pub spec fn are_unchanged(before: Chutes, after: Chutes) -> Bool {
 pub spec fn has_one_passed_rope(before: Chutes, after: Chutes) -> Bool {
   (lanes, open) = (by_lane(before.lanes), before.open_lane)
   card = if before.has_card_in_hand { some(after.cards_given) } else { none }
+  is_missed = not before.has_card_in_hand and before.last_carded_lane != some(open)
   0 <= open < lanes.size
     and by_lane(after.lanes) == lanes.with_item_at(open, lanes[open] + [card])
     and after.cards_given == before.cards_given + Int(before.has_card_in_hand)
-    and times_missed(after.mishaps) == times_missed(before.mishaps) + Int(before.needs_card())
+    and times_missed(after.mishaps) == times_missed(before.mishaps) + Int(is_missed)
 }
 
 // Cards rise down each lane, and none is above the latest.

@@ -190,7 +190,7 @@ pub fn Chutes.post(self) -> Posting {
   }
 
   // Nothing else about the race has any say in the results.
-  claim result == records.post(@field.runners.size, @sheets())
+  claim result == records.post(@field.runners.size, @lanes.map(lane => lane.sheet))
 
   sheets = @sheets()
   posting = records.post(@field.runners.size, sheets)
@@ -273,7 +273,9 @@ pub fn Chutes.obey(edit self, command: Command) {
   claim every i in 0..@lanes.size { @lanes[i].sheet == (old @lanes)[i].sheet }
 
   // A switch can always be recorded while there's a card left.
-  claim if command == :hand_card and @cards_left() > 0 { not @needs_card() }
+  claim if command == :hand_card and @cards_given < @race.cards {
+    @has_card_in_hand or @last_carded_lane == some(@open_lane)
+  }
 
   // A call puts the runner who's named in front of their rival, and moves nobody else. No other
   // command moves anyone.
