@@ -150,6 +150,7 @@ pub fn Chutes.post(self) -> Posting {
   }
 
   // A line on the board is one real runner's, so it can't stand for two of them or for nobody.
+  claim result.placed.all_distinct(p => p.bib)
   claim result.placed.size + result.unresolved.size == @field.runners.size
   claim every p in result.placed { @field.runners.count(runner => runner.bib == p.bib) == 1 }
   claim every u in result.unresolved { @field.runners.count(runner => runner.bib == u.bib) == 1 }

@@ -42,3 +42,16 @@ test "no longer rise can be found by trying them all" (seed: u32) {
   expect rise.size == longest_by_trial(numbers, -1)
   expect rise == rise.sorted() and rise == numbers.filter(number => rise.has(number))
 }
+
+type Number = Int where 1 <= it <= 4
+
+test "everyone is counted once, and only the whole true order is perfect" (written: [Number]) {
+  var order = List<Bib>()
+  for bib in written {
+    if not order.has(bib) { order.push(bib) }
+  }
+
+  marks = marks_of(4, order)
+  expect marks.field_size() == 4 and marks.unresolved == 4 - order.size
+  expect marks.is_perfect() == (order == [1, 2, 3, 4])
+}
