@@ -46,3 +46,13 @@ test "a pair whom the rope has parted change lanes, and the card stays where it 
   expect race.lanes[1].sheet.map(line => (line.bib, line.card)) == [(3, some(2)), (4, none)]
   expect posted_order(race) == [1, 2, 3, 4]
 }
+
+test "with two photographs waiting, the older is offered first, and each call moves its own pair" {
+  var race = procession(5, quirks: [(1, :close_to_next(true)), (3, :close_to_next(true))])
+  play_to_beat(edit race, 16)
+  expect race.photo_to_call()?.place == some(0)
+  race.obey(:call_first(1))
+  expect race.photo_to_call()?.place == some(2)
+  play_out(edit race)
+  expect posted_order(race) == [1, 2, 4, 3, 5]
+}

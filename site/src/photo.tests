@@ -1,0 +1,71 @@
+import test_tabs { BrowserTab, css, wait }
+import ./field { Runner }
+import ./page_helpers { numbers }
+
+with test_tabs
+
+// Does what the head marshal says, apart from calling a photograph.
+fn take_advice(tab: BrowserTab) {
+  advice = tab.texts(css(".coaching")).join("")
+  if advice.contains("hand out card") { tab.press("c") }
+  if advice.contains("has stalled") { tab.press("t") }
+  if advice.contains("Two friends") { tab.press("f") }
+  for lane, desk_key in ["q", "w", "e", "r"] {
+    if advice.contains("rope to lane {lane + 1}") { tab.press("{lane + 1}") }
+    if advice.contains("writing in lane {lane + 1}") { tab.press(desk_key) }
+  }
+}
+
+// How far each runner's chest is short of the line that's drawn, from top to bottom.
+fn gaps_to_line(tab: BrowserTab, print: Str) -> List<Int> {
+  line_x = first_number(tab.attribute(css("{print} .line"), "d"), "M")
+  List.filled_by(2, i => {
+    transform = tab.attribute(css("{print} .sitter:nth-of-type({i + 1})"), "transform")
+    line_x - 15 - first_number(transform, "translate(")
+  })
+}
+
+fn first_number(attribute: Text?, prefix: Str) -> Int {
+  ((attribute else "").strip_prefix(prefix) else "").cut(' ').0.to_int() else panic("not drawn")
+}
+
+// Returns the row that the winner is drawn in.
+fn expect_shown(tab: BrowserTab, print: Str, winner: Runner, loser: Runner) -> Int {
+  (shown, gaps) = (numbers(tab, "{print} .bib-number"), gaps_to_line(tab, print))
+  row = if shown[0] == winner.bib { 0 } else { 1 }
+  expect shown[row] == winner.bib and shown[1 - row] == loser.bib
+  expect gaps[row] == 0 and gaps[1 - row] >= 5
+
+  label = tab.attribute(css(print), "aria-label") else ""
+  expect label.contains("{winner.bib} is on the line")
+  expect label.contains("{loser.bib} is short of the line")
+  row
+}
+
+test "each of a race's photographs shows its own winner, when it's called and in the album" {
+  set_time_limit(3m)
+  runners = field.draw(:county, 1).runners
+  places = List.filled_by(90, i => i).filter(i => runners[i].quirk is :close_to_next(_))
+  tab = page_helpers.start("County Classic")
+  var rows = List<Int>()
+  while not tab.is_visible("As posted") {
+    take_advice(tab)
+    if tab.is_visible("Who was first?") {
+      place = places[rows.size]
+      row = expect_shown(tab, ".call .print", runners[place], runners[place + 1])
+      tab.press(if row == 0 { "a" } else { "z" })
+      rows.push(row)
+    }
+
+    wait(500ms)
+  }
+
+  expect rows.size == 4 and rows.has(0) and rows.has(1)
+  expect numbers(tab, ".posted .bib") == runners.map(runner => runner.bib)
+  for i, place in places {
+    (winner, loser) = (runners[place], runners[place + 1])
+    _ = expect_shown(tab, "figure:nth-child({i + 1}) .print", winner, loser)
+    expect tab.texts(css("figcaption"))[i]
+      == "{winner.bib} beat {loser.bib} by {loser.time - winner.time} ms"
+  }
+}
