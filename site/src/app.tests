@@ -280,3 +280,16 @@ test "each of a photograph's buttons is level with its runner, and calls them fi
   wait(2m)
   expect numbers(tab, ".posted .bib")[9..11] == [34, 1]
 }
+
+test "once the cards have run out, the button and the head marshal say so" {
+  tab = page_helpers.start("The Fun Run")
+  wait(5s)
+  for lane in [2, 1, 2, 1, 2] {
+    tab.double_click("Lane {lane}")
+    wait(2s)
+  }
+
+  tab.double_click("Lane 1")
+  expect card_button(tab) == ["No cards"] and tab.has_text(css(".cards"), "0 left")
+  expect tab.texts(css(".coaching")) == ["You're out of cards. Another swing would go unrecorded."]
+}

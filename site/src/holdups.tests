@@ -72,3 +72,16 @@ test "friends whom the rope has parted can't swap" {
   play_out(edit race)
   expect posted_order(race) == [1, 2, 3]
 }
+
+test "a volunteer helps one runner at a time, and with none free a runner has to wait" {
+  var race = procession(3, quirks: [(1, :tired), (2, :tired), (3, :tired)])
+  for (beat, lane) in [(7, 1), (12, 2)] {
+    play_to_beat(edit race, beat)
+    race.obey(:swing(lane))
+  }
+
+  play_to_beat(edit race, 24)
+  for bib in [2, 3, 1] { race.obey(:attend(bib)) }
+  expect race.crew.map(volunteer => volunteer.errand?.lane) == [some(2), some(1)]
+  expect race.holdups.map(it => (it.bib, it.is_attended)) == [(1, false), (2, true), (3, true)]
+}

@@ -84,3 +84,11 @@ test "random use never breaks the page" {
   wait(14s)
   tab.run_random_steps(80)
 }
+
+test "the stars that are saved count the blocked line, as those on the results do" {
+  tab = start("The Fun Run")
+  wait(80s)
+  expect tab.texts(css(".totals dd"))[0] == "28 of 28" and stars(tab, "h1") == 1
+  tab.click("All races")
+  expect stars(tab, "ol") == 1
+}

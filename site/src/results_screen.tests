@@ -87,3 +87,14 @@ test "standing still earns one star at most with new runners too" {
     expect tab.is_visible("As posted") and page_helpers.stars(tab, "h1") <= 1
   }
 }
+
+test "with nobody writing, everyone is unresolved as on no sheet, and the cup isn't given" {
+  set_time_limit(3m)
+  tab = start("Junior Trials")
+  tab.press("3")
+  wait(80s)
+  expect tab.count(css(".posted li")) == 0 and page_helpers.stars(tab, "h1") == 0
+  expect numbers(tab, ".unresolved .bib") == List.filled_by(36, i => i + 1)
+  expect tab.texts(css(".unresolved small")).all(reason => reason == "on no sheet")
+  expect tab.is_visible("No school has four runners placed, so the cup stays in its box.")
+}
