@@ -33,3 +33,18 @@ test "a swap is noted" {
   play_out(edit race)
   expect notes(race) == ["Numbers 1 and 2 swapped places."]
 }
+
+test "when a call moves a runner into a spot with no card, the note names them, as the sheet does" {
+  var race = procession(4, quirks: [(2, :close_to_next(true))])
+
+  // The rope parts the pair, so that 3 is in lane 1 and 2 goes into lane 2 ahead of its card.
+  helpers.play_to_beat(edit race, 15)
+  race.obey(:swing(1))
+  helpers.play_to_beat(edit race, 20)
+  race.obey(:hand_card)
+  race.obey(:call_first(2))
+  play_out(edit race)
+  expect race.sheets()[1].map(line => line.bib) == [3, 4]
+  expect race.post().unresolved.map(runner => runner.bib) == [3]
+  expect notes(race) == ["Number 3 went into lane 2 with no card for the switch."]
+}
