@@ -33,8 +33,9 @@ pub type Command =
   | attend(Bib)
   | call_first(Bib)
 
-// What went wrong, for the debrief. The results are posted without it.
-pub type Mishap = walked_off(Bib) | uncarded(bib: Bib, lane: Int) | swapped(Bib, Bib)
+// What went wrong, for the debrief. The results are posted without it. A missed card belongs to a
+// row of a lane and not to a runner, since it stays put when two runners change places.
+pub type Mishap = walked_off(Bib) | uncarded(lane: Int, row: Int) | swapped(Bib, Bib)
 
 // A finisher in the funnel, who can reach the rope on the beat `ready_at`.
 pub data Waiting { bib: Bib, ready_at: Int }
@@ -473,7 +474,10 @@ fn Chutes.pass_rope(edit self) {
   next = @funnel.first() else return
   if next.ready_at > @beat or @is_rope_swinging() or not @lanes[@open_lane].can_admit() { return }
 
-  if @needs_card() { @mishaps.push(:uncarded(next.bib, @open_lane)) }
+  if @needs_card() {
+    @mishaps.push(:uncarded(@open_lane, @lanes[@open_lane].next_row()))
+  }
+
   card = if @has_card_in_hand { some(@cards_given + 1) } else { none }
   @lanes[@open_lane].admit(Line { bib: @funnel.remove(0).bib, card })
   if @has_card_in_hand {

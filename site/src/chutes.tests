@@ -28,7 +28,7 @@ test "a late card loses those who went in before it" {
   play_to_beat(edit race, 16)
   race.obey(:hand_card)
   play_out(edit race)
-  expect posted_order(race) == [1, 2, 4] and race.mishaps == [:uncarded(3, 1)]
+  expect posted_order(race) == [1, 2, 4] and race.mishaps == [:uncarded(lane: 1, row: 0)]
 }
 
 test "no card is spent unless the rope has really moved" {

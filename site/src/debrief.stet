@@ -43,8 +43,8 @@ pub fn notes(race: Chutes) -> List<Text> {
 }
 
 fn went_uncarded(race: Chutes, lane: Int) -> List<Bib> {
-  race.mishaps.filter_map(it => if it is :uncarded(bib, into) and into == lane {
-    bib
+  race.mishaps.filter_map(it => if it is :uncarded(into, row) and into == lane {
+    race.lanes[lane].bib_in_row(row)
   } else {
     none
   })

@@ -27,6 +27,14 @@ pub fn Lane.new() -> Lane { Lane {} }
 // Everyone who has come into the lane, whether they've been written down yet or not.
 pub spec fn Lane.lines(self) -> [Line] { @sheet + @queue.map(walker => walker.line) }
 
+// The row of the sheet that the next runner to come in will be written on.
+pub fn Lane.next_row(self) -> Int { @sheet.size + @queue.size }
+
+// Who's written on this row of the sheet, or is queueing to be.
+pub fn Lane.bib_in_row(self, row: Int) -> Bib {
+  if row < @sheet.size { @sheet[row].bib } else { @queue[row - @sheet.size].line.bib }
+}
+
 pub spec fn Lane.cards(self) -> [Int?] { @lines().map(line => line.card) }
 
 pub spec fn Lane.are_together(self, first: Bib, second: Bib) -> Bool {

@@ -50,7 +50,7 @@ pub proof fn survives_passing(
   require after.lanes[open].lines()
     == before.lanes[open].lines() + [Line { bib: before.funnel[0].bib, card }]
   require every i in 0..before.lanes.size { i == open or after.lanes[i] == before.lanes[i] }
-  require after.mishaps == before.mishaps + [:uncarded(before.funnel[0].bib, open)]
+  require after.mishaps == before.mishaps + [:uncarded(open, before.lanes[open].next_row())]
     or (after.mishaps == before.mishaps
       and (card == some(latest) or (card is none and before.lanes[open].cards().has(some(latest)))))
   require cards.are_in_order(cards.by_lane(before.lanes), latest)
