@@ -293,3 +293,12 @@ test "once the cards have run out, the button and the head marshal say so" {
   expect card_button(tab) == ["No cards"] and tab.has_text(css(".cards"), "0 left")
   expect tab.texts(css(".coaching")) == ["You're out of cards. Another swing would go unrecorded."]
 }
+
+test "only the key that pauses a race carries it on, and not a browser's shortcut" {
+  tab = start_county()
+  tab.press("p")
+  tab.press(each("ctrl+p", "alt+p", "shift+p"))
+  expect tab.is_visible("Paused")
+  tab.press("p")
+  expect not tab.is_visible("Paused")
+}
