@@ -57,7 +57,9 @@ pub view PauseMenu(race: Race) {
     class="sheet-of-notes"
     aria-label="Paused"
     on.close={session.run()}
-    on.keydown={if event.key == "p" and not event.repeat { session.run() }}
+    on.keydown={
+      if shortcuts.keys_of(event) == some(keys.pause_key) and not event.repeat { session.run() }
+    }
   >
     <h2>"Paused"</h2>
     <Lessons race={race} explains_all={true}/>

@@ -15,6 +15,7 @@ pub type Control =
 
 pub const lane_keys: List<Keys> = ["1", "2", "3", "4"]
 pub const desk_keys: List<Keys> = ["q", "w", "e", "r"]
+pub const pause_key: Keys = "p"
 
 pub fn commands(race: Race) -> List<Command<Control>> {
   var all: List<Command<Control>> = [
@@ -23,7 +24,7 @@ pub fn commands(race: Race) -> List<Command<Control>> {
     Command { id: :part_friends, label: "Stop friends swapping", keys: "f" },
     Command { id: :call_upper, label: "The upper runner was first", keys: "a" },
     Command { id: :call_lower, label: "The lower runner was first", keys: "z" },
-    Command { id: :pause, label: "Pause", keys: "p" },
+    Command { id: :pause, label: "Pause", keys: pause_key },
   ]
   for i in 0..race.lanes {
     all.push(Command { id: :lane(i), label: "Lane {i + 1}", keys: lane_keys[i] })
