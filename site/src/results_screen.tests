@@ -98,3 +98,15 @@ test "with nobody writing, everyone is unresolved as on no sheet, and the cup is
   expect tab.texts(css(".unresolved small")).all(reason => reason == "on no sheet")
   expect tab.is_visible("No school has four runners placed, so the cup stays in its box.")
 }
+
+test "a runner can be picked out with no mouse" {
+  tab = sloppy_fun_run()
+  if each("finger", "keys") == "finger" {
+    tab.tap(css(".posted .wrong"))
+  } else {
+    tab.press_in(css(".comparison"), "down")
+    tab.press("down")
+  }
+
+  expect numbers(tab, ".traced .bib") == [22, 22] and numbers(tab, ".sheet .traced") == [22]
+}
