@@ -110,3 +110,30 @@ test "a runner can be picked out with no mouse" {
 
   expect numbers(tab, ".traced .bib") == [22, 22] and numbers(tab, ".sheet .traced") == [22]
 }
+
+fn expect_picked_out(tab: BrowserTab, bib: Int) {
+  expect numbers(tab, ".traced .bib") == [bib, bib] and numbers(tab, ".sheet .traced") == [bib]
+  expect tab.count(css("path.traced")) == 1
+}
+
+test "every runner, placed or not, can be picked out by a mouse, by a finger and by the keys" {
+  set_time_limit(3m)
+  tab = sloppy_fun_run()
+  bibs = numbers(tab, ".posted .bib, .unresolved .bib")
+  expect bibs.size == 28
+  tab.focus(css(".comparison"))
+  for bib in bibs {
+    tab.press("down")
+    expect_picked_out(tab, bib)
+  }
+
+  for bib in bibs {
+    tab.tap(css(".posted .bib, .unresolved .bib", text: "{bib}"))
+    expect_picked_out(tab, bib)
+  }
+
+  for bib in bibs {
+    tab.hover(css(".true-order .bib", text: "{bib}"))
+    expect_picked_out(tab, bib)
+  }
+}
