@@ -1,11 +1,31 @@
 // The posted results beside the true order, with a thread from each runner to their real place.
+import widgets/list_keys
 import ./field { Field, Runner }
 import ./marking { Marks }
 import ./records { Bib, Doubt, Posting }
 
-// `traced` is the runner under the pointer, who's picked out wherever they appear.
+// `traced` is the runner who's picked out wherever they appear, by a pointer or by the arrow keys.
 pub view Comparison(posting: Posting, field: Field, marks: Marks, edit traced: Bib?) {
-  <div class="comparison" on.pointerleave={@traced = none}>
+  // The keys go down the posted results, and on through the unresolved.
+  fn step(event: KeyEvent) {
+    move = list_keys.move_for(event.key, :column) else return
+    bibs = posting.placed.map(placing => placing.bib) + posting.unresolved.map(lost => lost.bib)
+    current = if @traced is some(bib) { bibs.find(bib) } else { none }
+    next = bibs[list_keys.item_after(move, current, bibs.size, :stop, _ => true) else return]
+    @traced = next
+    Window.scroll_into_view("posted-{next}")
+    event.prevent_default()
+  }
+
+  // A finger leaves as soon as it lifts, and its runner should stay picked out.
+  <div
+    class="comparison"
+    role="group"
+    aria-label="The two orders. The arrow keys pick out a runner."
+    tabindex="0"
+    on.keydown={step(event)}
+    on.pointerleave={if not event.touch { @traced = none }}
+  >
     <h2>"As posted"</h2>
     <h2 class="true-heading">"As they finished"</h2>
     <div>
@@ -14,7 +34,13 @@ pub view Comparison(posting: Posting, field: Field, marks: Marks, edit traced: B
           is_wrong = marks.out_of_order.has(placing.bib)
           starts_group = i == 0 or posting.placed[i - 1].card != placing.card
           runner = field.wearer(placing.bib)
-          <Row runner={runner} place={i} traced={edit @traced} class.wrong={is_wrong}>
+          <Row
+            runner={runner}
+            place={i}
+            traced={edit @traced}
+            id="posted-{placing.bib}"
+            class.wrong={is_wrong}
+          >
             if is_wrong { <small class="fault">"out of order"</small> }
             if starts_group { <small class="card-tag">"Card {placing.card}"</small> }
           </Row>
@@ -24,7 +50,8 @@ pub view Comparison(posting: Posting, field: Field, marks: Marks, edit traced: B
         <h3>"Unresolved"</h3>
         <ul class="unresolved" aria-label="Unresolved">
           for lost in posting.unresolved {
-            <Row runner={field.wearer(lost.bib)} place={none} traced={edit @traced}>
+            runner = field.wearer(lost.bib)
+            <Row runner={runner} place={none} traced={edit @traced} id="posted-{lost.bib}">
               <small>{reason(lost.doubt)}</small>
             </Row>
           }
@@ -51,11 +78,13 @@ fn gap(ms: Int) -> Text {
   if ms == 0 { "winner" } else { "+{(F64(ms) / 1000.0).to_fixed(2)}" }
 }
 
+// Scrolling picks out nobody, whether a finger drags the row or it slides under a resting mouse.
 view Row(runner: Runner, place: Int?, edit traced: Bib?, children: view(), ...li) {
   <li
     class.traced={@traced == some(runner.bib)}
     style.--row={place else 0}
-    on.pointerenter={@traced = runner.bib}
+    on.pointermove={if not event.touch { @traced = runner.bib }}
+    on.pointerup={@traced = runner.bib}
     ...
   >
     <span class="place">

@@ -137,3 +137,14 @@ test "every runner, placed or not, can be picked out by a mouse, by a finger and
     expect_picked_out(tab, bib)
   }
 }
+
+test "the keys keep their runner in view, though the list scrolls under a resting mouse" {
+  tab = sloppy_fun_run()
+  tab.resize(1280, 500)
+  tab.hover(css(".posted .wrong"))
+  tab.press_in(css(".comparison"), "end")
+  wait(1s)
+  expect_picked_out(tab, 3)
+  row = tab.bounding_box(css(".unresolved li"))
+  expect 0.0 <= row.y and row.y + row.height < 501.0
+}
