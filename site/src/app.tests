@@ -302,3 +302,23 @@ test "only the key that pauses a race carries it on, and not a browser's shortcu
   tab.press("p")
   expect not tab.is_visible("Paused")
 }
+
+// A small phone on its side, which has to be scrolled a little to see the whole ground.
+fn scrolled_county() -> BrowserTab {
+  tab = start_county()
+  tab.resize(667, 340)
+  tab.scroll_by(css(".coaching"), 0.0, 60.0)
+  wait(1s)
+  tab
+}
+
+test "the foot of the ground is still in view after an interruption" {
+  tab = scrolled_county()
+  before = tab.bounding_box(css(".picture"))
+  expect before.y + before.height <= 340.0
+  tab.hide()
+  tab.show()
+  tab.click("Carry on")
+  after = tab.bounding_box(css(".picture"))
+  expect after.y + after.height <= 340.0
+}
