@@ -322,3 +322,27 @@ test "the foot of the ground is still in view after an interruption" {
   after = tab.bounding_box(css(".picture"))
   expect after.y + after.height <= 340.0
 }
+
+test "no way of pausing and carrying on moves the page, and the next screen starts at its top" {
+  set_time_limit(3m)
+  tab = scrolled_county()
+  before = tab.bounding_box(css(".picture"))
+  for key in ["p", "escape", "enter"] {
+    for is_away in [false, true] {
+      if is_away {
+        tab.hide()
+        tab.show()
+      } else {
+        tab.press("p")
+      }
+
+      expect tab.is_visible("Paused") and tab.bounding_box(css(".picture")) == before
+      tab.press(key)
+      expect not tab.is_visible("Paused") and tab.bounding_box(css(".picture")) == before
+    }
+  }
+
+  tab.press("p")
+  tab.click("All races")
+  expect tab.bounding_box(css("main")).y == 0.0
+}
