@@ -3,14 +3,23 @@ import ./keys
 import ./menu_screen { MenuScreen }
 import ./race_screen { RaceScreen }
 import ./results_screen { ResultsScreen }
-import ./session
+import ./session { Phase }
+
+type Screen = menu | race | results
+
+table screen_in(phase: Phase) -> Screen {
+  :choosing                        => :menu
+  :briefing or :running or :paused => :race
+  :finished                        => :results
+}
 
 view Page() {
   var listener = shortcuts.Listener()
+  live screen = screen_in(session.phase)
 
   // Each screen starts at its top, wherever the last one had been scrolled to.
   task scroll_to_top {
-    restart on session.phase
+    restart on @screen
 
     Window.scroll("html", 0, 0)
   }
@@ -23,10 +32,10 @@ view Page() {
   }
 
   <main class="light" tabindex="-1" on.keydown={press(event)}>
-    match session.phase {
-      :choosing => <MenuScreen/>
-      :briefing | :running | :paused => <RaceScreen/>
-      :finished => <ResultsScreen race={session.scene.race}/>
+    match @screen {
+      :menu => <MenuScreen/>
+      :race => <RaceScreen/>
+      :results => <ResultsScreen race={session.scene.race}/>
     }
   </main>
 }
