@@ -35,7 +35,8 @@ pub view CupTable(posted: List<Runner>, really: List<Runner>) {
     }
   </data_table.Table>
   <small class="muted">
-    "A school scores the sum of its first four places, and the lowest wins."
+    "A school scores the sum of its first four places, and the lowest wins. In a tie, the school "
+    "whose fourth runner is ahead wins."
   </small>
 }
 
