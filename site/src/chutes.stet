@@ -274,7 +274,7 @@ pub fn Chutes.obey(edit self, command: Command) {
   claim @lanes.size == old @lanes.size
   claim every i in 0..@lanes.size { @lanes[i].sheet == (old @lanes)[i].sheet }
 
-  // A switch can always be recorded while there's a card left.
+  // While there's a card left it can be handed out, unless the open lane took the latest one.
   claim if command == :hand_card and @cards_given < @race.cards {
     @has_card_in_hand or @last_carded_lane == some(@open_lane)
   }
@@ -309,7 +309,7 @@ fn Chutes.swing(edit self, lane: Int) {
   @open_lane = lane
   @rope_still_at = @beat + beats_to_swing
 
-  // If the rope has come straight back, there's no switch to record and the card is saved.
+  // Back in the lane that took the latest card, another would change nothing, so it's saved.
   if @last_carded_lane == some(lane) { @has_card_in_hand = false }
 }
 

@@ -39,6 +39,18 @@ test "no card is spent unless the rope has really moved" {
   expect race.cards_given == 1 and posted_order(race) == [1, 2, 3]
 }
 
+test "a return to the latest card's lane takes no card, even after a missed one, and loses nobody" {
+  var race = procession(4)
+  play_to_beat(edit race, 7)
+  race.obey(:swing(1))
+  play_to_beat(edit race, 12)
+  race.obey(:swing(0))
+  race.obey(:hand_card)
+  play_out(edit race)
+  expect race.lanes[1].sheet == [Line { bib: 2 }] and race.cards_given == 1
+  expect posted_order(race) == [1, 3, 4]
+}
+
 test "the cards run out" {
   var race = procession(14)
   for runner in 1..14 {
