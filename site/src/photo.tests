@@ -69,3 +69,47 @@ test "each of a race's photographs shows its own winner, when it's called and in
       == "{winner.bib} beat {loser.bib} by {loser.time - winner.time} ms"
   }
 }
+
+// Plays the County Classic's first field without a fault up to `stop`, in milliseconds, leaving its
+// second and third photographs alone. One, of 5 and 17, appears at 26.75 s, and 17 won. The other,
+// of 14 and 84, appears at 35.5 s, and 14 won.
+fn play_county(tab: BrowserTab, start: Int, stop: Int) {
+  var now = start
+  for (time, keys) in [
+    (11_750, "z"),
+    (13_000, "2c"),
+    (20_250, "f"),
+    (21_750, "3c"),
+    (25_500, "t"),
+    (26_250, "1c"),
+    (29_250, "4c"),
+    (32_500, "2c"),
+    (33_000, "f"),
+    (35_500, "3c"),
+  ] {
+    if not (start < time <= stop) { continue }
+    wait(Duration.from_ms(time - now))
+    for key in keys.chars { tab.press("{key}") }
+    now = time
+  }
+
+  wait(Duration.from_ms(stop - now))
+}
+
+fn county_at(time: Int) -> BrowserTab {
+  tab = page_helpers.start("County Classic")
+  play_county(tab, 0, time)
+  tab
+}
+
+fn on_show(tab: BrowserTab) -> List<Int> { numbers(tab, ".call .bib-number") }
+
+test "a press that's doubled, or a moment late, doesn't call the next photograph" {
+  set_time_limit(3m)
+  tab = county_at(36_000)
+  expect on_show(tab) == [5, 17]
+  if each("doubled", "late") == "doubled" { tab.press("z") } else { wait(750ms) }
+  expect on_show(tab) == [14, 84]
+  tab.press("z")
+  expect on_show(tab) == [14, 84]
+}
