@@ -82,6 +82,16 @@ pub type Chutes {
     }
   }
 
+  // No call has counted within a second of another photograph's going, so a press that was meant
+  // for one can't have landed on the next.
+  claim every call in @close_finishes {
+    if call.is_called {
+      call.until <= @beat and every other in @close_finishes {
+        other.place == call.place or not (0 <= (call.until - other.until) * beat_ms < 1000)
+      }
+    }
+  }
+
   // Two runners who may yet change places are both still there to do it.
   claim every finish in @close_finishes {
     if finish.awaits_call(@beat) {
@@ -285,6 +295,7 @@ pub fn Chutes.obey(edit self, command: Command) {
     if finish.awaits_call(@beat) and command is :call_first(bib) and finish.involves(bib) {
       (@close_finishes[i].place, @close_finishes[i].ahead) == (finish.place, bib)
         and @close_finishes[i].is_called
+        and @close_finishes[i].until == @beat
         and if bib == finish.behind {
           are_exchanged(old @snapshot(), @snapshot(), finish.ahead, finish.behind)
         }
@@ -293,6 +304,16 @@ pub fn Chutes.obey(edit self, command: Command) {
 
   claim (@funnel == old @funnel and @lanes == old @lanes) or any finish in old @close_finishes {
     finish.awaits_call(@beat) and command == :call_first(finish.behind)
+  }
+
+  // Only a call on it changes a photograph, and that can come just once, before it has run out.
+  claim @close_finishes.size == old @close_finishes.size
+  claim every i, finish in old @close_finishes {
+    @close_finishes[i] == finish
+      or (not finish.is_called
+        and @beat < finish.until
+        and command is :call_first(bib)
+        and finish.involves(bib))
   }
 
   match command {
@@ -347,7 +368,14 @@ fn Chutes.call_first(edit self, bib: Bib) {
   }
 
   other = lane.traded(bib, finish.ahead, finish.behind)
-  @close_finishes[index] = CloseFinish { ..finish, ahead: bib, behind: other, is_called: true }
+  @close_finishes[index] = CloseFinish {
+    ..finish,
+    ahead: bib,
+    behind: other,
+    until: @beat,
+    is_called: true,
+  }
+
   if bib != finish.ahead {
     trade(edit @funnel, edit @lanes, finish.ahead, finish.behind)
     proof roll.survives_trade(old @snapshot(), @snapshot(), finish.ahead, finish.behind)

@@ -7,6 +7,7 @@ import ./records { Bib }
 pub const beats_to_call = 40
 
 // `place` is the first of their two true places. `ahead` and `behind` are how they stand now.
+// The photograph goes on the beat `until`, which a call brings forward to its own.
 pub data CloseFinish {
   key place: Int,
   ahead: Bib,
