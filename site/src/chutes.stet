@@ -247,6 +247,14 @@ pub fn Chutes.photo_to_call(self) -> CloseFinish? {
   @close_finishes.first_where(finish => finish.awaits_call(@beat))
 }
 
+// No call counts for a second after a photograph goes, whether it was called or ran out.
+pub fn Chutes.is_ready_for_call(self) -> Bool {
+  claim result
+    == every finish in @close_finishes { not (0 <= (@beat - finish.until) * beat_ms < 1000) }
+
+  not @close_finishes.any(finish => finish.has_just_gone(@beat))
+}
+
 pub fn Chutes.photograph(self, finish: CloseFinish) -> Photograph {
   // It shows the two runners whom a call on it reorders, and the earlier of them is on the line.
   claim if @close_finishes.has(finish) {
@@ -289,10 +297,17 @@ pub fn Chutes.obey(edit self, command: Command) {
     @has_card_in_hand or @last_carded_lane == some(@open_lane)
   }
 
-  // A call puts the runner who's named in front of their rival, and moves nobody else. No other
-  // command moves anyone.
+  // A call that comes too soon after another photograph is dropped, and leaves no trace.
+  spec is_ready = old @is_ready_for_call()
+  claim if command is :call_first(_) and not is_ready { identical(self, old self) }
+
+  // Any other call puts the runner who's named in front of their rival, and moves nobody else. No
+  // other command moves anyone.
   claim every i, finish in old @close_finishes {
-    if finish.awaits_call(@beat) and command is :call_first(bib) and finish.involves(bib) {
+    if is_ready
+        and finish.awaits_call(@beat)
+        and command is :call_first(bib)
+        and finish.involves(bib) {
       (@close_finishes[i].place, @close_finishes[i].ahead) == (finish.place, bib)
         and @close_finishes[i].is_called
         and @close_finishes[i].until == @beat
@@ -361,6 +376,7 @@ fn Chutes.helper_for(self, lane: Int) -> Int? {
 }
 
 fn Chutes.call_first(edit self, bib: Bib) {
+  if not @is_ready_for_call() { return }
   index = @close_finishes.find_where(it => it.involves(bib) and it.awaits_call(@beat)) else return
   finish = @close_finishes[index]
   prove every i, it in @close_finishes {

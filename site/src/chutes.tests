@@ -188,7 +188,9 @@ fn play_carded(edit race: Chutes, moves: [Move], is_careful: Bool) -> List<Bib> 
   var calls = List<Bib>()
   while not race.is_over() {
     move = if moves.is_empty() { Move.hand_card } else { moves[race.beat / 3 % moves.size] }
-    if move is :call(is_reversed) and race.photo_to_call() is some(finish) {
+    if move is :call(is_reversed)
+        and race.is_ready_for_call()
+        and race.photo_to_call() is some(finish) {
       calls.push(if is_reversed { finish.behind } else { finish.ahead })
     }
 
@@ -209,7 +211,7 @@ fn play_carded(edit race: Chutes, moves: [Move], is_careful: Bool) -> List<Bib> 
 // Parts all friends, and calls each photograph for whoever it shows on the line.
 fn see_to_pairs(edit race: Chutes) {
   for holdup in race.holdups.filter(it => it.cause is :chat(_)) { race.obey(:attend(holdup.bib)) }
-  while race.photo_to_call() is some(finish) {
+  if race.photo_to_call() is some(finish) {
     photo = race.photograph(finish)
     on_line = if photo.upper.short_of_line == 0 { photo.upper } else { photo.lower }
     race.obey(:call_first(on_line.runner.bib))

@@ -6,6 +6,9 @@ import ./records { Bib }
 // The desks wait this long for a call, and then write the two down as they stand.
 pub const beats_to_call = 40
 
+// A press this soon after a photograph has gone was probably meant for it, and not for the next.
+const beats_to_settle = 4
+
 // `place` is the first of their two true places. `ahead` and `behind` are how they stand now.
 // The photograph goes on the beat `until`, which a call brings forward to its own.
 pub data CloseFinish {
@@ -19,6 +22,10 @@ pub data CloseFinish {
 pub fn CloseFinish.involves(self, bib: Bib) -> Bool { bib == @ahead or bib == @behind }
 
 pub fn CloseFinish.awaits_call(self, beat: Int) -> Bool { not @is_called and beat < @until }
+
+pub fn CloseFinish.has_just_gone(self, beat: Int) -> Bool {
+  @until <= beat < @until + beats_to_settle
+}
 
 // Its two runners are the two who finished together in its place.
 pub spec fn CloseFinish.is_in(self, field: Field) -> Bool {

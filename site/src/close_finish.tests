@@ -56,3 +56,17 @@ test "with two photographs waiting, the older is offered first, and each call mo
   play_out(edit race)
   expect posted_order(race) == [1, 2, 4, 3, 5]
 }
+
+test "the next photograph takes no call for a second, however the last one went" {
+  // The first waits from beat 8 until 48, and the second from 40 until 80.
+  var race = procession(10, quirks: [(1, :close_to_next(false)), (9, :close_to_next(true))])
+  went = each(37..=48)
+  play_to_beat(edit race, went)
+  race.obey(:call_first(1))
+  expect race.close_finishes[0].is_called == (went < 48)
+  pressed = each(max(went, 40)..=went + 5)
+  play_to_beat(edit race, pressed)
+  race.obey(:call_first(9))
+  play_out(edit race)
+  expect posted_order(race)[8..] == if pressed >= went + 4 { [9, 10] } else { [10, 9] }
+}

@@ -39,6 +39,7 @@ button {
 }
 
 button:hover { background: #ffe680 }
+button[aria-disabled="true"] { border: 2px dashed #8c8a80; background: #ecebe6; color: #66645a; opacity: 1; cursor: default }
 .fuse { grid-column: 1 / -1; height: 5px; border-radius: 3px; background: var(--alarm); transition: width 250ms linear }
 
 @keyframes develop { from { translate: 0 30%; opacity: 0 } }

@@ -44,20 +44,35 @@ fn position(subject: Subject) -> Text {
 // The photograph that's waiting for a call, with a button beside each of its runners.
 pub view PhotoCall(race: Chutes, finish: CloseFinish) {
   photo = race.photograph(finish)
+  is_ready = race.is_ready_for_call()
 
   <section class="call" aria-label="Photo finish">
     <Print photo={photo}/>
     <div class="choices">
-      <Choice bib={photo.upper.runner.bib} keys="a"/>
+      <Choice bib={photo.upper.runner.bib} keys="a" is_ready={is_ready}/>
       <b>"Who was first?"</b>
-      <Choice bib={photo.lower.runner.bib} keys="z"/>
+      <Choice bib={photo.lower.runner.bib} keys="z" is_ready={is_ready}/>
     </div>
     <div class="fuse" style.width="{100 * (finish.until - race.beat) / beats_to_call}%"></div>
   </section>
 }
 
-view Choice(bib: Bib, keys: Keys) {
-  <button class="plain" aria-label="{bib} was first" on.click={session.give(:call_first(bib))}>
+view Choice(bib: Bib, keys: Keys, is_ready: Bool) {
+  // A click comes when the finger lifts, and by then a press that began too soon could count.
+  var was_pressed_too_soon = false
+
+  fn call() {
+    if not @was_pressed_too_soon { session.give(:call_first(bib)) }
+    @was_pressed_too_soon = false
+  }
+
+  <button
+    class="plain"
+    aria-label="{bib} was first"
+    aria-disabled={not is_ready}
+    on.pointerdown={@was_pressed_too_soon = not is_ready}
+    on.click={call()}
+  >
     "{bib}"
     <KeyCaps keys={keys}/>
   </button>

@@ -113,3 +113,111 @@ test "a press that's doubled, or a moment late, doesn't call the next photograph
   tab.press("z")
   expect on_show(tab) == [14, 84]
 }
+
+fn is_ready(tab: BrowserTab) -> Bool {
+  waiting = tab.count(css(".call button[aria-disabled=true]"))
+  expect tab.count(css(".call button")) == 2 and waiting != 1
+  waiting == 0
+}
+
+type Means = key | click | tap
+
+fn call(tab: BrowserTab, bib: Int, means: Means = :key) {
+  match means {
+    :key => tab.press(if on_show(tab).find(bib) == some(0) { "a" } else { "z" })
+    :click => tab.click("{bib} was first")
+    :tap => tab.tap("{bib} was first")
+  }
+}
+
+// Lets the race finish, and returns what went wrong with those two photographs.
+fn notes_on_photos(tab: BrowserTab) -> List<Text> {
+  wait(80s)
+  expect tab.is_visible("What went wrong")
+  tab.texts(css(".notes li"))
+    .filter(note => { ["17 beat 5", "14 beat 84"].any(pair => note.contains(pair)) })
+}
+
+test "after a call, the next photograph takes no key, click or tap until a second is up" {
+  set_time_limit(3m)
+  means = each(Means.all)
+  tab = county_at(36_000)
+  call(tab, 17, means)
+  for _ in 0..4 {
+    expect on_show(tab) == [14, 84] and not is_ready(tab)
+    call(tab, 84, means)
+    wait(250ms)
+  }
+
+  expect on_show(tab) == [14, 84] and is_ready(tab)
+  call(tab, 14, means)
+  expect on_show(tab).is_empty() and notes_on_photos(tab).is_empty()
+}
+
+test "a press that begins too soon is dropped, though it's held until the second is up" {
+  set_time_limit(3m)
+  tab = county_at(36_000)
+  call(tab, 17)
+  wait(750ms)
+  is_finger = each(false, true)
+  if is_finger {
+    tab.finger_down("84 was first", 10.0, 10.0)
+  } else {
+    tab.hover("84 was first")
+    tab.pointer_down()
+  }
+
+  wait(250ms)
+  if is_finger { tab.finger_up() } else { tab.pointer_up() }
+  expect on_show(tab) == [14, 84] and is_ready(tab)
+  call(tab, 84, if is_finger { :tap } else { :click })
+  expect on_show(tab).is_empty()
+}
+
+test "after a photograph runs out, the next takes no call until a second is up" {
+  set_time_limit(3m)
+  tab = county_at(37_000)
+  call(tab, 84)
+  wait(500ms)
+  call(tab, 84)
+  expect not is_ready(tab)
+  wait(250ms)
+  expect is_ready(tab)
+  call(tab, 14)
+  expect on_show(tab).is_empty()
+  expect notes_on_photos(tab) == ["Number 17 beat 5, but their photograph wasn't called."]
+}
+
+test "a photograph that had to wait still runs out ten seconds after its own finish" {
+  set_time_limit(3m)
+  tab = county_at(45_250)
+  expect on_show(tab) == [14, 84]
+  wait(250ms)
+  expect not on_show(tab).has(14)
+}
+
+test "a photograph that appears during that second waits out the rest of it" {
+  set_time_limit(3m)
+  tab = county_at(35_250)
+  call(tab, 17)
+  expect on_show(tab).is_empty()
+  play_county(tab, 35_250, 35_500)
+  call(tab, 84)
+  expect on_show(tab) == [14, 84] and not is_ready(tab)
+  wait(750ms)
+  call(tab, 84)
+  expect notes_on_photos(tab)
+    == ["Number 14 beat 84, but their photograph was called the other way."]
+}
+
+test "a photograph that doesn't follow another can be called the moment that it appears" {
+  set_time_limit(3m)
+  tab = county_at(26_750)
+  expect on_show(tab) == [5, 17] and is_ready(tab)
+  call(tab, 17)
+  expect on_show(tab).is_empty()
+  play_county(tab, 26_750, 35_500)
+  expect on_show(tab) == [14, 84] and is_ready(tab)
+  call(tab, 14)
+  expect on_show(tab).is_empty() and notes_on_photos(tab).is_empty()
+}
