@@ -23,6 +23,19 @@ text { fill: #e8e2d0; font-size: 12px; font-weight: 700; letter-spacing: 1px; te
   animation: develop 0.35s;
 }
 
+/* It lies on the print, past the line, so that nothing moves under a finger when it appears. */
+.call > .print, .more { grid-area: 1 / 1 }
+
+.more {
+  place-self: start end;
+  width: 4.4em;
+  margin: 0.3em;
+  border-radius: 4px;
+  background: var(--paper);
+  line-height: 1.2;
+  text-align: center;
+}
+
 .choices { display: grid; grid-template-rows: 1fr auto 1fr; gap: 0.3em; text-align: center; line-height: 1.15 }
 
 button {

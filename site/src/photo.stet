@@ -45,9 +45,11 @@ fn position(subject: Subject) -> Text {
 pub view PhotoCall(race: Chutes, finish: CloseFinish) {
   photo = race.photograph(finish)
   is_ready = race.is_ready_for_call()
+  behind = race.close_finishes.count(it => it.awaits_call(race.beat)) - 1
 
   <section class="call" aria-label="Photo finish">
     <Print photo={photo}/>
+    if behind > 0 { <b class="more">"{behind} more waiting"</b> }
     <div class="choices">
       <Choice bib={photo.upper.runner.bib} keys="a" is_ready={is_ready}/>
       <b>"Who was first?"</b>

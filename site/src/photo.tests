@@ -221,3 +221,13 @@ test "a photograph that doesn't follow another can be called the moment that it 
   call(tab, 14)
   expect on_show(tab).is_empty() and notes_on_photos(tab).is_empty()
 }
+
+test "a photograph says so while another is waiting behind it" {
+  set_time_limit(3m)
+  tab = county_at(35_250)
+  expect on_show(tab) == [5, 17] and not tab.has_text(css(".call"), "waiting")
+  play_county(tab, 35_250, 35_500)
+  expect on_show(tab) == [5, 17] and tab.is_visible("1 more waiting") and is_ready(tab)
+  if each("called", "left") == "called" { call(tab, 17) } else { wait(1250ms) }
+  expect on_show(tab) == [14, 84] and not tab.has_text(css(".call"), "waiting")
+}
