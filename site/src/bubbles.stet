@@ -27,9 +27,9 @@ view Bubble(holdup: Holdup, race: Chutes) {
       on.click={session.give(:attend(holdup.bib))}
     >
       if holdup.is_attended {
-        if is_chat { "Sorry, marshal!" } else { "Help is coming" }
+        <span class="words">if is_chat { "Sorry, marshal!" } else { "Help is coming" }</span>
       } else {
-        if is_chat { "No swapping!" } else { "Help {holdup.bib}" }
+        <span class="words">if is_chat { "No swapping!" } else { "Help {holdup.bib}" }</span>
         <span aria-hidden="true">
           <KeyCaps keys={if is_chat { "f" } else { "t" }}/>
         </span>

@@ -1,15 +1,19 @@
 // Steps and questions that the page tests share.
-import test_tabs { BrowserTab, css, open_tab }
+import test_tabs { BrowserTab, css, open_tab, wait }
+
+pub fn start(title: Str) -> BrowserTab {
+  tab = open_tab("/")
+  start_in(tab, title)
+  tab
+}
 
 // Each frame is one beat of the race. The sound is turned off, since the simulated browser has
 // none.
-pub fn start(title: Str) -> BrowserTab {
-  tab = open_tab("/")
+pub fn start_in(tab: BrowserTab, title: Str) {
   tab.set_frame_rate(4)
   tab.click(title)
   tab.click("Sound")
   tab.click("Start the race")
-  tab
 }
 
 pub fn numbers(tab: BrowserTab, selector: Str) -> List<Int> {
@@ -17,3 +21,35 @@ pub fn numbers(tab: BrowserTab, selector: Str) -> List<Int> {
 }
 
 pub fn stars(tab: BrowserTab, within: Str) -> Int { tab.count(css("{within} .won")) }
+
+// Plays the County Classic's first field from `since` to `stop`, in milliseconds, leaving its second
+// and third photographs alone. One, of 5 and 17, appears at 26.75 s, and 17 won. The other, of 14
+// and 84, appears at 35.5 s, and 14 won.
+pub fn play_county(tab: BrowserTab, since: Int, stop: Int) {
+  var now = since
+  for (time, keys) in [
+    (11_750, "z"),
+    (13_000, "2c"),
+    (20_250, "f"),
+    (21_750, "3c"),
+    (25_500, "t"),
+    (26_250, "1c"),
+    (29_250, "4c"),
+    (32_500, "2c"),
+    (33_000, "f"),
+    (35_500, "3c"),
+  ] {
+    if not (since < time <= stop) { continue }
+    wait(Duration.from_ms(time - now))
+    for key in keys.chars { tab.press("{key}") }
+    now = time
+  }
+
+  wait(Duration.from_ms(stop - now))
+}
+
+pub fn county_at(time: Int) -> BrowserTab {
+  tab = start("County Classic")
+  play_county(tab, 0, time)
+  tab
+}

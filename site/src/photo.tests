@@ -1,6 +1,6 @@
 import test_tabs { BrowserTab, css, wait }
 import ./field { Runner }
-import ./page_helpers { numbers }
+import ./page_helpers { county_at, numbers, play_county }
 
 with test_tabs
 
@@ -68,38 +68,6 @@ test "each of a race's photographs shows its own winner, when it's called and in
     expect tab.texts(css("figcaption"))[i]
       == "{winner.bib} beat {loser.bib} by {loser.time - winner.time} ms"
   }
-}
-
-// Plays the County Classic's first field without a fault up to `stop`, in milliseconds, leaving its
-// second and third photographs alone. One, of 5 and 17, appears at 26.75 s, and 17 won. The other,
-// of 14 and 84, appears at 35.5 s, and 14 won.
-fn play_county(tab: BrowserTab, start: Int, stop: Int) {
-  var now = start
-  for (time, keys) in [
-    (11_750, "z"),
-    (13_000, "2c"),
-    (20_250, "f"),
-    (21_750, "3c"),
-    (25_500, "t"),
-    (26_250, "1c"),
-    (29_250, "4c"),
-    (32_500, "2c"),
-    (33_000, "f"),
-    (35_500, "3c"),
-  ] {
-    if not (start < time <= stop) { continue }
-    wait(Duration.from_ms(time - now))
-    for key in keys.chars { tab.press("{key}") }
-    now = time
-  }
-
-  wait(Duration.from_ms(stop - now))
-}
-
-fn county_at(time: Int) -> BrowserTab {
-  tab = page_helpers.start("County Classic")
-  play_county(tab, 0, time)
-  tab
 }
 
 fn on_show(tab: BrowserTab) -> List<Int> { numbers(tab, ".call .bib-number") }

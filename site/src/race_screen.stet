@@ -52,7 +52,7 @@ view Coaching(race: Chutes) {
 
   <p class="coaching" class.pressing={advice is not none} role="status">
     <Icon name={icons.megaphone}/>
-    {advice?.words(race) else coach.small_talk(race)}
+    <span>{advice?.words(race) else coach.small_talk(race)}</span>
   </p>
 }
 

@@ -1,5 +1,7 @@
-import test_tabs { BoundingBox, BrowserTab, css, wait }
+import random
+import test_tabs { BoundingBox, BrowserTab, css, open_blank_tab, wait }
 import ./page_helpers
+import ./races { Race }
 
 with test_tabs
 
@@ -29,4 +31,125 @@ test "on a small phone, the County's first photograph and all the controls are i
     for box in choices { expect is_inside(box, window) and is_inside(box, photo) }
     for box in controls { expect is_inside(box, window) and not box.overlaps(photo) }
   }
+}
+
+fn boxes(tab: BrowserTab, selector: Str) -> List<BoundingBox> {
+  if tab.is_visible(css(selector)) { tab.bounding_boxes(css(selector)) } else { [] }
+}
+
+// The funnel and the finish line, back to the last who could be queueing over it.
+fn funnel_in(picture: BoundingBox) -> BoundingBox {
+  along = (120.0 / 1200.0, 284.0 / 1200.0)
+  across = (250.0 / 600.0, 132.0 / 600.0)
+  (x, y) = if picture.width > picture.height { (along, across) } else { (across, along) }
+  BoundingBox {
+    x: picture.x + x.0 * picture.width,
+    y: picture.y + y.0 * picture.height,
+    width: x.1 * picture.width,
+    height: y.1 * picture.height,
+  }
+}
+
+fn are_apart(boxes: [BoundingBox]) -> Bool {
+  boxes.all(box => boxes.count(other => other.overlaps(box)) == 1)
+}
+
+// Says what a player couldn't see, reach or read in a window of this size, without scrolling.
+fn fault_in(tab: BrowserTab, width: Int, height: Int) -> Text? {
+  window = resize(tab, width, height)
+  picture = tab.bounding_box(css(".picture"))
+  (bars, buttons) = (boxes(tab, "header, .coaching"), boxes(tab, ".race button"))
+  (lanes, tiles) = (boxes(tab, ".lane"), boxes(tab, ".desk, .cards"))
+  (bubbles, photo) = (boxes(tab, ".bubble"), boxes(tab, ".call"))
+  words = boxes(tab, ".coaching span, .tile b, .words, .call b")
+  is_phone = width < 500 or height < 400
+
+  for (is_met, fault) in [
+    ((bars + buttons + [picture]).all(box => is_inside(box, window)), "something is off screen"),
+    (are_apart(bars + [picture]), "the bars are in the way"),
+    (
+      boxes(tab, ".picture :is(button, .sign, .call)").all(box => is_inside(box, picture)),
+      "something is cut off by the picture's edge",
+    ),
+    (buttons.all(box => box.width >= 24.0 and box.height >= 24.0), "a button is too small"),
+    (are_apart(lanes + tiles + photo), "a control is covered"),
+    (bubbles.all(box => not (tiles + photo).any(it => it.overlaps(box))), "a bubble is in the way"),
+    (not is_phone or are_apart(bubbles + boxes(tab, ".sign")), "a bubble covers some words"),
+    (are_apart(photo + [funnel_in(picture)]), "the photograph hides the funnel"),
+    (
+      boxes(tab, ".call :is(button, .fuse, .bib-number)").all(box => is_inside(box, photo[0])),
+      "something is outside the photograph",
+    ),
+    (
+      words.all(
+        box => box.height >= 11.0 and (bars + tiles + bubbles + photo).any(it => is_inside(box, it))
+      ) and not tab.overflows_horizontally(css("html, header, .tile, .call button")),
+      "some words don't fit",
+    ),
+  ] {
+    if not is_met { return "{fault} in {width}x{height}" }
+  }
+
+  none
+}
+
+test "every race can be played from start to finish in the smallest windows" {
+  set_time_limit(5m)
+  race = each(Race.all)
+  tab = page_helpers.start(race.title)
+
+  // The rope goes round the lanes, and bubbles are left for a while, so that several are up at
+  // once.
+  for turn in 1..=20 {
+    wait(2500ms)
+    if tab.is_visible("As posted") { break }
+    if turn % 2 == 0 { tab.press("{turn / 2 % race.lanes + 1}") }
+    if turn % 5 == 0 { tab.press("t") }
+    expect fault_in(tab, 320, 550) is none
+    expect fault_in(tab, 660, 330) is none
+    tab.press("c")
+  }
+}
+
+test "a race's busiest moment fits a window of any size, with a mouse or a touch screen" {
+  set_time_limit(5m)
+  tab = open_blank_tab()
+  if each("mouse", "touch") == "touch" { tab.add_touch_screen() }
+  tab.visit("/")
+  page_helpers.start_in(tab, "County Classic")
+  page_helpers.play_county(tab, 0, 36_000)
+  expect tab.is_visible("1 more waiting") and tab.is_visible("Help 35")
+
+  // These are the smallest, some long and thin, and those on each side of a change in the styles.
+  var sizes: List<(Int, Int)> = [
+    (320, 550), (320, 703), (320, 704), (320, 1200), (550, 550), (551, 550), (800, 800), (801, 801),
+    (800, 1800), (660, 330), (660, 448), (660, 449), (660, 659), (801, 512), (801, 513),
+    (2400, 330), (2400, 448), (2400, 449), (2400, 513), (1280, 703), (1280, 704), (2560, 1440),
+  ]
+  var rng = random.new(1)
+  for _ in 0..15 {
+    sizes.push((rng.between(320, 900), rng.between(550, 1100)))
+    sizes.push((rng.between(660, 1300), rng.between(330, 620)))
+  }
+
+  for (width, height) in sizes { expect fault_in(tab, width, height) is none }
+}
+
+test "on a phone, two bubbles in one lane can both be read and pressed" {
+  set_time_limit(3m)
+  tab = page_helpers.start("Four Schools Cup")
+
+  // This puts two friends right behind a tired runner.
+  for (pause, lane) in [(17s, "2"), (2500ms, "3"), (2s, "2")] {
+    wait(pause)
+    tab.press(lane)
+  }
+
+  wait(3s)
+  (width, height) = each((320, 550), (660, 330))
+  expect fault_in(tab, width, height) is none
+  tab.click(css(".bubble:not(.chat)"))
+  tab.click(css(".bubble.chat"))
+  expect tab.texts(css(".bubble")) == ["Help is coming", "Sorry, marshal!"]
+  expect fault_in(tab, width, height) is none
 }
