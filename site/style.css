@@ -24,11 +24,21 @@ h1, h2 { font-family: var(--font-heading); font-weight: 700 }
 button:not(.plain, .primary, .ghost, th *) { background: var(--paper); box-shadow: 0 1px 3px #0003 }
 button:not(.plain, .primary, .ghost, th *):hover { background: #fff5cf }
 
-/* On a tall screen the ground is flipped about its diagonal, so that the runners come down it. The
-   same flip undoes itself, and stands each figure back up. */
+/* On a tall screen the ground is flipped about its diagonal, so that the runners come down it, and
+   it's widened by `--stretch`. Each figure undoes both, and stands back up in its own shape. */
 @media (orientation: portrait) and (max-width: 50rem) {
-  main { padding: 0.4rem 0.5rem 1.5rem }
-  .race .upright { transform: matrix(0, 1, 1, 0, 0, 0) }
+  main { --stretch: 1; padding: 0.4rem 0.5rem 1.5rem }
+  .race .upright { transform: matrix(0, calc(1 / var(--stretch)), 1, 0, 0, 0) }
+}
+
+/* A ground that fits a short phone would otherwise have lanes too narrow for their words. */
+@media (orientation: portrait) and (height < 44rem) {
+  main { --stretch: 1.35 }
+}
+
+/* A phone on its side has no height to spare. */
+@media (orientation: landscape) and (max-height: 28rem) {
+  main:has(.race) { padding-top: 0.25rem }
 }
 
 /* There are no keys to show on a touch screen. */

@@ -303,10 +303,10 @@ test "only the key that pauses a race carries it on, and not a browser's shortcu
   expect not tab.is_visible("Paused")
 }
 
-// A small phone on its side, which has to be scrolled a little to see the whole ground.
+// A window that's too short for a race, and has to be scrolled a little to see the whole ground.
 fn scrolled_county() -> BrowserTab {
   tab = start_county()
-  tab.resize(667, 340)
+  tab.resize(667, 290)
   tab.scroll_by(css(".coaching"), 0.0, 60.0)
   wait(1s)
   tab
@@ -315,12 +315,12 @@ fn scrolled_county() -> BrowserTab {
 test "the foot of the ground is still in view after an interruption" {
   tab = scrolled_county()
   before = tab.bounding_box(css(".picture"))
-  expect before.y + before.height <= 340.0
+  expect before.y + before.height <= 290.0
   tab.hide()
   tab.show()
   tab.click("Carry on")
   after = tab.bounding_box(css(".picture"))
-  expect after.y + after.height <= 340.0
+  expect after.y + after.height <= 290.0
 }
 
 test "no way of pausing and carrying on moves the page, and the next screen starts at its top" {

@@ -61,11 +61,15 @@ button { cursor: pointer; font-size: max(11px, 15 * var(--unit)); color: var(--i
   .desk small { display: none }
 }
 
+@container (width < 50rem) {
+  .cards small { font-size: 1em }
+}
+
 @media (orientation: portrait) and (max-width: 50rem) {
-  .lane { width: calc(108 * var(--unit)); height: calc(424 * var(--unit)) }
-  .sign { top: 0; left: calc(84 * var(--unit)); flex-direction: column; text-align: center }
+  .lane { width: calc(108 * var(--across-unit)); height: calc(424 * var(--unit)) }
+  .sign { top: 0; left: calc(84 * var(--across-unit)); flex-direction: column; text-align: center }
   .sign > * { padding: 0 0.25em }
   .room { writing-mode: vertical-rl; padding: 0.4em 0 }
-  .desk { width: calc(110 * var(--unit)); min-height: calc(110 * var(--unit)); padding: 0.1em 0; align-content: center }
-  .cards { width: calc(170 * var(--unit)); min-height: 4.4em; align-content: center; translate: -12% -12% }
+  .desk { width: calc(110 * var(--across-unit)); min-height: calc(110 * var(--unit)); padding: 0.1em 0; align-content: center }
+  .cards { width: calc(170 * var(--across-unit)); min-height: 4.4em; align-content: center; translate: -12% -12% }
 }

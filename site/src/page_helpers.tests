@@ -22,9 +22,9 @@ pub fn numbers(tab: BrowserTab, selector: Str) -> List<Int> {
 
 pub fn stars(tab: BrowserTab, within: Str) -> Int { tab.count(css("{within} .won")) }
 
-// Plays the County Classic's first field from `since` to `stop`, in milliseconds, leaving its second
-// and third photographs alone. One, of 5 and 17, appears at 26.75 s, and 17 won. The other, of 14
-// and 84, appears at 35.5 s, and 14 won.
+// Plays the County Classic's first field from `since` to `stop`, in milliseconds, leaving its
+// second and third photographs alone. One, of 5 and 17, appears at 26.75 s, and 17 won. The other,
+// of 14 and 84, appears at 35.5 s, and 14 won.
 pub fn play_county(tab: BrowserTab, since: Int, stop: Int) {
   var now = since
   for (time, keys) in [

@@ -28,8 +28,9 @@ text { fill: #e8e2d0; font-size: 12px; font-weight: 700; letter-spacing: 1px; te
 
 .more {
   place-self: start end;
-  width: 4.4em;
+  width: min-content;
   margin: 0.3em;
+  padding: 0 0.3em;
   border-radius: 4px;
   background: var(--paper);
   line-height: 1.2;
@@ -57,6 +58,35 @@ button[aria-disabled="true"] { border: 2px dashed #8c8a80; background: #ecebe6; 
 
 @keyframes develop { from { translate: 0 30%; opacity: 0 } }
 
+/* On a small ground it just fills the grass beside the funnel, so it can't tilt or slide. */
+@container (width < 50rem) {
+  .call { gap: 3px; padding: 3px; box-shadow: 0 2px 6px #0007; rotate: none; animation-name: fade }
+  button { gap: 0.2em; padding: 0; line-height: 1 }
+}
+
+@keyframes fade { from { opacity: 0 } }
+
+@container (width < 50rem) and (orientation: landscape) {
+  .call { inset: 64.5cqh auto 2px 2px; grid-template: minmax(0, 1fr) auto / minmax(0, 1fr) auto; width: calc(52cqh + 6em) }
+  .call > .print { height: 100% }
+  .more { margin: 2px; padding: 0 2px }
+}
+
+/* Upright, that's a narrow strip, and the print is cropped to its two runners. */
 @media (orientation: portrait) and (max-width: 50rem) {
-  .call { inset: 1cqmax 3cqmin auto; width: auto; grid-template-columns: 1.25fr 1fr }
+  .call {
+    inset: 3px 3px auto 64cqw;
+    grid-template: auto 19cqw 19cqw auto / 1.8fr 1fr;
+    width: auto;
+    font-size: max(11px, 3.2cqw);
+    text-align: center;
+  }
+
+  .choices { display: contents }
+  .choices b { grid-area: 1 / 1 / auto / -1 }
+  .call > .print { grid-area: 2 / 1 / span 2; height: 100% }
+  .call .legend { display: none }
+  button { flex-direction: column; grid-column: 2 }
+  .fuse { grid-row: 4 }
+  .more { grid-area: 5 / 1 / auto / -1; justify-self: stretch; width: auto; margin: 0; padding: 0 }
 }

@@ -14,14 +14,20 @@ const zoom = 1.25
 const chest = 15
 
 pub view Print(photo: Photograph) {
-  <svg class="print" viewBox="0 0 240 164" role="img" aria-label={describe(photo)}>
+  <svg
+    class="print"
+    viewBox="0 0 240 164"
+    preserveAspectRatio="xMidYMid slice"
+    role="img"
+    aria-label={describe(photo)}
+  >
     <rect class="track" width="240" height="164"/>
     <rect class="beyond" x={line_x} width="90" height="164"/>
     for mark in 1..=14 { <path class="grid" d="M{line_x - 10 * mark} 0v164"/> }
     <Sitter subject={photo.upper} y={70}/>
     <Sitter subject={photo.lower} y={147}/>
     <path class="line" d="M{line_x} 0v164"/>
-    <text x="198" y="86">"FINISH ›"</text>
+    <text class="legend" x="198" y="86">"FINISH ›"</text>
   </svg>
 }
 

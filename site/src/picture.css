@@ -39,18 +39,22 @@ svg { position: absolute; inset: 0; width: 100cqw; height: 100cqh }
 @media (orientation: portrait) and (max-width: 50rem) {
   :global(.race) .picture {
     justify-self: center;
-    width: min(100%, max(18rem, (100svh - 6.5rem) / 2));
-    aspect-ratio: 0.5;
+    width: min(100%, max(18rem, (100svh - var(--bars)) / 2 * var(--stretch)));
+    aspect-ratio: var(--stretch) / 2;
   }
 
   :global(.race) svg {
     width: 100cqh;
     max-width: none;
-    height: 100cqw;
-    transform: matrix(0, 1, 1, 0, 0, 0);
+    height: 50cqh;
+    transform: matrix(0, 1, var(--stretch), 0, 0, 0);
     transform-origin: 0 0;
   }
 
   :global(.race) .question { transform: translate(-27px, -30px) }
-  .pin { left: var(--across); top: var(--along) }
+  .pin { --across-unit: calc(100cqw / 600); left: var(--across); top: var(--along) }
+}
+
+@media (orientation: landscape) and (max-height: 28rem) {
+  :global(.race) .picture { justify-self: center; width: min(100%, max(35rem, (100svh - var(--bars)) * 2)) }
 }

@@ -48,10 +48,28 @@ dd { margin: 0; font-size: 1.1rem; font-weight: 700; font-variant-numeric: tabul
 
 @media (max-width: 50rem), (max-height: 32rem) {
   .race { grid-template-columns: minmax(0, 1fr); gap: 0.35rem }
-  header { gap: 0.7rem }
+  header { gap: 0.7rem; height: 2.4rem }
+  header button { width: 2.4rem; min-width: 0; height: 2.4rem; min-height: 0 }
   h1 { position: absolute; clip-path: inset(50%) }
   dl { gap: 0.7rem }
   dd { font-size: 0.95rem }
   dt, .forecast span { font-size: 0.68rem }
   .coaching { height: 2.4rem; padding-block: 0; font-size: 0.82rem; line-height: 1.15 }
+}
+
+@media (orientation: portrait) and (max-width: 50rem) {
+  .race { --bars: 6.25rem; width: min(100%, 40rem) }
+}
+
+/* On a phone that's on its side, the advice and the header share one row. */
+@media (orientation: landscape) and (max-height: 28rem) {
+  .race {
+    --bars: 3.125rem;
+    grid-template-columns: repeat(2, minmax(0, 1fr));
+    gap: 0.25rem 0.7rem;
+    width: min(100%, max(40rem, (100svh - var(--bars)) * 2));
+  }
+
+  .race > :global(:not(header, p)) { grid-column: 1 / -1 }
+  .coaching { order: -1 }
 }

@@ -1,5 +1,5 @@
 import random
-import test_tabs { BoundingBox, BrowserTab, css, open_blank_tab, wait }
+import test_tabs { BoundingBox, BrowserTab, css, open_blank_tab, open_tab, wait }
 import ./page_helpers
 import ./races { Race }
 
@@ -62,7 +62,7 @@ fn fault_in(tab: BrowserTab, width: Int, height: Int) -> Text? {
   (lanes, tiles) = (boxes(tab, ".lane"), boxes(tab, ".desk, .cards"))
   (bubbles, photo) = (boxes(tab, ".bubble"), boxes(tab, ".call"))
   words = boxes(tab, ".coaching span, .tile b, .words, .call b")
-  is_phone = width < 500 or height < 400
+  is_small = width <= 800 or height <= 512
 
   for (is_met, fault) in [
     ((bars + buttons + [picture]).all(box => is_inside(box, window)), "something is off screen"),
@@ -74,7 +74,7 @@ fn fault_in(tab: BrowserTab, width: Int, height: Int) -> Text? {
     (buttons.all(box => box.width >= 24.0 and box.height >= 24.0), "a button is too small"),
     (are_apart(lanes + tiles + photo), "a control is covered"),
     (bubbles.all(box => not (tiles + photo).any(it => it.overlaps(box))), "a bubble is in the way"),
-    (not is_phone or are_apart(bubbles + boxes(tab, ".sign")), "a bubble covers some words"),
+    (not is_small or are_apart(bubbles + boxes(tab, ".sign")), "a bubble covers some words"),
     (are_apart(photo + [funnel_in(picture)]), "the photograph hides the funnel"),
     (
       boxes(tab, ".call :is(button, .fuse, .bib-number)").all(box => is_inside(box, photo[0])),
@@ -96,7 +96,9 @@ fn fault_in(tab: BrowserTab, width: Int, height: Int) -> Text? {
 test "every race can be played from start to finish in the smallest windows" {
   set_time_limit(5m)
   race = each(Race.all)
-  tab = page_helpers.start(race.title)
+  tab = open_tab("/")
+  tab.resize(660, 330)
+  page_helpers.start_in(tab, race.title)
 
   // The rope goes round the lanes, and bubbles are left for a while, so that several are up at
   // once.
@@ -124,7 +126,8 @@ test "a race's busiest moment fits a window of any size, with a mouse or a touch
   var sizes: List<(Int, Int)> = [
     (320, 550), (320, 703), (320, 704), (320, 1200), (550, 550), (551, 550), (800, 800), (801, 801),
     (800, 1800), (660, 330), (660, 448), (660, 449), (660, 659), (801, 512), (801, 513),
-    (2400, 330), (2400, 448), (2400, 449), (2400, 513), (1280, 703), (1280, 704), (2560, 1440),
+    (2400, 330), (2400, 448), (2400, 449), (2400, 513), (2400, 527), (2400, 528), (1280, 703),
+    (1280, 704), (2560, 1440),
   ]
   var rng = random.new(1)
   for _ in 0..15 {
@@ -152,4 +155,23 @@ test "on a phone, two bubbles in one lane can both be read and pressed" {
   tab.click(css(".bubble.chat"))
   expect tab.texts(css(".bubble")) == ["Help is coming", "Sorry, marshal!"]
   expect fault_in(tab, width, height) is none
+}
+
+test "on a phone, a bubble at the very end of a lane leaves the desks clear" {
+  set_time_limit(3m)
+  tab = page_helpers.start("Four Schools Cup")
+
+  // The rope holds up the second of two friends, so they don't meet until the desk.
+  wait(7500ms)
+  tab.press("2")
+  wait(3s)
+  tab.press("1")
+  tab.press("2")
+  wait(3250ms)
+  expect not tab.is_visible(css(".bubble"))
+  wait(250ms)
+  expect tab.is_visible("No swapping!")
+  for (width, height) in [(320, 550), (551, 550), (660, 330)] {
+    expect fault_in(tab, width, height) is none
+  }
 }
