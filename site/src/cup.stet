@@ -9,13 +9,18 @@ pub fn score(school: School, order: [Runner]) -> Int? {
   if places.size == scorers { places.sum() } else { none }
 }
 
-// A tie goes to the school whose last scorer finished first.
-pub fn winner(order: [Runner]) -> School? {
-  teams = School.all.filter(school => score(school, order) is not none)
-  teams.min_by(school => {
-    places = scoring_places(school, order)
-    (places.sum(), places[scorers - 1])
+// Every school, from the best down. A tie goes to the one whose last scorer finished first, and
+// those with no team come last.
+pub fn ranking(order: [Runner]) -> List<School> {
+  School.all.sorted_by(school => if score(school, order) is some(points) {
+    (false, points, scoring_places(school, order)[scorers - 1])
+  } else {
+    (true, 0, 0)
   })
+}
+
+pub fn winner(order: [Runner]) -> School? {
+  ranking(order).first_where(school => score(school, order) is not none)
 }
 
 fn scoring_places(school: School, order: [Runner]) -> List<Int> {

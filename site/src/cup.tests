@@ -1,3 +1,6 @@
+import ./entries
+import ./helpers
+
 // "ab" is a runner from Ashgrove, and then one from Brookside.
 fn finish(initials: Str) -> List<Runner> {
   initials.bytes.map(initial => {
@@ -22,4 +25,16 @@ test "a tie goes to the school that got its team home first" {
 
 test "with no teams there's no winner" {
   expect winner([]) is none and winner(finish("abkt")) is none
+}
+
+test "the Fun Run from seed 13 is a tie, which Thornhill win, as posted and really" {
+  var race = entries.line_up(:fun_run, 13)
+  helpers.play_out(edit race)
+  order = race.field.runners
+  expect helpers.posted_order(race) == order.map(runner => runner.bib)
+  expect scoring_places(:ashgrove, order) == [1, 7, 9, 15]
+  expect scoring_places(:thornhill, order) == [3, 8, 10, 11]
+  expect ranking(order).map(school => "{school.title} {score(school, order) else 0}")
+    == ["Thornhill 32", "Ashgrove 32", "Brookside 36", "Kingsmead 44"]
+  expect winner(order) == some(School.thornhill)
 }

@@ -8,7 +8,12 @@ data Standing { school: School, posted: Int?, really: Int? }
 Standing is fields.Fields
 
 pub view CupTable(posted: List<Runner>, really: List<Runner>) {
-  live standings = School.all.map(school => Standing {
+  var query = data_table.Query {}
+
+  // The table leaves level schools as it's given them, so they're ranked for the column that sorts
+  // it.
+  live ranking = cup.ranking(if @query.order("posted").field == "really" { really } else { posted })
+  live standings = @ranking.map(school => Standing {
     school,
     posted: cup.score(school, posted),
     really: cup.score(school, really),
@@ -19,7 +24,14 @@ pub view CupTable(posted: List<Runner>, really: List<Runner>) {
     data_table.column("posted", "Posted"),
     data_table.column("really", "Really"),
   ]
-  live table = data_table.table(@standings, it => it.school.title, @columns, default_sort: "posted")
+  live table = data_table.table(
+    @standings,
+    it => it.school.title,
+    @columns,
+    @query,
+    default_sort: "posted",
+    on.query: @query = value,
+  )
 
   <p class="cup-verdict">{verdict(cup.winner(posted), cup.winner(really))}</p>
   <data_table.Table table={@table} label="Team scores" cards={false} class="scores">

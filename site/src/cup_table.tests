@@ -90,3 +90,9 @@ test "the table is in the cup's own order when the posted places aren't the true
   )
   _ = expect_table_follows_lists(with_late_card(title, swing, card))
 }
+
+test "the Fun Run's first field has a tie for second place" {
+  tab = start("The Fun Run")
+  wait(80s)
+  expect rows(tab) == ["Thornhill 31", "Brookside 35", "Kingsmead 35", "Ashgrove 38"]
+}
