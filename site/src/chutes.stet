@@ -122,6 +122,12 @@ pub type Chutes {
     @has_card_in_hand == old @has_card_in_hand
   }
 
+  // Only a call changes a photograph, so one that has gone never comes back.
+  claim every method except [obey, call_first] {
+    old @close_finishes.size <= @close_finishes.size
+      and every i, finish in old @close_finishes { @close_finishes[i] == finish }
+  }
+
   // Whatever happens, the true order stands, and a sheet only gains lines at its foot.
   claim every method {
     @field == old @field and @race == old @race and are_sheets_kept(old @lanes, @lanes)
@@ -486,6 +492,7 @@ fn Chutes.let_friends_swap(edit self, index: Int, friend: Bib) {
   (bib, lane) = (@holdups[index].bib, @holdups[index].lane)
   proof roll.those_queueing_can_move(@snapshot(), lane, bib)
   proof roll.those_queueing_can_move(@snapshot(), lane, friend)
+  prove roll.has_crossed(@snapshot(), friend)
   @release(index)
   spec released = @snapshot()
   prove every holdup in @holdups {
