@@ -27,7 +27,7 @@ view Page() {
   // A key that's held down counts once, or it would swing the rope and then hand out the card too.
   fn press(event: KeyEvent) {
     if session.phase != :running or event.repeat { return }
-    commands = keys.commands(session.scene.race.race)
+    commands = keys.commands(session.scene.race().race)
     if @listener.press(event, commands) is some(control) { keys.work(control) }
   }
 
@@ -35,7 +35,7 @@ view Page() {
     match @screen {
       :menu => <MenuScreen/>
       :race => <RaceScreen/>
-      :results => <ResultsScreen race={session.scene.race}/>
+      :results => <ResultsScreen race={session.scene.race()}/>
     }
   </main>
 }

@@ -11,7 +11,7 @@ import ./session
 import ./sheets { Sheets }
 
 pub view RaceScreen() {
-  race = session.scene.race
+  race = session.scene.race()
 
   <div class="race">
     <header>

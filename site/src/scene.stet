@@ -4,6 +4,7 @@ import ./chutes { Chutes, Command, beat_ms }
 import ./crew { Volunteer }
 import ./field { Field, Runner }
 import ./ground { Point }
+import ./recording { Recording }
 import ./records { Bib }
 
 // In the drawing's units a millisecond.
@@ -17,7 +18,7 @@ pub data Body { at: Point, walked: F64 = 0.0, stride: F64 = 0.0 }
 pub data Figure { key bib: Bib, body: Body, card: Int? = none, opacity: F64 = 1.0 }
 
 pub type Scene {
-  pub readonly race: Chutes,
+  pub readonly recording: Recording,
   pub readonly figures: List<Figure> = [],
   pub readonly crew: List<Body>,
   pub readonly rope_y: F64,
@@ -26,38 +27,42 @@ pub type Scene {
 
 pub fn Scene.new(race: Chutes) -> Scene {
   bodies = race.crew.map(it => Body { at: ground.desk_at(lane_y(race, it.lane)) })
-  Scene { race, crew: bodies, rope_y: lane_y(race, race.open_lane) }
+  Scene { recording: Recording(race), crew: bodies, rope_y: lane_y(race, race.open_lane) }
 }
 
 pub fn lane_y(race: Chutes, lane: Int) -> F64 { ground.lane_y(lane, race.lanes.size) }
 
-pub fn Scene.obey(edit self, command: Command) { @race.obey(command) }
+pub fn Scene.race(self) -> read Chutes { @recording.now().race }
+
+pub fn Scene.obey(edit self, command: Command) { @recording.obey(command) }
+
+pub fn Scene.pick(edit self, volunteer: Int?) { @recording.pick(volunteer) }
 
 pub fn Scene.play(edit self, ms: F64) {
   until = @clock + ms
-  while not @race.is_over() {
-    next_beat = F64((@race.beat + 1) * beat_ms)
+  while not @race().is_over() {
+    next_beat = F64((@race().beat + 1) * beat_ms)
     @glide(min(until, next_beat) - @clock)
     if until < next_beat { return }
-    @race.advance()
+    @recording.advance()
   }
 }
 
 // Moves everyone on by `ms`, which is no more than what's left of the beat.
 fn Scene.glide(edit self, ms: F64) {
   if ms <= 0.0 { return }
-  share = @share_of_wait(ms, @race.beat + 1)
-  for i, volunteer in @race.crew {
-    (goal, due) = destination(volunteer, @race)
-    progress = @share_of_wait(ms, max(due, @race.beat + 1))
+  share = @share_of_wait(ms, @race().beat + 1)
+  for i in 0..@crew.size {
+    (goal, due) = destination(@race().crew[i], @race())
+    progress = @share_of_wait(ms, max(due, @race().beat + 1))
     @crew[i].move_to(@crew[i].at.toward(goal, progress))
   }
 
-  @rope_y += (lane_y(@race, @race.open_lane) - @rope_y) * min(ms / 160.0, 1.0)
+  @rope_y += (lane_y(@race(), @race().open_lane) - @rope_y) * min(ms / 160.0, 1.0)
   @clock += ms
 
-  var figures = approaching(@race, @clock)
-  for goal in standing(@race) {
+  var figures = approaching(@race(), @clock)
+  for goal in standing(@race()) {
     var body = @figures.first_where(it => it.bib == goal.bib)?.body else goal.body
     body.move_to(body.at.toward(goal.body.at, share))
     figures.push(Figure { ..goal, body })

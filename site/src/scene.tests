@@ -20,5 +20,5 @@ test "the frame rate makes no difference to the race" (frame: u8) {
   var smooth = Scene(procession(9)), jerky = Scene(procession(9))
   for _ in 0..100 { smooth.play(F64(frame)) }
   jerky.play(100.0 * F64(frame))
-  expect smooth.race == jerky.race
+  expect smooth.recording == jerky.recording
 }

@@ -21,18 +21,15 @@ pub type Phase = choosing | briefing | running | paused | finished
 pub var phase = Phase.choosing
 pub var scene = Scene(entries.line_up(:fun_run, usual_seed))
 
-// A volunteer whom the player has singled out to be moved next.
-pub var picked: Int? = none
-
-pub live next_to_move = @picked else @scene.race.spare_volunteer()
+pub live picked = @scene.recording.now().picked
+pub live next_to_move = @picked else @scene.race().spare_volunteer()
 
 pub fn enter(race: Race, seed: Int = usual_seed) { begin(entries.line_up(race, seed)) }
 
-pub fn run_again() { begin(Chutes(@scene.race.race, @scene.race.field)) }
+pub fn run_again() { begin(Chutes(@scene.race().race, @scene.race().field)) }
 
 fn begin(take race: Chutes) {
   @scene = Scene(race)
-  @picked = none
   @phase = :briefing
 }
 
@@ -50,15 +47,15 @@ pub fn give(command: Command) {
 
 // Choosing the open lane again hands out the card, so that a double click does a whole switch.
 pub fn choose_lane(lane: Int) {
-  give(if lane == @scene.race.open_lane { :hand_card } else { :swing(lane) })
+  give(if lane == @scene.race().open_lane { :hand_card } else { :swing(lane) })
 }
 
 pub fn choose_desk(lane: Int) {
-  if @scene.race.volunteer_at(lane) is some(volunteer) {
-    @picked = if @picked == some(volunteer) { none } else { volunteer }
+  if @scene.race().volunteer_at(lane) is some(volunteer) {
+    @scene.pick(if @picked == some(volunteer) { none } else { volunteer })
   } else {
     give(:send(@next_to_move, lane))
-    @picked = none
+    @scene.pick(none)
   }
 }
 
@@ -69,7 +66,7 @@ fn speed(race: Chutes) -> F64 {
 }
 
 fn sound_changes(edit heard: cues.Tally) {
-  now = cues.tally(@scene.race)
+  now = cues.tally(@scene.race())
   for cue in cues.between(heard, now) {
     if progress.has_sound { sound.play(cue) }
   }
@@ -81,14 +78,14 @@ task play {
   run while @phase == :running
 
   var last_frame = await Window.next_frame()
-  var heard = cues.tally(@scene.race)
-  while not @scene.race.is_over() {
+  var heard = cues.tally(@scene.race())
+  while not @scene.race().is_over() {
     elapsed = await frames.next(edit last_frame)
-    @scene.play(elapsed * speed(@scene.race))
+    @scene.play(elapsed * speed(@scene.race()))
     sound_changes(edit heard)
   }
 
-  race = @scene.race
+  race = @scene.race()
   progress.record(race.race, marking.mark(race.post(), race.field).stars(race.beats_blocked))
   @phase = :finished
 }

@@ -1,0 +1,40 @@
+// A race, with every beat of it kept as the marshal left it.
+import ./chutes { Chutes, Command }
+
+// All that there is to know about one beat. `picked` is a volunteer whom the player has singled out
+// to be moved next.
+pub data Instant { race: Chutes, picked: Int? = none }
+
+// `beat` is the one that's on show.
+pub type Recording { pub readonly instants: List<Instant>, pub readonly beat: Int = 0 }
+
+pub fn Recording.new(start: Chutes) -> Recording {
+  require start.beat == 0
+
+  Recording { instants: [Instant { race: start }] }
+}
+
+pub fn Recording.now(self) -> read Instant { @instants[@beat] }
+
+pub fn Recording.last_beat(self) -> Int { @instants.size - 1 }
+
+// The race as far as it has been run.
+pub fn Recording.outcome(self) -> read Chutes { @instants[@last_beat()].race }
+
+pub fn Recording.is_complete(self) -> Bool { @outcome().is_over() }
+
+pub fn Recording.obey(edit self, command: Command) {
+  if not @is_complete() { @instants[@beat].race.obey(command) }
+}
+
+pub fn Recording.pick(edit self, volunteer: Int?) {
+  if not @is_complete() { @instants[@beat].picked = volunteer }
+}
+
+pub fn Recording.advance(edit self) {
+  if @now().race.is_over() { return }
+  var next = copy @now()
+  next.race.advance()
+  @instants.push(next)
+  @beat += 1
+}
