@@ -35,7 +35,7 @@ view Page() {
     match @screen {
       :menu => <MenuScreen/>
       :race => <RaceScreen/>
-      :results => <ResultsScreen race={session.scene.race()}/>
+      :results => <ResultsScreen run={session.scene.recording}/>
     }
   </main>
 }

@@ -57,7 +57,7 @@ pub type Chutes {
   pub readonly close_finishes: List<CloseFinish> = [],
   pub readonly have_held_up: Set<Bib> = Set(),
   pub readonly last_carded_lane: Int? = none,
-  rope_still_at: Int = 0,
+  pub readonly last_swung_at: Int? = none,
 }
   claim @cards_given + (if @has_card_in_hand { 1 } else { 0 }) <= @race.cards
 
@@ -152,6 +152,9 @@ spec fn are_sheets_kept(before: [Lane], after: [Lane]) -> Bool {
 // Whole beats, as a number of seconds to show.
 pub fn seconds(beats: Int) -> Text { (F64(beats * beat_ms) / 1000.0).to_fixed(1) }
 
+// What the race's clock says on this beat.
+pub fn time_on(beat: Int) -> Text { "{(F64(beat * beat_ms) / 1000.0).to_fixed(2)} s" }
+
 pub fn Chutes.new(race: Race, field: Field) -> Chutes {
   Chutes { race, field, lanes: List.filled(race.lanes, Lane()), crew: crew.first_crew(race.crew) }
 }
@@ -224,7 +227,9 @@ pub fn Chutes.post(self) -> Posting {
 
 pub fn Chutes.is_line_blocked(self) -> Bool { @funnel.size > funnel_capacity }
 
-pub fn Chutes.is_rope_swinging(self) -> Bool { @beat < @rope_still_at }
+pub fn Chutes.is_rope_swinging(self) -> Bool {
+  @last_swung_at is some(swung_at) and @beat < swung_at + beats_to_swing
+}
 
 pub fn Chutes.cards_left(self) -> Int { @race.cards - @cards_given }
 
@@ -349,7 +354,7 @@ pub fn Chutes.obey(edit self, command: Command) {
 fn Chutes.swing(edit self, lane: Int) {
   if lane == @open_lane or not (0 <= lane < @lanes.size) { return }
   @open_lane = lane
-  @rope_still_at = @beat + beats_to_swing
+  @last_swung_at = @beat
 
   // Back in the lane that took the latest card, another would change nothing, so it's saved.
   if @last_carded_lane == some(lane) { @has_card_in_hand = false }

@@ -1,38 +1,34 @@
-import ./chutes { Chutes }
-import ./debrief
-import ./helpers { play_out, play_to_beat, posted_order, procession }
+import ./chutes { Chutes, Command }
+import ./helpers { play_out, play_to_beat, posted_order, procession, recorded, timed_notes }
 
 // Runners 2 and 3 go into the funnel together, on beat 12.
+fn close_field(is_muddled: Bool) -> Chutes {
+  procession(4, quirks: [(2, :close_to_next(is_muddled))])
+}
+
 fn close(is_muddled: Bool) -> Chutes {
-  var race = procession(4, quirks: [(2, :close_to_next(is_muddled))])
+  var race = close_field(is_muddled)
   play_to_beat(edit race, 12)
   race
 }
 
 test "whoever is called first is posted first, rightly or not, at any time in the ten seconds" {
-  var race = close(each(false, true))
-  play_to_beat(edit race, 12 + each(0..40))
   called = each(2, 3)
-  race.obey(:call_first(called))
-  play_out(edit race)
-  expect posted_order(race) == [1, called, 5 - called, 4]
-  expect debrief.notes(race).is_empty() == (called == 2)
+  run = recorded(close_field(each(false, true)), [(12 + each(0..40), :call_first(called))])
+  expect posted_order(run.outcome()) == [1, called, 5 - called, 4]
+  expect timed_notes(run).is_empty() == (called == 2)
 }
 
 test "with no call in time they're written down as they stand" {
-  var race = close(true)
-  play_to_beat(edit race, 12 + 40)
-  race.obey(:call_first(2))
-  play_out(edit race)
-  expect posted_order(race) == [1, 3, 2, 4]
-  expect debrief.notes(race) == ["Number 2 beat 3, but their photograph wasn't called."]
+  run = recorded(close_field(true), [(12 + 40, :call_first(2))])
+  expect posted_order(run.outcome()) == [1, 3, 2, 4]
+  expect timed_notes(run) == ["3.00 s Number 2 beat 3, but their photograph wasn't called."]
 }
 
 test "a call is final, and a call for someone else is no call" {
-  var race = close(false)
-  for bib in [4, 3, 2] { race.obey(:call_first(bib)) }
-  play_out(edit race)
-  expect debrief.notes(race) == ["Number 2 beat 3, but their photograph was called the other way."]
+  run = recorded(close_field(false), [4, 3, 2].map(bib => (12, Command.call_first(bib))))
+  expect timed_notes(run)
+    == ["3.00 s Number 2 beat 3, but their photograph was called the other way."]
 }
 
 test "a pair whom the rope has parted change lanes, and the card stays where it was" {

@@ -1,7 +1,9 @@
 // Small races whose outcome can be worked out by hand.
-import ./chutes { Chutes }
+import ./chutes { Chutes, Command }
+import ./debrief
 import ./field { Field, Quirk, Runner }
 import ./marking
+import ./recording { Recording }
 import ./records { Bib }
 
 // Runners 1, 2, 3… finish in that order, a second apart from the first second on, into four lanes.
@@ -24,6 +26,24 @@ pub fn play_to_beat(edit race: Chutes, beat: Int) {
 
 pub fn play_out(edit race: Chutes) {
   while not race.is_over() { race.advance() }
+}
+
+// The whole race, with each command given on its beat.
+pub fn recorded(start: Chutes, commands: [(Int, Command)] = []) -> Recording {
+  var run = Recording(start)
+  while not run.is_complete() {
+    for (beat, command) in commands {
+      if beat == run.beat { run.obey(command) }
+    }
+
+    run.advance()
+  }
+
+  run
+}
+
+pub fn timed_notes(run: Recording) -> List<Text> {
+  debrief.notes(run).map(note => "{chutes.time_on(note.beat)} {note.text}")
 }
 
 pub fn posted_order(race: Chutes) -> List<Bib> { race.post().placed.map(placing => placing.bib) }

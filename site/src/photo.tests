@@ -153,7 +153,7 @@ test "after a photograph runs out, the next takes no call until a second is up" 
   expect is_ready(tab)
   call(tab, 14)
   expect on_show(tab).is_empty()
-  expect notes_on_photos(tab) == ["Number 17 beat 5, but their photograph wasn't called."]
+  expect notes_on_photos(tab) == ["26.75 s Number 17 beat 5, but their photograph wasn't called."]
 }
 
 test "a photograph that had to wait still runs out ten seconds after its own finish" {
@@ -175,7 +175,7 @@ test "a photograph that appears during that second waits out the rest of it" {
   wait(750ms)
   call(tab, 84)
   expect notes_on_photos(tab)
-    == ["Number 14 beat 84, but their photograph was called the other way."]
+    == ["35.50 s Number 14 beat 84, but their photograph was called the other way."]
 }
 
 test "a photograph that doesn't follow another can be called the moment that it appears" {

@@ -1,6 +1,7 @@
 .results {
   display: grid;
   grid-template-columns: minmax(0, 1.75fr) minmax(0, 1fr);
+  grid-template-rows: auto auto auto 1fr;
   gap: 1.1rem 1.75rem;
   align-items: start;
   max-width: 72rem;
@@ -36,6 +37,12 @@ h2 { margin: 0; font-size: 1.15rem }
 .album { display: grid; grid-template-columns: repeat(auto-fill, minmax(10rem, 1fr)); gap: 0.75rem }
 figure { margin: 0; padding: 0.4rem; background: #fff; box-shadow: 0 1px 3px #0003 }
 figcaption { padding-top: 0.3rem; color: inherit; font-size: 0.85rem; text-align: center }
+
+/* The notes come before the two lists, and stand beside them when there's room. */
+@media (width > 56rem) {
+  .results > :global(.comparison) { grid-area: 3 / 1 / span 2 }
+  .debrief { margin-bottom: 0.4rem }
+}
 
 @media (max-width: 56rem) {
   .results { grid-template-columns: minmax(0, 1fr) }

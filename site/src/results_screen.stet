@@ -6,16 +6,18 @@ import ./debrief
 import ./marking { Marks, Stars }
 import ./photo { Print }
 import ./races
+import ./recording { Recording }
 import ./records { Bib }
 import ./session
 import ./sheets { Sheets }
 import ./stars { StarRow }
 
-pub view ResultsScreen(race: Chutes) {
+pub view ResultsScreen(run: Recording) {
   var traced: Bib? = none
-  live posting = race.post()
-  live marks = marking.mark(@posting, race.field)
-  live stars = @marks.stars(race.beats_blocked)
+  live posting = run.outcome().post()
+  live marks = marking.mark(@posting, run.outcome().field)
+  live stars = @marks.stars(run.outcome().beats_blocked)
+  race = run.outcome()
 
   <div class="results">
     <header>
@@ -35,9 +37,9 @@ pub view ResultsScreen(race: Chutes) {
       </div>
     </header>
     <Totals marks={@marks} race={race}/>
+    <Notes run={run}/>
     <Comparison posting={@posting} field={race.field} marks={@marks} traced={edit @traced}/>
     <aside>
-      <Notes race={race}/>
       <section>
         <h2>"Your lane sheets"</h2> <Sheets sheets={race.sheets()} traced={@traced}/>
       </section>
@@ -78,14 +80,16 @@ view Total(label: Str, is_bad: Bool, children: view()) {
   <div class.bad={is_bad}><dt>{label}</dt><dd>children()</dd></div>
 }
 
-view Notes(race: Chutes) {
-  notes = debrief.notes(race)
+view Notes(run: Recording) {
+  notes = debrief.notes(run)
 
-  <section>
+  <section class="debrief">
     <h2>"What went wrong"</h2>
     if notes.is_empty() { <p>"Nothing at all."</p> }
     <ul class="notes">
-      for i, note in notes key i { <li>{note}</li> }
+      for i, note in notes key i {
+        <li><b>{chutes.time_on(note.beat)}</b>" "<span>{note.text}</span></li>
+      }
     </ul>
     <small class="muted">
       "Those out of order are the fewest who'd have to move to mend the list. "

@@ -47,14 +47,29 @@ test "the totals, the notes and the cup follow from those lists" {
   expect tab.texts(css(".totals dd")) == ["26 of 28", "1", "1", "0.0 s"]
   expect page_helpers.stars(tab, "h1") == 2
   expect tab.texts(css(".notes li")) == [
-    "Number 22 went into lane 1 with no card for the switch.",
-    "Number 3 went into lane 2 with no card for the switch.",
+    "4.00 s Number 3 went into lane 2 with no card for the switch.",
+    "7.50 s Number 22 went into lane 1 with no card for the switch.",
   ]
   expect tab.texts(css(".scores td")) == [
     "Kingsmead", "30", "35", "Brookside", "32", "35", "Ashgrove", "35", "38", "Thornhill", "44",
     "31",
   ]
   expect tab.is_visible("Kingsmead take the cup, but Thornhill really won it.")
+}
+
+test "the notes are above the two lists in one column, and beside them in two" {
+  tab = sloppy_fun_run()
+  for (width, is_one_column) in [(375, true), (896, true), (897, false), (1280, false)] {
+    tab.resize(width, 553)
+    notes = tab.bounding_box(css(".debrief"))
+    (lists, rest) = (tab.bounding_box(css(".comparison")), tab.bounding_box(css("aside")))
+    if is_one_column {
+      expect notes.y + notes.height < lists.y < rest.y
+    } else {
+      expect notes.y == lists.y and lists.x + lists.width < notes.x
+      expect rest.x == notes.x and 0.0 < rest.y - notes.y - notes.height < 25.0
+    }
+  }
 }
 
 test "a thread joins a runner's two rows, and pointing at one picks them out everywhere" {
