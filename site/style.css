@@ -10,6 +10,7 @@
   --marker: #ffd83d;
   --alarm: #c8321e;
   --good: #1f7a45;
+  --replay: #24408f;
 }
 
 main { min-height: 100dvh; max-width: none; padding: 0.75rem 1rem 2rem; background: #f4eedd; outline: none }

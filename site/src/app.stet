@@ -8,9 +8,10 @@ import ./session { Phase }
 type Screen = menu | race | results
 
 table screen_in(phase: Phase) -> Screen {
-  :choosing                        => :menu
-  :briefing or :running or :paused => :race
-  :finished                        => :results
+  :choosing                          => :menu
+  :briefing or :running or :paused   => :race
+  :replay_stopped or :replay_playing => :race
+  :finished                          => :results
 }
 
 view Page() {
@@ -25,10 +26,15 @@ view Page() {
   }
 
   // A key that's held down counts once, or it would swing the rope and then hand out the card too.
+  // Only a replay's steps repeat.
   fn press(event: KeyEvent) {
-    if session.phase != :running or event.repeat { return }
-    commands = keys.commands(session.scene.race().race)
-    if @listener.press(event, commands) is some(control) { keys.work(control) }
+    if session.is_replay {
+      control = @listener.press(event, keys.replay_commands) else return
+      if control is :step(_) or not event.repeat { keys.work(control) }
+    } else if session.phase == :running and not event.repeat {
+      commands = keys.commands(session.scene.race().race)
+      if @listener.press(event, commands) is some(control) { keys.work(control) }
+    }
   }
 
   <main class="light" tabindex="-1" on.keydown={press(event)}>

@@ -1,13 +1,12 @@
 import test_tabs { BrowserTab, becomes_true, css, open_tab, wait }
 import ./field
-import ./page_helpers { numbers }
+import ./page_helpers { numbers, open_lane }
 
 with test_tabs
 
 // The County Classic has four lanes and three volunteers. Its leader finishes after 3 seconds.
 fn start_county() -> BrowserTab { page_helpers.start("County Classic") }
 
-fn open_lane(tab: BrowserTab) -> List<Text> { tab.texts(css(".lane[aria-pressed=true] b")) }
 fn card_button(tab: BrowserTab) -> List<Text> { tab.texts(css(".cards b")) }
 fn desks(tab: BrowserTab) -> List<Text> { tab.texts(css(".desk b")) }
 fn counts(tab: BrowserTab) -> List<Text> { tab.texts(css("header dd")) }

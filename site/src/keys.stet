@@ -12,10 +12,18 @@ pub type Control =
   | call_upper
   | call_lower
   | pause
+  | play_or_stop
+  | step(beats: Int)
 
 pub const lane_keys: List<Keys> = ["1", "2", "3", "4"]
 pub const desk_keys: List<Keys> = ["q", "w", "e", "r"]
 pub const pause_key: Keys = "p"
+
+pub const replay_commands: List<Command<Control>> = [
+  Command { id: :play_or_stop, label: "Play or stop", keys: pause_key },
+  Command { id: :step(-1), label: "Step back", keys: "left" },
+  Command { id: :step(1), label: "Step forward", keys: "right" },
+]
 
 pub fn commands(race: Race) -> List<Command<Control>> {
   var all: List<Command<Control>> = [
@@ -44,6 +52,8 @@ pub fn work(control: Control) {
     :call_upper => call_photo(is_upper: true)
     :call_lower => call_photo(is_upper: false)
     :pause => session.pause()
+    :play_or_stop => session.play_or_stop()
+    :step(beats) => session.step(beats)
   }
 }
 

@@ -22,6 +22,28 @@ pub fn numbers(tab: BrowserTab, selector: Str) -> List<Int> {
 
 pub fn stars(tab: BrowserTab, within: Str) -> Int { tab.count(css("{within} .won")) }
 
+pub fn open_lane(tab: BrowserTab) -> List<Text> { tab.texts(css(".lane[aria-pressed=true] b")) }
+
+pub fn sheet(tab: BrowserTab, lane: Int) -> List<Text> {
+  tab.texts(css(".sheet:nth-child({lane}) li"))
+}
+
+pub fn clock(tab: BrowserTab) -> Text { tab.texts(css("[role=timer]"))[0] }
+
+// Sets the replay's slider to a time in milliseconds.
+pub fn go_to(tab: BrowserTab, time: Int) { tab.type("Moment in the race", "{time / 250}") }
+
+// The results of the Fun Run, after a swing to lane 2 at 13 s with no card, and back at 18.25 s.
+pub fn run_a() -> BrowserTab {
+  tab = start("The Fun Run")
+  wait(13s)
+  tab.press("2")
+  wait(5250ms)
+  tab.press("1")
+  wait(20s)
+  tab
+}
+
 // Plays the County Classic's first field from `since` to `stop`, in milliseconds, leaving its
 // second and third photographs alone. One, of 5 and 17, appears at 26.75 s, and 17 won. The other,
 // of 14 and 84, appears at 35.5 s, and 14 won.

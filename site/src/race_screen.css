@@ -1,9 +1,10 @@
 /* The picture is twice as wide as it's high, and has to fit the window along with the bars. */
 .race {
   --bars: 8rem;
+  --replay-bar: 0rem;
   display: grid;
   gap: 0.6rem;
-  width: min(100%, max(35rem, (100dvh - var(--bars)) * 2), 96rem);
+  width: min(100%, max(35rem, (100dvh - var(--bars) - var(--replay-bar)) * 2), 96rem);
   margin: 0 auto;
 }
 
@@ -45,6 +46,27 @@ dd { margin: 0; font-size: 1.1rem; font-weight: 700; font-variant-numeric: tabul
 
 .forecast g { transition: translate 250ms linear }
 .forecast path { stroke: #1f5c3a; stroke-width: 3; vector-effect: non-scaling-stroke }
+
+/* It's only there to switch off the race's controls, which still look as they did. */
+fieldset { display: contents }
+fieldset:disabled :global(button) { opacity: 1; pointer-events: none }
+
+.stamp {
+  position: absolute;
+  top: 0;
+  left: 0;
+  padding: 0.2em 0.8em;
+  border-radius: 0 0 10px;
+  background: var(--replay);
+  color: #fff;
+  font-size: max(13px, 1.7cqmax);
+}
+
+.replay { --replay-bar: 3rem }
+.replay > :global(.picture) { outline: 3px solid var(--replay) }
+
+/* After a jump, nothing is still sliding or fading into place. */
+.still :global(*) { animation-duration: 0s !important; transition: none !important }
 
 @media (max-width: 50rem), (max-height: 32rem) {
   .race { grid-template-columns: minmax(0, 1fr); gap: 0.35rem }

@@ -1,4 +1,4 @@
-// The screen on which a race is played.
+// The screen on which a race is played, or watched again.
 import icons { Icon }
 import ./bubbles { Bubbles }
 import ./chutes { Chutes, beat_ms }
@@ -7,29 +7,36 @@ import ./controls { Controls }
 import ./dialogs { Briefing, PauseMenu }
 import ./photo { PhotoCall }
 import ./picture { Picture }
+import ./replay_bar { ReplayBar }
 import ./session
 import ./sheets { Sheets }
 
 pub view RaceScreen() {
   race = session.scene.race()
 
-  <div class="race">
+  <div class="race" class.replay={session.is_replay} class.still={session.phase == :replay_stopped}>
     <header>
       <h1>{race.race.title}</h1>
       <Forecast race={race}/>
       <Counts race={race}/>
-      <button class="icon" aria-label="Pause" on.click={session.pause()}>
-        <Icon name={icons.pause}/>
-      </button>
+      if not session.is_replay {
+        <button class="icon" aria-label="Pause" on.click={session.pause()}>
+          <Icon name={icons.pause}/>
+        </button>
+      }
     </header>
     <Coaching race={race}/>
     <Picture scene={session.scene}>
-      <Controls race={race}/>
-      <Bubbles race={race}/>
-      if race.photo_to_call() is some(finish) {
-        <PhotoCall key={finish.place} race={race} finish={finish}/>
-      }
+      if session.is_replay { <strong class="stamp">"Replay"</strong> }
+      <fieldset disabled={session.is_replay}>
+        <Controls race={race}/>
+        <Bubbles race={race}/>
+        if race.photo_to_call() is some(finish) {
+          <PhotoCall key={finish.place} race={race} finish={finish}/>
+        }
+      </fieldset>
     </Picture>
+    if session.is_replay { <ReplayBar run={session.scene.recording}/> }
     <Sheets sheets={race.sheets()}/>
   </div>
   if session.phase == :briefing { <Briefing race={race.race}/> }

@@ -31,10 +31,20 @@ pub fn Recording.pick(edit self, volunteer: Int?) {
   if not @is_complete() { @instants[@beat].picked = volunteer }
 }
 
+// Runs the next beat, or just shows it if it has been run already.
 pub fn Recording.advance(edit self) {
   if @now().race.is_over() { return }
-  var next = copy @now()
-  next.race.advance()
-  @instants.push(next)
+  if not @is_complete() {
+    var next = copy @now()
+    next.race.advance()
+    @instants.push(next)
+  }
+
   @beat += 1
+}
+
+pub fn Recording.seek(edit self, beat: Int) {
+  require @is_complete() and 0 <= beat <= @last_beat()
+
+  @beat = beat
 }

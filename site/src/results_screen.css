@@ -31,8 +31,26 @@ dd { margin: 0; font-size: 1.6rem; font-weight: 700; line-height: 1.2 }
 aside { display: grid; grid-template-columns: minmax(0, 1fr); gap: 1.5rem }
 section { display: grid; grid-template-columns: minmax(0, 1fr); gap: 0.5rem }
 h2 { margin: 0; font-size: 1.15rem }
-.notes { margin: 0; padding-left: 1.1rem }
+.notes { display: grid; gap: 0.35rem; margin: 0; padding: 0; list-style: none }
 .notes:empty { display: none }
+.notes li { margin: 0 }
+
+.notes button {
+  display: flex;
+  gap: 0.6rem;
+  align-items: start;
+  justify-content: start;
+  width: 100%;
+  padding: 0.4rem 0.6rem;
+  border-radius: 6px;
+  background: var(--paper);
+  box-shadow: 0 1px 3px #0003;
+  text-align: left;
+  cursor: pointer;
+}
+
+.notes button:hover { background: #fff5cf }
+.notes b { display: flex; flex: none; gap: 0.3em; align-items: center; color: var(--replay); font-variant-numeric: tabular-nums }
 
 .album { display: grid; grid-template-columns: repeat(auto-fill, minmax(10rem, 1fr)); gap: 0.75rem }
 figure { margin: 0; padding: 0.4rem; background: #fff; box-shadow: 0 1px 3px #0003 }

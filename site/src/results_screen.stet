@@ -1,4 +1,5 @@
 // The screen that follows a race.
+import icons { Icon }
 import ./chutes { Chutes }
 import ./comparison { Comparison }
 import ./cup_table { CupTable }
@@ -29,6 +30,7 @@ pub view ResultsScreen(run: Recording) {
       </hgroup>
       <div class="row">
         <button on.click={session.leave()}>"All races"</button>
+        <button on.click={session.watch(0)}>"Watch it again"</button>
         <button on.click={session.run_again()}>"Run it again"</button>
         <button on.click={session.enter(race.race, Random.below(1_000_000))}>"New runners"</button>
         if races.after(race.race) is some(next) {
@@ -88,7 +90,11 @@ view Notes(run: Recording) {
     if notes.is_empty() { <p>"Nothing at all."</p> }
     <ul class="notes">
       for i, note in notes key i {
-        <li><b>{chutes.time_on(note.beat)}</b>" "<span>{note.text}</span></li>
+        <li>
+          <button class="plain" on.click={session.watch_before(note)}>
+            <b><Icon name={icons.play}/>{chutes.time_on(note.beat)}</b>" "<span>{note.text}</span>
+          </button>
+        </li>
       }
     </ul>
     <small class="muted">

@@ -26,8 +26,11 @@ pub type Scene {
 }
 
 pub fn Scene.new(race: Chutes) -> Scene {
-  bodies = race.crew.map(it => Body { at: ground.desk_at(lane_y(race, it.lane)) })
-  Scene { recording: Recording(race), crew: bodies, rope_y: lane_y(race, race.open_lane) }
+  Scene { recording: Recording(race), crew: at_desks(race), rope_y: lane_y(race, race.open_lane) }
+}
+
+fn at_desks(race: Chutes) -> List<Body> {
+  race.crew.map(it => Body { at: ground.desk_at(lane_y(race, it.lane)) })
 }
 
 pub fn lane_y(race: Chutes, lane: Int) -> F64 { ground.lane_y(lane, race.lanes.size) }
@@ -48,6 +51,18 @@ pub fn Scene.play(edit self, ms: F64) {
   }
 }
 
+// Shows a beat of a finished race, with the rope and the runners already in their places. Anyone
+// who's part of the way to a desk, or off the ground, is found by playing up to it from the start.
+pub fn Scene.jump_to(edit self, beat: Int) {
+  @recording.seek(0)
+  @crew = at_desks(@race())
+  @figures = []
+  @clock = 0.0
+  @play(F64(beat * beat_ms))
+  @rope_y = lane_y(@race(), @race().open_lane)
+  @move_runners(0.0, share: 1.0)
+}
+
 // Moves everyone on by `ms`, which is no more than what's left of the beat.
 fn Scene.glide(edit self, ms: F64) {
   if ms <= 0.0 { return }
@@ -60,7 +75,11 @@ fn Scene.glide(edit self, ms: F64) {
 
   @rope_y += (lane_y(@race(), @race().open_lane) - @rope_y) * min(ms / 160.0, 1.0)
   @clock += ms
+  @move_runners(ms, share)
+}
 
+// Those in the funnel and the lanes go `share` of the way to their spots.
+fn Scene.move_runners(edit self, ms: F64, share: F64) {
   var figures = approaching(@race(), @clock)
   for goal in standing(@race()) {
     var body = @figures.first_where(it => it.bib == goal.bib)?.body else goal.body

@@ -1,7 +1,8 @@
-// The race that's being played, and all that the player can do to it.
+// The race that's being played or watched, and all that the player can do to it.
 import ./chutes { Chutes, Command }
 import ./coach
 import ./cues
+import ./debrief { Note }
 import ./entries
 import ./frames
 import ./marking
@@ -16,11 +17,15 @@ const usual_seed = 1
 const relaxed_speed = 0.6
 const wind_down_speed = 2.5
 
-pub type Phase = choosing | briefing | running | paused | finished
+// A note opens the replay three seconds before its time.
+const beats_before_note = 12
+
+pub type Phase = choosing | briefing | running | paused | finished | replay_stopped | replay_playing
 
 pub var phase = Phase.choosing
 pub var scene = Scene(entries.line_up(:fun_run, usual_seed))
 
+pub live is_replay = @phase is :replay_stopped | :replay_playing
 pub live picked = @scene.recording.now().picked
 pub live next_to_move = @picked else @scene.race().spare_volunteer()
 
@@ -40,6 +45,28 @@ pub fn run() { @phase = :running }
 pub fn pause() {
   if @phase == :running { @phase = :paused }
 }
+
+// Shows the replay, stopped on this beat.
+pub fn watch(beat: Int) {
+  @scene.jump_to(beat)
+  @phase = :replay_stopped
+}
+
+pub fn watch_before(note: Note) { watch(max(note.beat - beats_before_note, 0)) }
+
+pub fn step(beats: Int) {
+  watch((@scene.recording.beat + beats).clamp(0, @scene.recording.last_beat()))
+}
+
+pub fn play_or_stop() {
+  if @phase == :replay_playing {
+    watch(@scene.recording.beat)
+  } else if not @scene.race().is_over() {
+    @phase = :replay_playing
+  }
+}
+
+pub fn show_results() { @phase = :finished }
 
 pub fn give(command: Command) {
   if @phase == :running { @scene.obey(command) }
@@ -74,9 +101,7 @@ fn sound_changes(edit heard: cues.Tally) {
   heard = now
 }
 
-task play {
-  run while @phase == :running
-
+fn play_to_end() {
   var last_frame = await Window.next_frame()
   var heard = cues.tally(@scene.race())
   while not @scene.race().is_over() {
@@ -84,10 +109,22 @@ task play {
     @scene.play(elapsed * speed(@scene.race()))
     sound_changes(edit heard)
   }
+}
 
+task play {
+  run while @phase == :running
+
+  await play_to_end()
   race = @scene.race()
   progress.record(race.race, marking.mark(race.post(), race.field).stars(race.beats_blocked))
   @phase = :finished
+}
+
+task play_replay {
+  run while @phase == :replay_playing
+
+  await play_to_end()
+  watch(@scene.recording.beat)
 }
 
 task pause_when_away {

@@ -1,0 +1,28 @@
+.replay-bar, .timeline, .steps, .exits { display: flex; gap: 0.4rem; align-items: center }
+.replay-bar { --control: 2.4rem; column-gap: 1rem }
+.timeline { flex: 1; min-width: 0 }
+
+b { flex: none; min-width: 4.2em; font-variant-numeric: tabular-nums; text-align: right; white-space: nowrap }
+
+button { min-width: 0; height: var(--control); min-height: 0; padding: 0 0.8em; white-space: nowrap; touch-action: manipulation }
+.steps button { width: 2.4rem; padding: 0 }
+
+.slider { --thumb: 16px; position: relative; flex: 1; min-width: 0 }
+
+/* The thumb has a width of its own, so that it stops exactly on a mark in any browser. */
+input { position: relative; display: block; width: 100%; height: var(--control); min-height: 0; margin: 0; padding: 0; background: none; appearance: none; cursor: pointer }
+input::-webkit-slider-runnable-track { height: 6px; border-radius: 3px; background: #8f8568 }
+input::-moz-range-track { height: 6px; border-radius: 3px; background: #8f8568 }
+input::-webkit-slider-thumb { width: var(--thumb); height: var(--thumb); margin-top: -5px; border: 0; border-radius: 50%; background: var(--replay); appearance: none }
+input::-moz-range-thumb { width: var(--thumb); height: var(--thumb); border: 0; border-radius: 50%; background: var(--replay) }
+
+.mark {
+  position: absolute;
+  top: 50%;
+  left: calc(var(--thumb) / 2 + var(--share) * (100% - var(--thumb)));
+  width: 3px;
+  height: 22px;
+  border-radius: 2px;
+  background: var(--alarm);
+  translate: -50% -50%;
+}
