@@ -11,6 +11,7 @@
   --alarm: #c8321e;
   --good: #1f7a45;
   --replay: #24408f;
+  --practice: #6b3596;
 }
 
 main { min-height: 100dvh; max-width: none; padding: 0.75rem 1rem 2rem; background: #f4eedd; outline: none }

@@ -41,7 +41,10 @@ view Page() {
     match @screen {
       :menu => <MenuScreen/>
       :race => <RaceScreen/>
-      :results => <ResultsScreen run={session.scene.recording}/>
+      :results => <ResultsScreen
+        key={session.scene.recording.is_practice()}
+        run={session.scene.recording}
+      />
     }
   </main>
 }

@@ -44,23 +44,10 @@ pub fn run_a() -> BrowserTab {
   tab
 }
 
-// Plays the County Classic's first field from `since` to `stop`, in milliseconds, leaving its
-// second and third photographs alone. One, of 5 and 17, appears at 26.75 s, and 17 won. The other,
-// of 14 and 84, appears at 35.5 s, and 14 won.
-pub fn play_county(tab: BrowserTab, since: Int, stop: Int) {
+// Plays on from `since` to `stop`, in milliseconds, pressing the keys that are due between them.
+pub fn play_keys(tab: BrowserTab, presses: [(Int, Text)], since: Int, stop: Int) {
   var now = since
-  for (time, keys) in [
-    (11_750, "z"),
-    (13_000, "2c"),
-    (20_250, "f"),
-    (21_750, "3c"),
-    (25_500, "t"),
-    (26_250, "1c"),
-    (29_250, "4c"),
-    (32_500, "2c"),
-    (33_000, "f"),
-    (35_500, "3c"),
-  ] {
+  for (time, keys) in presses {
     if not (since < time <= stop) { continue }
     wait(Duration.from_ms(time - now))
     for key in keys.chars { tab.press("{key}") }
@@ -68,6 +55,24 @@ pub fn play_county(tab: BrowserTab, since: Int, stop: Int) {
   }
 
   wait(Duration.from_ms(stop - now))
+}
+
+const county_opening: List<(Int, Text)> = [
+  (11_750, "z"), (13_000, "2c"), (20_250, "f"), (21_750, "3c"), (25_500, "t"), (26_250, "1c"),
+  (29_250, "4c"), (32_500, "2c"), (33_000, "f"), (35_500, "3c"),
+]
+
+// The whole County Classic, with no mistake but the call at 37 s.
+pub const one_wrong_call: List<(Int, Text)> = county_opening + [
+  (36_000, "tz"), (37_000, "z"), (38_250, "1c"), (42_250, "2c"), (44_500, "3c"), (47_750, "t"),
+  (48_000, "1c"), (49_250, "z"), (50_250, "2c"), (60_500, "r"),
+]
+
+// Plays the County Classic's first field from `since` to `stop`, in milliseconds, leaving its
+// second and third photographs alone. One, of 5 and 17, appears at 26.75 s, and 17 won. The other,
+// of 14 and 84, appears at 35.5 s, and 14 won.
+pub fn play_county(tab: BrowserTab, since: Int, stop: Int) {
+  play_keys(tab, county_opening, since, stop)
 }
 
 pub fn county_at(time: Int) -> BrowserTab {

@@ -3,6 +3,7 @@ import json { Json }
 import storage
 import ./marking { Stars }
 import ./races { Race }
+import ./recording { Recording }
 
 // `best` is by each race's name.
 data Saved { best: Map<Text, Stars> = Map(), is_relaxed: Bool = false, has_sound: Bool = true }
@@ -17,8 +18,11 @@ pub live has_sound = @saved.value.has_sound
 
 pub fn best(race: Race) -> Stars { @saved.value.best.get(race.name) else 0 }
 
-pub fn record(race: Race, stars: Stars) {
-  @saved.change(it => it.best[race.name] = max(stars, it.best.get(race.name) else 0))
+pub fn record(run: Recording) {
+  race = run.outcome()
+  name = race.race.name
+  stars = marking.mark(race.post(), race.field).stars(race.beats_blocked)
+  @saved.change(it => it.best[name] = max(stars, it.best.get(name) else 0))
 }
 
 pub fn set_relaxed(is_on: Bool) { @saved.change(it => it.is_relaxed = is_on) }

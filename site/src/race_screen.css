@@ -62,6 +62,7 @@ fieldset:disabled :global(button) { opacity: 1; pointer-events: none }
   font-size: max(13px, 1.7cqmax);
 }
 
+.practice { background: var(--practice) }
 .replay { --replay-bar: 3rem }
 .replay > :global(.picture) { outline: 3px solid var(--replay) }
 

@@ -27,7 +27,11 @@ pub view RaceScreen() {
     </header>
     <Coaching race={race}/>
     <Picture scene={session.scene}>
-      if session.is_replay { <strong class="stamp">"Replay"</strong> }
+      if session.is_replay {
+        <strong class="stamp">"Replay"</strong>
+      } else if session.scene.recording.is_practice() {
+        <strong class="stamp practice">"Practice"</strong>
+      }
       <fieldset disabled={session.is_replay}>
         <Controls race={race}/>
         <Bubbles race={race}/>

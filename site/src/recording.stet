@@ -5,8 +5,13 @@ import ./chutes { Chutes, Command }
 // to be moved next.
 pub data Instant { race: Chutes, picked: Int? = none }
 
-// `beat` is the one that's on show.
-pub type Recording { pub readonly instants: List<Instant>, pub readonly beat: Int = 0 }
+// `beat` is the one that's on show. `practice_from` is the earliest beat on which the race has been
+// taken over, and is none for a real run.
+pub type Recording {
+  pub readonly instants: List<Instant>,
+  pub readonly beat: Int = 0,
+  pub readonly practice_from: Int? = none,
+}
 
 pub fn Recording.new(start: Chutes) -> Recording {
   require start.beat == 0
@@ -22,6 +27,8 @@ pub fn Recording.last_beat(self) -> Int { @instants.size - 1 }
 pub fn Recording.outcome(self) -> read Chutes { @instants[@last_beat()].race }
 
 pub fn Recording.is_complete(self) -> Bool { @outcome().is_over() }
+
+pub fn Recording.is_practice(self) -> Bool { @practice_from is not none }
 
 pub fn Recording.obey(edit self, command: Command) {
   if not @is_complete() { @instants[@beat].race.obey(command) }
@@ -47,4 +54,14 @@ pub fn Recording.seek(edit self, beat: Int) {
   require @is_complete() and 0 <= beat <= @last_beat()
 
   @beat = beat
+}
+
+pub fn Recording.can_take_over(self) -> Bool { @beat < @last_beat() }
+
+// Drops all that came after the beat on show, so that the race can be run on from there.
+pub fn Recording.take_over(edit self) {
+  require @can_take_over()
+
+  @instants.truncate(@beat + 1)
+  @practice_from = min(@beat, @practice_from else @beat)
 }

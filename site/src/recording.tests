@@ -68,3 +68,38 @@ test "each beat is kept with all that was done on it" (race: Race, seed: u32) {
   moves = play_carelessly(edit recording, edit rng)
   expect recording.instants == straight_through(start, moves)
 }
+
+test "a replay shows each beat as it was, and nothing done in it counts" (race: Race, seed: u32) {
+  start = Chutes(race, field.draw(race, seed))
+  var recording = Recording(start), rng = random.new(seed)
+  as_played = straight_through(start, play_carelessly(edit recording, edit rng))
+  for _ in 0..3 {
+    beat = rng.below(as_played.size - 1)
+    recording.seek(beat)
+    expect recording.now() == as_played[beat]
+    recording.advance()
+    expect recording.now() == as_played[beat + 1]
+    _ = play_carelessly(edit recording, edit rng)
+  }
+
+  expect recording.instants == as_played and not recording.is_practice()
+}
+
+test "a practice is the kept moves and the new ones, played straight through" (
+  race: Race,
+  seed: u32,
+) {
+  start = Chutes(race, field.draw(race, seed))
+  var recording = Recording(start), rng = random.new(seed), takeovers = List<Int>()
+  var moves = play_carelessly(edit recording, edit rng)
+  for _ in 0..3 {
+    beat = rng.below(recording.last_beat())
+    takeovers.push(beat)
+    recording.seek(beat)
+    recording.take_over()
+    moves.retain(made => made.0 <= beat)
+    moves += play_carelessly(edit recording, edit rng)
+    expect recording.instants == straight_through(start, moves)
+    expect recording.practice_from == takeovers.min()
+  }
+}

@@ -42,6 +42,13 @@ pub view ReplayBar(run: Recording) {
       </button>
     </div>
     <div class="exits">
+      <button
+        class="primary"
+        aria-disabled={not run.can_take_over()}
+        on.click={session.take_over()}
+      >
+        "Take over"
+      </button>
       <button on.click={session.show_results()}>"Results"</button>
     </div>
   </div>

@@ -13,6 +13,20 @@ header { display: flex; flex-wrap: wrap; gap: 0.75rem; align-items: end; justify
 hgroup p { margin: 0; color: var(--muted-foreground) }
 h1 { display: flex; flex-wrap: wrap; gap: 0 0.5em; align-items: center; margin: 0; font-size: 2rem; outline: none }
 
+.practice {
+  display: flex;
+  flex-wrap: wrap;
+  gap: 0.4rem 1.25rem;
+  align-items: center;
+  width: 100%;
+  padding: 0.5rem 0.75rem 0.5rem 1.25rem;
+  border-radius: 8px;
+  background: #ebdff3;
+}
+
+.practice b { color: var(--practice); font-size: 1.1rem }
+.practice p { display: flex; flex: auto; gap: 0.5em; align-items: center; margin: 0; font-size: 1rem }
+
 .totals {
   display: grid;
   grid-template-columns: repeat(auto-fit, minmax(8rem, 1fr));

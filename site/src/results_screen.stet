@@ -37,6 +37,9 @@ pub view ResultsScreen(run: Recording) {
           <button class="primary" on.click={session.enter(next)}>"Next race"</button>
         }
       </div>
+      if run.practice_from is some(beat) and session.real_run is some(real) {
+        <Practice from={beat} real={real.recording.outcome()}/>
+      }
     </header>
     <Totals marks={@marks} race={race}/>
     <Notes run={run}/>
@@ -63,6 +66,19 @@ table headline(stars: Stars, is_perfect: Bool) -> Str {
   2 | _    => "A few parents want a word"
   1 | _    => "There's a queue at the results table"
   _ | _    => "Nobody believes a word of it"
+}
+
+view Practice(from: Int, real: Chutes) {
+  marks = marking.mark(real.post(), real.field)
+
+  <div class="practice">
+    <b>"Practice, from {chutes.time_on(from)}"</b>
+    <p>
+      <span>"The real run: {marks.in_order} of {marks.field_size()} in order"</span>
+      <StarRow stars={marks.stars(real.beats_blocked)}/>
+    </p>
+    <button on.click={session.back_to_real_run()}>"Back to the real run"</button>
+  </div>
 }
 
 view Totals(marks: Marks, race: Chutes) {

@@ -41,6 +41,8 @@ pub fn Scene.obey(edit self, command: Command) { @recording.obey(command) }
 
 pub fn Scene.pick(edit self, volunteer: Int?) { @recording.pick(volunteer) }
 
+pub fn Scene.take_over(edit self) { @recording.take_over() }
+
 pub fn Scene.play(edit self, ms: F64) {
   until = @clock + ms
   while not @race().is_over() {

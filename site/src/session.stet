@@ -5,7 +5,6 @@ import ./cues
 import ./debrief { Note }
 import ./entries
 import ./frames
-import ./marking
 import ./progress
 import ./races { Race }
 import ./scene { Scene }
@@ -25,6 +24,9 @@ pub type Phase = choosing | briefing | running | paused | finished | replay_stop
 pub var phase = Phase.choosing
 pub var scene = Scene(entries.line_up(:fun_run, usual_seed))
 
+// The real run, which is put aside here while there's a practice of it.
+pub var real_run: Scene? = none
+
 pub live is_replay = @phase is :replay_stopped | :replay_playing
 pub live picked = @scene.recording.now().picked
 pub live next_to_move = @picked else @scene.race().spare_volunteer()
@@ -35,6 +37,7 @@ pub fn run_again() { begin(Chutes(@scene.race().race, @scene.race().field)) }
 
 fn begin(take race: Chutes) {
   @scene = Scene(race)
+  @real_run = none
   @phase = :briefing
 }
 
@@ -67,6 +70,17 @@ pub fn play_or_stop() {
 }
 
 pub fn show_results() { @phase = :finished }
+
+pub fn take_over() {
+  if not @scene.recording.can_take_over() { return }
+  if not @scene.recording.is_practice() { @real_run = @scene }
+  @scene.take_over()
+  @phase = :running
+}
+
+pub fn back_to_real_run() {
+  @scene = @real_run.take() else panic("a practice has a real run")
+}
 
 pub fn give(command: Command) {
   if @phase == :running { @scene.obey(command) }
@@ -115,8 +129,7 @@ task play {
   run while @phase == :running
 
   await play_to_end()
-  race = @scene.race()
-  progress.record(race.race, marking.mark(race.post(), race.field).stars(race.beats_blocked))
+  if not @scene.recording.is_practice() { progress.record(@scene.recording) }
   @phase = :finished
 }
 
