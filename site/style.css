@@ -27,20 +27,24 @@ button:not(.plain, .primary, .ghost, th *) { background: var(--paper); box-shado
 button:not(.plain, .primary, .ghost, th *):hover { background: #fff5cf }
 
 /* On a tall screen the ground is flipped about its diagonal, so that the runners come down it, and
-   it's widened by `--stretch`. Each figure undoes both, and stands back up in its own shape. */
+   it's widened by `--stretch`. Each figure undoes both, and stands back up in its own shape. A
+   replay's ground is shorter, to make room for its controls, so it's widened more. */
 @media (orientation: portrait) and (max-width: 50rem) {
   main { --stretch: 1; padding: 0.4rem 0.5rem 1.5rem }
+  .race.replay { --stretch: 1.15 }
   .race .upright { transform: matrix(0, calc(1 / var(--stretch)), 1, 0, 0, 0) }
 }
 
 /* A ground that fits a short phone would otherwise have lanes too narrow for their words. */
 @media (orientation: portrait) and (height < 44rem) {
   main { --stretch: 1.35 }
+  .race.replay { --stretch: 1.52 }
 }
 
 /* A phone on its side has no height to spare. */
 @media (orientation: landscape) and (max-height: 28rem) {
   main:has(.race) { padding-top: 0.25rem }
+  main:has(.replay) { padding-inline: 0.3rem }
 }
 
 /* There are no keys to show on a touch screen. */

@@ -39,7 +39,7 @@ svg { position: absolute; inset: 0; width: 100cqw; height: 100cqh }
 @media (orientation: portrait) and (max-width: 50rem) {
   :global(.race) .picture {
     justify-self: center;
-    width: min(100%, max(18rem, (100svh - var(--bars)) / 2 * var(--stretch)));
+    width: min(100%, max(18rem, (100svh - var(--bars) - var(--replay-bar)) / 2 * var(--stretch)));
     aspect-ratio: var(--stretch) / 2;
   }
 

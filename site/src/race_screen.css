@@ -82,6 +82,12 @@ fieldset:disabled :global(button) { opacity: 1; pointer-events: none }
 
 @media (orientation: portrait) and (max-width: 50rem) {
   .race { --bars: 6.25rem; width: min(100%, 40rem) }
+  .replay { --replay-bar: 5.2rem }
+}
+
+@media (orientation: portrait) and (height < 44rem) {
+  .replay { --replay-bar: 3.125rem }
+  .replay header, .replay .coaching { height: 2.1rem }
 }
 
 /* On a phone that's on its side, the advice and the header share one row. */
@@ -95,4 +101,22 @@ fieldset:disabled :global(button) { opacity: 1; pointer-events: none }
 
   .race > :global(:not(header, p)) { grid-column: 1 / -1 }
   .coaching { order: -1 }
+
+  /* A replay's slider takes the header's place, and the rest goes down the side of the ground. */
+  .replay {
+    grid-template:
+      "advice timeline timeline" auto
+      "ground ground   steps" auto
+      "ground ground   exits" auto
+      "ground ground   header" 1fr
+      / minmax(0, 1.1fr) minmax(0, 1fr) 5.2rem;
+    column-gap: 0.45rem;
+    width: min(100%, max(35rem, (100svh - var(--bars)) * 2) + 5.65rem);
+  }
+
+  .replay .coaching { grid-area: advice }
+  .race.replay > :global(.picture) { grid-area: ground }
+  .replay header { display: grid; grid-area: header; align-content: end; gap: 0.25rem; height: auto }
+  .replay h1 { left: 0 }
+  .replay dl { display: grid; gap: 0.1rem; line-height: 1.2 }
 }

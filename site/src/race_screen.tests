@@ -1,5 +1,5 @@
 import random
-import test_tabs { BoundingBox, BrowserTab, css, open_blank_tab, open_tab, wait }
+import test_tabs { BoundingBox, BrowserTab, becomes_true, css, open_blank_tab, open_tab, wait }
 import ./page_helpers
 import ./races { Race }
 
@@ -58,24 +58,28 @@ fn are_apart(boxes: [BoundingBox]) -> Bool {
 fn fault_in(tab: BrowserTab, width: Int, height: Int) -> Text? {
   window = resize(tab, width, height)
   picture = tab.bounding_box(css(".picture"))
-  (bars, buttons) = (boxes(tab, "header, .coaching"), boxes(tab, ".race button"))
+  (bars, buttons) = (
+    boxes(tab, "header, .coaching, .replay-bar :is(b, input, button)"),
+    boxes(tab, ".race :is(button, input)"),
+  )
   (lanes, tiles) = (boxes(tab, ".lane"), boxes(tab, ".desk, .cards"))
   (bubbles, photo) = (boxes(tab, ".bubble"), boxes(tab, ".call"))
   words = boxes(tab, ".coaching span, .tile b, .words, .call b")
+  stamp = boxes(tab, ".stamp")
   is_small = width <= 800 or height <= 512
 
   for (is_met, fault) in [
     ((bars + buttons + [picture]).all(box => is_inside(box, window)), "something is off screen"),
     (are_apart(bars + [picture]), "the bars are in the way"),
     (
-      boxes(tab, ".picture :is(button, .sign, .call)").all(box => is_inside(box, picture)),
+      boxes(tab, ".picture :is(button, .sign, .call, .stamp)").all(box => is_inside(box, picture)),
       "something is cut off by the picture's edge",
     ),
     (buttons.all(box => box.width >= 24.0 and box.height >= 24.0), "a button is too small"),
-    (are_apart(lanes + tiles + photo), "a control is covered"),
+    (are_apart(lanes + tiles + photo + stamp), "a control is covered"),
     (bubbles.all(box => not (tiles + photo).any(it => it.overlaps(box))), "a bubble is in the way"),
     (not is_small or are_apart(bubbles + boxes(tab, ".sign")), "a bubble covers some words"),
-    (are_apart(photo + [funnel_in(picture)]), "the photograph hides the funnel"),
+    (are_apart(photo + stamp + [funnel_in(picture)]), "something hides the funnel"),
     (
       boxes(tab, ".call :is(button, .fuse, .bib-number)").all(box => is_inside(box, photo[0])),
       "something is outside the photograph",
@@ -83,7 +87,7 @@ fn fault_in(tab: BrowserTab, width: Int, height: Int) -> Text? {
     (
       words.all(
         box => box.height >= 11.0 and (bars + tiles + bubbles + photo).any(it => is_inside(box, it))
-      ) and not tab.overflows_horizontally(css("html, header, .tile, .call button")),
+      ) and not tab.overflows_horizontally(css("html, header, .tile, .call button, .exits button")),
       "some words don't fit",
     ),
   ] {
@@ -93,7 +97,7 @@ fn fault_in(tab: BrowserTab, width: Int, height: Int) -> Text? {
   none
 }
 
-test "every race can be played from start to finish in the smallest windows" {
+test "every race can be played from start to finish, and watched again, in the smallest windows" {
   set_time_limit(5m)
   race = each(Race.all)
   tab = open_tab("/")
@@ -111,17 +115,54 @@ test "every race can be played from start to finish in the smallest windows" {
     expect fault_in(tab, 660, 330) is none
     tab.press("c")
   }
+
+  expect becomes_true(1m, () => tab.is_visible("Watch it again"))
+  tab.click("Watch it again")
+  end = 250 * ((tab.attribute("Moment in the race", "max") else "").to_int() else panic("no end"))
+  for sixth in 1..=6 {
+    page_helpers.go_to(tab, end * sixth / 6)
+    expect fault_in(tab, 320, 550) is none
+    expect fault_in(tab, 660, 330) is none
+  }
+}
+
+fn county_with(pointer: Str) -> BrowserTab {
+  tab = open_blank_tab()
+  if pointer == "touch" { tab.add_touch_screen() }
+  tab.visit("/")
+  page_helpers.start_in(tab, "County Classic")
+  tab
 }
 
 test "a race's busiest moment fits a window of any size, with a mouse or a touch screen" {
   set_time_limit(5m)
-  tab = open_blank_tab()
-  if each("mouse", "touch") == "touch" { tab.add_touch_screen() }
-  tab.visit("/")
-  page_helpers.start_in(tab, "County Classic")
+  tab = county_with(each("mouse", "touch"))
   page_helpers.play_county(tab, 0, 36_000)
   expect tab.is_visible("1 more waiting") and tab.is_visible("Help 35")
+  for (width, height) in window_sizes() { expect fault_in(tab, width, height) is none }
+}
 
+test "a replay and its controls fit a window of any size, and a practice fits the smallest" {
+  set_time_limit(5m)
+  tab = county_with(each("mouse", "touch"))
+  page_helpers.play_keys(tab, page_helpers.one_wrong_call, 0, 70_000)
+  tab.resize(375, 553)
+  note = tab.bounding_box(css(".notes button"))
+  expect note.height >= 24.0 and note.y < tab.bounding_box(css("h2", text: "As posted")).y
+  tab.tap(css(".notes button"))
+  page_helpers.go_to(tab, 35_750)
+  expect ["Replay", "1 more waiting", "Help 35"].all(words => tab.is_visible(words))
+  expect boxes(tab, ".replay-bar :is(b, input, button)").size == 7
+  for (width, height) in window_sizes() { expect fault_in(tab, width, height) is none }
+
+  tab.tap("Take over")
+  expect tab.is_visible("Practice")
+  for (width, height) in [(320, 550), (660, 330), (1280, 800)] {
+    expect fault_in(tab, width, height) is none
+  }
+}
+
+fn window_sizes() -> List<(Int, Int)> {
   // These are the smallest, some long and thin, and those on each side of a change in the styles.
   var sizes: List<(Int, Int)> = [
     (320, 550), (320, 703), (320, 704), (320, 1200), (550, 550), (551, 550), (800, 800), (801, 801),
@@ -135,7 +176,13 @@ test "a race's busiest moment fits a window of any size, with a mouse or a touch
     sizes.push((rng.between(660, 1300), rng.between(330, 620)))
   }
 
-  for (width, height) in sizes { expect fault_in(tab, width, height) is none }
+  sizes
+}
+
+fn watch_at(tab: BrowserTab, time: Int) {
+  wait(1m)
+  tab.click("Watch it again")
+  page_helpers.go_to(tab, time)
 }
 
 test "on a phone, two bubbles in one lane can both be read and pressed" {
@@ -155,6 +202,9 @@ test "on a phone, two bubbles in one lane can both be read and pressed" {
   tab.click(css(".bubble.chat"))
   expect tab.texts(css(".bubble")) == ["Help is coming", "Sorry, marshal!"]
   expect fault_in(tab, width, height) is none
+
+  watch_at(tab, 24_500)
+  expect tab.count(css(".bubble")) == 2 and fault_in(tab, width, height) is none
 }
 
 test "on a phone, a bubble at the very end of a lane leaves the desks clear" {
@@ -174,4 +224,31 @@ test "on a phone, a bubble at the very end of a lane leaves the desks clear" {
   for (width, height) in [(320, 550), (551, 550), (660, 330)] {
     expect fault_in(tab, width, height) is none
   }
+
+  watch_at(tab, 14_000)
+  expect tab.is_visible("No swapping!")
+  for (width, height) in [(320, 550), (551, 550), (660, 330)] {
+    expect fault_in(tab, width, height) is none
+  }
+}
+
+test "on a phone, a double press on Take over doesn't fall through to the desk that replaces it" {
+  set_time_limit(3m)
+  tab = page_helpers.run_a()
+  tab.resize(320, 550)
+  tab.click(css(".notes button"))
+  button = tab.bounding_box("Take over")
+  if each("mouse", "finger") == "mouse" {
+    tab.point_at("Take over", button.width / 2.0, 4.0)
+    tab.double_click("Take over")
+  } else {
+    for _ in 0..2 {
+      tab.finger_down(css("main"), button.x + button.width / 2.0, button.y + 4.0)
+      tab.finger_up()
+      wait(150ms)
+    }
+  }
+
+  expect tab.is_visible("Practice") and tab.bounding_box("Desk 2").overlaps(button)
+  expect tab.count(css(".desk[aria-pressed=true]")) == 0
 }

@@ -2,10 +2,10 @@
 .replay-bar { --control: 2.4rem; column-gap: 1rem }
 .timeline { flex: 1; min-width: 0 }
 
-b { flex: none; min-width: 4.2em; font-variant-numeric: tabular-nums; text-align: right; white-space: nowrap }
+b { flex: none; min-width: 3.9em; font-variant-numeric: tabular-nums; white-space: nowrap }
 
-button { min-width: 0; height: var(--control); min-height: 0; padding: 0 0.8em; white-space: nowrap; touch-action: manipulation }
-.steps button { width: 2.4rem; padding: 0 }
+button { min-width: 0; height: var(--control); min-height: 0; padding: 0 0.8em; font-size: 0.875rem; white-space: nowrap; touch-action: manipulation }
+.steps button { flex-shrink: 1; width: 2.4rem; padding: 0 }
 
 .slider { --thumb: 16px; position: relative; flex: 1; min-width: 0 }
 
@@ -13,8 +13,8 @@ button { min-width: 0; height: var(--control); min-height: 0; padding: 0 0.8em; 
 input { position: relative; display: block; width: 100%; height: var(--control); min-height: 0; margin: 0; padding: 0; background: none; appearance: none; cursor: pointer }
 input::-webkit-slider-runnable-track { height: 6px; border-radius: 3px; background: #8f8568 }
 input::-moz-range-track { height: 6px; border-radius: 3px; background: #8f8568 }
-input::-webkit-slider-thumb { width: var(--thumb); height: var(--thumb); margin-top: -5px; border: 0; border-radius: 50%; background: var(--replay); appearance: none }
-input::-moz-range-thumb { width: var(--thumb); height: var(--thumb); border: 0; border-radius: 50%; background: var(--replay) }
+input::-webkit-slider-thumb { width: var(--thumb); height: var(--thumb); margin-top: -5px; border: 0; border-radius: 50%; background: var(--primary); appearance: none }
+input::-moz-range-thumb { width: var(--thumb); height: var(--thumb); border: 0; border-radius: 50%; background: var(--primary) }
 
 .mark {
   position: absolute;
@@ -25,4 +25,23 @@ input::-moz-range-thumb { width: var(--thumb); height: var(--thumb); border: 0; 
   border-radius: 2px;
   background: var(--alarm);
   translate: -50% -50%;
+}
+
+/* Upright, the slider has a row to itself. */
+@media (orientation: portrait) and (max-width: 50rem) {
+  .replay-bar { display: grid; grid-template-columns: minmax(0, 1fr) auto; gap: 0 0.4rem }
+  .timeline { grid-column: 1 / -1 }
+}
+
+@media (orientation: portrait) and (height < 44rem) {
+  .replay-bar { --control: 1.8rem }
+}
+
+/* On a phone that's on its side, race_screen.css has a place for each part. */
+@media (orientation: landscape) and (max-height: 28rem) {
+  .replay-bar { --control: 2.1rem; display: contents }
+  .timeline { grid-area: timeline }
+  .steps { grid-area: steps; gap: 2px }
+  .exits { display: grid; grid-area: exits }
+  .exits button { padding: 0 }
 }
