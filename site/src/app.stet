@@ -1,9 +1,14 @@
 import widgets/shortcuts
 import ./keys
 import ./menu_screen { MenuScreen }
+import ./progress
 import ./race_screen { RaceScreen }
 import ./results_screen { ResultsScreen }
 import ./session { Phase }
+
+// Only a real run can change the saved stars.
+claim before progress.record(run) { run.practice_from is none }
+claim never uses Storage.set except [progress.record, progress.set_relaxed, progress.set_sound]
 
 type Screen = menu | race | results
 

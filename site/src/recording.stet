@@ -12,9 +12,32 @@ pub type Recording {
   pub readonly beat: Int = 0,
   pub readonly practice_from: Int? = none,
 }
+  // No beat is missing or out of its place, and a race that's still being run shows its latest.
+  claim every i, instant in @instants { instant.race.beat == i }
+  claim 0 <= @beat < @instants.size
+  claim @beat == @instants.size - 1 or @instants[@instants.size - 1].race.is_over()
+
+  // A beat that has passed is never rewritten, and only taking over drops any.
+  claim every method except [take_over] {
+    old @instants.size <= @instants.size
+      and @practice_from == old @practice_from
+      and every i in 0..old @instants.size - 1 { identical(@instants[i], (old @instants)[i]) }
+  }
+
+  // Watching changes nothing.
+  claim every method except [take_over] {
+    if old @is_complete() { identical(@instants, old @instants) }
+  }
+
+  // A second try can't pass for a real run.
+  claim every method {
+    if old @is_practice() or @instants.size < old @instants.size { @is_practice() }
+  }
 
 pub fn Recording.new(start: Chutes) -> Recording {
   require start.beat == 0
+  claim result.instants.size == 1 and identical(result.instants[0].race, start)
+  claim result.practice_from is none
 
   Recording { instants: [Instant { race: start }] }
 }
@@ -31,6 +54,11 @@ pub fn Recording.is_complete(self) -> Bool { @outcome().is_over() }
 pub fn Recording.is_practice(self) -> Bool { @practice_from is not none }
 
 pub fn Recording.obey(edit self, command: Command) {
+  claim @beat == old @beat and @now().picked == old @now().picked
+  claim if not old @is_complete() {
+    identical(@now().race, after_command(old @now().race, command))
+  }
+
   if not @is_complete() { @instants[@beat].race.obey(command) }
 }
 
@@ -40,6 +68,13 @@ pub fn Recording.pick(edit self, volunteer: Int?) {
 
 // Runs the next beat, or just shows it if it has been run already.
 pub fn Recording.advance(edit self) {
+  claim @beat == old @beat + Int(not old @now().race.is_over())
+  claim if not old @is_complete() {
+    identical(@now().race, after_beat(old @now().race))
+      and @now().picked == old @now().picked
+      and identical(@instants[old @beat], old @now())
+  }
+
   if @now().race.is_over() { return }
   if not @is_complete() {
     var next = copy @now()
@@ -52,6 +87,7 @@ pub fn Recording.advance(edit self) {
 
 pub fn Recording.seek(edit self, beat: Int) {
   require @is_complete() and 0 <= beat <= @last_beat()
+  claim identical(@now(), (old @instants)[beat]) and @now().race.beat == beat
 
   @beat = beat
 }
@@ -61,7 +97,25 @@ pub fn Recording.can_take_over(self) -> Bool { @beat < @last_beat() }
 // Drops all that came after the beat on show, so that the race can be run on from there.
 pub fn Recording.take_over(edit self) {
   require @can_take_over()
+  claim @beat == old @beat and identical(@instants[..], (old @instants)[..=@beat])
+  claim @practice_from is some(from) and from <= @beat
+  claim if old @practice_from is some(earlier) and earlier < @beat {
+    @practice_from == some(earlier)
+  } else {
+    @practice_from == some(@beat)
+  }
 
   @instants.truncate(@beat + 1)
   @practice_from = min(@beat, @practice_from else @beat)
+}
+
+// These two say what a race does when it isn't being recorded, and only the claims use them.
+fn after_command(take race: Chutes, command: Command) -> Chutes {
+  race.obey(command)
+  race
+}
+
+fn after_beat(take race: Chutes) -> Chutes {
+  race.advance()
+  race
 }
