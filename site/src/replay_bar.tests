@@ -55,6 +55,7 @@ fn everything(tab: BrowserTab) -> List<Text> {
 }
 
 test "a moment looks the same whether it's played up to or come back to" {
+  set_time_limit(3m)
   tab = replay_of_run_a()
   expect clock(tab) == "0.00 s"
   tab.press("p")
@@ -73,6 +74,7 @@ test "a moment looks the same whether it's played up to or come back to" {
 }
 
 test "the race's own keys and controls do nothing, and the results are the same afterward" {
+  set_time_limit(3m)
   tab = run_a()
   results = tab.screen()
   expect tab.texts(css(".totals dd")) == ["19 of 28", "0", "9", "0.0 s"]
@@ -169,4 +171,36 @@ test "the slider has a mark for each note, and a mouse or a finger on one finds 
   tab.finger_down(css(".picture"), lane.x - ground.x + 50.0, lane.y - ground.y + 20.0)
   tab.finger_up()
   expect open_lane(tab) == ["1"]
+}
+
+// The counts, the advice, the cards, the lanes, the desks, the photograph and the sheets.
+fn state_of_play(tab: BrowserTab) -> List<Text> {
+  tab.texts(css("header dd, .forecast, .coaching, fieldset button, .more, .sheet"))
+    + tab.texts(css("fieldset :is([aria-pressed=true], [aria-disabled=true])"))
+}
+
+test "stepping back through a busy race shows just what the page showed as it was played" {
+  set_time_limit(3m)
+  tab = page_helpers.start("County Classic")
+  page_helpers.play_keys(tab, page_helpers.one_wrong_call, 0, 30_000)
+  var as_played = List<List<Text>>()
+  for time in 30_000..40_000 by 250 {
+    page_helpers.play_keys(tab, page_helpers.one_wrong_call, time, time + 250)
+    as_played.push(state_of_play(tab))
+  }
+
+  wait(1m)
+  tab.click("Watch it again")
+  go_to(tab, 40_000)
+  for shown in reverse as_played {
+    expect state_of_play(tab) == shown
+    tab.press("left")
+  }
+}
+
+test "random use never breaks a replay" {
+  set_time_limit(3m)
+  tab = replay_of_run_a()
+  go_to(tab, 30_000)
+  tab.run_random_steps(60)
 }
