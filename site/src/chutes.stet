@@ -34,12 +34,14 @@ pub type Command =
   | call_first(Bib)
 
 // What went wrong, for the debrief. The results are posted without it. A missed card belongs to a
-// row of a lane and not to a runner, since it stays put when two runners change places.
+// row of a lane and not to a runner, since it stays put when two runners change places. It's struck
+// off if a late card covers that row.
 pub type Mishap = walked_off(Bib) | uncarded(lane: Int, row: Int) | swapped(Bib, Bib)
 
 // A finisher in the funnel, who can reach the rope on the beat `ready_at`.
 pub data Waiting { bib: Bib, ready_at: Int }
 
+// `first_row_since_swing` is the open lane's row for the first runner after the last swing.
 pub type Chutes {
   pub readonly race: Race,
   pub readonly field: Field,
@@ -58,6 +60,7 @@ pub type Chutes {
   pub readonly have_held_up: Set<Bib> = Set(),
   pub readonly last_carded_lane: Int? = none,
   pub readonly last_swung_at: Int? = none,
+  pub readonly first_row_since_swing: Int = 0,
 }
   claim @cards_given + (if @has_card_in_hand { 1 } else { 0 }) <= @race.cards
 
@@ -238,6 +241,13 @@ pub fn Chutes.needs_card(self) -> Bool {
   @last_carded_lane != some(@open_lane) and not @has_card_in_hand
 }
 
+// The row of the open lane that a card would be passed up to. A sheet is never rewritten, so it
+// can't reach those who have been written down.
+pub fn Chutes.row_for_late_card(self) -> Int? {
+  row = max(@first_row_since_swing, @lanes[@open_lane].sheet.size)
+  if @needs_card() and row < @lanes[@open_lane].next_row() { row } else { none }
+}
+
 pub fn Chutes.volunteer_at(self, lane: Int) -> Int? {
   @crew.find_where(volunteer => volunteer.lane == lane)
 }
@@ -344,7 +354,7 @@ pub fn Chutes.obey(edit self, command: Command) {
 
   match command {
     :swing(lane) => @swing(lane)
-    :hand_card => if @needs_card() and @cards_left() > 0 { @has_card_in_hand = true }
+    :hand_card => @hand_card()
     :send(volunteer, lane) => @send(volunteer, lane)
     :attend(bib) => @attend(bib)
     :call_first(bib) => @call_first(bib)
@@ -355,9 +365,26 @@ fn Chutes.swing(edit self, lane: Int) {
   if lane == @open_lane or not (0 <= lane < @lanes.size) { return }
   @open_lane = lane
   @last_swung_at = @beat
+  @first_row_since_swing = @lanes[lane].next_row()
 
   // Back in the lane that took the latest card, another would change nothing, so it's saved.
   if @last_carded_lane == some(lane) { @has_card_in_hand = false }
+}
+
+fn Chutes.hand_card(edit self) {
+  if not @needs_card() or @cards_left() <= 0 { return }
+  match @row_for_late_card() {
+    some(row) => @pass_card_up(row)
+    none => @has_card_in_hand = true
+  }
+}
+
+fn Chutes.pass_card_up(edit self, row: Int) {
+  open = @open_lane
+  @cards_given += 1
+  @last_carded_lane = open
+  @lanes[open].pass_up(@cards_given, row)
+  @mishaps.retain(it => not (it is :uncarded(into, missed) and into == open and missed >= row))
 }
 
 fn Chutes.send(edit self, volunteer: Int, lane: Int) {

@@ -1,4 +1,5 @@
 // In a procession, runner n crosses the line on beat 4n, and can pass the rope on beat 4n + 3.
+import random
 import ./helpers { play_out, play_to_beat, posted_order, procession }
 
 test "the first runner is given card 1 without being asked" {
@@ -21,14 +22,62 @@ test "a swing holds the funnel, and its card goes to the first runner through" {
   expect posted_order(race) == [1, 2, 3, 4] and race.cards_left() == 10
 }
 
-test "a late card loses those who went in before it" {
+test "a late card is passed up to the first who went in, and nobody is lost" {
   var race = procession(4)
   play_to_beat(edit race, 11)
   race.obey(:swing(1))
   play_to_beat(edit race, 16)
   race.obey(:hand_card)
   play_out(edit race)
-  expect posted_order(race) == [1, 2, 4] and race.mishaps == [:uncarded(lane: 1, row: 0)]
+  expect race.lanes[1].sheet == [Line { bib: 3, card: 2 }, Line { bib: 4 }]
+  expect posted_order(race) == [1, 2, 3, 4] and race.mishaps.is_empty()
+}
+
+// Runner 2 goes into lane 2 on beat 12 with no card, and 3 and 4 follow on beats 15 and 19. They're
+// written down on beats 28, 34 and 40.
+fn card_on_beat(beat: Int) -> Chutes {
+  var race = procession(4)
+  play_to_beat(edit race, 7)
+  race.obey(:swing(1))
+  play_to_beat(edit race, beat)
+  race.obey(:hand_card)
+  play_out(edit race)
+  race
+}
+
+test "a late card stops at the first runner who hasn't been written down" {
+  (beat, holder) = each((27, 2), (28, 3), (33, 3), (34, 4))
+  race = card_on_beat(beat)
+  expect race.lanes[1].sheet.filter(line => line.card is not none)
+    == [Line { bib: holder, card: 2 }]
+  expect posted_order(race) == [1] + [2, 3, 4].filter(bib => bib >= holder)
+  expect race.mishaps == List.filled_by(holder - 2, row => Mishap.uncarded(lane: 1, row))
+}
+
+test "a late card waits for the next runner if all since the swing have been written down" {
+  var runners = copy procession(3).field.runners
+  runners[2].time = 20_000
+  var race = Chutes(:district, Field(runners))
+  play_to_beat(edit race, 7)
+  race.obey(:swing(1))
+  play_to_beat(edit race, 28)
+  race.obey(:hand_card)
+  expect race.has_card_in_hand
+  play_out(edit race)
+  expect race.lanes[1].sheet == [Line { bib: 2 }, Line { bib: 3, card: 2 }]
+}
+
+test "a late card costs the last card, and with none left nothing happens" {
+  var race = procession(16)
+  for turn in 1..=12 {
+    play_to_beat(edit race, 2 + 5 * turn)
+    race.obey(:swing(turn % 2))
+    play_to_beat(edit race, 7 + 5 * turn)
+    before = copy race
+    race.obey(:hand_card)
+    expect race.cards_left() == max(11 - turn, 0) and not race.has_card_in_hand
+    expect (race == before) == (turn == 12) and race.mishaps.is_empty() == (turn < 12)
+  }
 }
 
 test "no card is spent unless the rope has really moved" {
@@ -251,4 +300,117 @@ test "a marshal who goes round the lanes meets stalls, swaps and wrong calls, an
   expect posted_order(race) == order_owed(race, calls)
   expect not calls.is_empty() and race.mishaps.any(mishap => mishap is :swapped(_, _))
   expect posted_order(race).any(bib => race.field.wearer(bib).quirk == :tired)
+}
+
+// One spot in a lane, with how many swings there had been when it was taken.
+data Spot { swings: Int, card: Int? = none, is_covered: Bool }
+
+// The plain model of the cards. It's told who goes in and who's written down, and no more.
+data CardModel {
+  lanes: List<List<Spot>>,
+  cards: Int,
+  open: Int = 0,
+  swings: Int = 0,
+  given: Int = 0,
+  is_ready: Bool = true,
+}
+
+fn CardModel.has_latest(self) -> Bool { @lanes[@open].any(spot => spot.card == some(@given)) }
+
+fn CardModel.swing(edit self, lane: Int) {
+  if lane == @open { return }
+  @open = lane
+  @swings += 1
+  if @has_latest() { @is_ready = false }
+}
+
+fn CardModel.hand_card(edit self, written: Int) {
+  if @is_ready or @has_latest() or @given == @cards { return }
+  for row in written..@lanes[@open].size {
+    if @lanes[@open][row].swings != @swings { continue }
+    if not @has_latest() {
+      @given += 1
+      @lanes[@open][row].card = @given
+    }
+
+    @lanes[@open][row].is_covered = true
+  }
+
+  @is_ready = not @has_latest()
+}
+
+fn CardModel.admit(edit self) {
+  var spot = Spot { swings: @swings, is_covered: @is_ready or @has_latest() }
+  if @is_ready {
+    @given += 1
+    spot.card = @given
+    @is_ready = false
+  }
+
+  @lanes[@open].push(spot)
+}
+
+test "cards go where a plain model puts them, however late" (event: Race, seed: u32) {
+  var race = Chutes(event, field.draw(event, seed)), rng = random.new(seed)
+  var model = CardModel { lanes: List.filled(event.lanes, List<Spot>()), cards: event.cards }
+  while not race.is_over() {
+    while rng.chance(0.06) {
+      lane = rng.below(event.lanes)
+      race.obey(:swing(lane))
+      model.swing(lane)
+    }
+
+    if rng.chance(0.07) {
+      model.hand_card(race.lanes[model.open].sheet.size)
+      race.obey(:hand_card)
+    }
+
+    if rng.chance(0.1) { make(edit race, :call(rng.chance(0.5))) }
+    race.advance()
+    if race.lanes[model.open].next_row() > model.lanes[model.open].size { model.admit() }
+
+    expect (race.cards_given, race.has_card_in_hand) == (model.given, model.is_ready)
+    for index, lane in race.lanes {
+      lines = lane.sheet + lane.queue.map(walker => walker.line)
+      expect lines.map(line => line.card) == model.lanes[index].map(spot => spot.card)
+      for row, spot in model.lanes[index] {
+        expect race.mishaps.has(:uncarded(index, row)) == not spot.is_covered
+      }
+    }
+  }
+}
+
+// A checksum of the results of many careless races, in which a card comes on time or not at all.
+fn results_with_no_late_card(event: Race) -> Int {
+  var sum = 0
+  for seed in 1..=40 {
+    var race = Chutes(event, field.draw(event, seed)), rng = random.new(seed), row_at_swing = 0
+    while not race.is_over() {
+      lane = rng.below(event.lanes)
+      if rng.chance(0.06) and lane != race.open_lane {
+        race.obey(:swing(lane))
+        row_at_swing = race.lanes[lane].next_row()
+      }
+
+      if rng.chance(0.25) and race.lanes[race.open_lane].next_row() == row_at_swing {
+        race.obey(:hand_card)
+      }
+
+      if rng.chance(0.1) { make(edit race, :call(rng.chance(0.5))) }
+      if rng.chance(0.1) { make(edit race, :attend) }
+      race.advance()
+    }
+
+    for number in posted_order(race) + [race.beat, race.beats_blocked, race.mishaps.size] {
+      sum = (sum * 1009 + number) % 1_000_000_007
+    }
+  }
+
+  sum
+}
+
+test "with no late card, the results are what they were before a card could be passed up" {
+  set_time_limit(2m)
+  expect Race.all.map(results_with_no_late_card)
+    == [420_281_415, 403_780, 312_075_357, 876_196_248, 347_762_213]
 }

@@ -9,20 +9,21 @@ fn rows(tab: BrowserTab, column: Int = 1) -> List<Text> {
   tab.texts(css(".scores td")).chunks(3).map(cells => "{cells[0]} {cells[column]}")
 }
 
-// Runs a race whose one switch gets its card late, so that the posted order isn't the true one.
-fn with_late_card(title: Str, swing: Duration, card: Duration) -> BrowserTab {
+// Runs a race whose switch misses its card, so that the posted order isn't the true one. The rope
+// goes away and back before the card comes, so it's only for those who follow.
+fn with_missed_card(title: Str, swing: Duration, card: Duration) -> BrowserTab {
   tab = start(title)
   wait(swing)
   tab.press("2")
   wait(card - swing)
-  tab.press("c")
+  for key in ["1", "2", "c"] { tab.press(key) }
   wait(80s)
   tab
 }
 
 test "a school that wins the cup on its fourth runner is at the top of the table" {
   // Thornhill's fourth runner is posted 11th, and Kingsmead's 13th.
-  tab = with_late_card("Junior Trials", 5500ms, 10s)
+  tab = with_missed_card("Junior Trials", 5500ms, 10s)
   expect tab.has_text(css(".cup-verdict"), "Thornhill take the cup")
   expect rows(tab) == ["Thornhill 27", "Kingsmead 27", "Brookside 41", "Ashgrove 42"]
 }
@@ -88,7 +89,7 @@ test "the table is in the cup's own order when the posted places aren't the true
     ("The Fun Run", 4s, 40s),
     ("Junior Trials", 5500ms, 10s),
   )
-  _ = expect_table_follows_lists(with_late_card(title, swing, card))
+  _ = expect_table_follows_lists(with_missed_card(title, swing, card))
 }
 
 test "the Fun Run's first field has a tie for second place" {

@@ -79,10 +79,10 @@ fn first_beat(run: Recording, has_happened: fn(Chutes) -> Bool) -> Int {
 fn went_uncarded(run: Recording, lane: Int) -> Map<Int, List<Bib>> {
   race = run.outcome()
   var by_swing = Map<Int, List<Bib>>()
-  for index, mishap in race.mishaps {
+  for mishap in race.mishaps {
     if mishap is :uncarded(into, row) and into == lane {
       // The rope may have been swung again on the very beat that they passed it.
-      before = run.instants[first_beat(run, then => then.mishaps.size > index) - 1].race
+      before = run.instants[first_beat(run, then => then.mishaps.has(mishap)) - 1].race
       swung_at = before.last_swung_at else panic("no card is needed without a swing")
       by_swing.get_or_insert(swung_at, []).push(race.lanes[lane].bib_in_row(row))
     }

@@ -78,8 +78,11 @@ test "a runner whom a call leaves in a lane went into it at the call" {
 test "when a call moves a runner into a spot with no card, the note names them, as the sheet does" {
   start = procession(4, quirks: [(2, :close_to_next(true))])
 
-  // The rope parts the pair, so that 3 is in lane 1 and 2 goes into lane 2 ahead of its card.
-  run = recorded(start, [(15, :swing(1)), (20, :hand_card), (20, :call_first(2))])
+  // The rope parts the pair, so that 3 is in lane 1 and 2 goes into lane 2 with no card. It then
+  // goes away and back, so the card is only for those who follow.
+  run = recorded(start, [
+    (15, :swing(1)), (20, :swing(2)), (20, :swing(1)), (20, :hand_card), (20, :call_first(2)),
+  ])
   expect run.outcome().sheets()[1].map(line => line.bib) == [3, 4]
   expect run.outcome().post().unresolved.map(runner => runner.bib) == [3]
   expect timed_notes(run) == ["3.75 s Number 3 went into lane 2 with no card for the switch."]

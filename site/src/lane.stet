@@ -72,6 +72,13 @@ pub fn Lane.admit(edit self, line: Line) {
   @queue.push(Walker { line, spot: entrance })
 }
 
+// Hands a card to whoever is queueing to be written on this row.
+pub fn Lane.pass_up(edit self, card: Int, row: Int) {
+  require @sheet.size <= row < @next_row()
+
+  @queue[row - @sheet.size].line.card = card
+}
+
 // Moves up everyone who has a free spot in front of them.
 pub fn Lane.shuffle(edit self) {
   claim @lines() == old @lines() and @sheet == old @sheet

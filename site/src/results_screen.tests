@@ -8,15 +8,16 @@ const true_order: List<Int> = [
   20,
 ]
 
-// The Fun Run, with two late cards. Number 3 goes into lane 2 before card 2, and 22 goes back into
-// lane 1 before card 3.
+// The Fun Run, with two missed cards. Number 3 goes into lane 2 before card 2, and 22 goes back
+// into lane 1 before card 3. Each time the rope goes away and back, so that the card can't be
+// passed up.
 fn sloppy_fun_run() -> BrowserTab {
   tab = start("The Fun Run")
   for (pause, keys) in [
     (4s, "2"),
-    (1500ms, "c"),
+    (1500ms, "12c"),
     (2s, "1"),
-    (1500ms, "c"),
+    (1500ms, "21c"),
     (4s, "2c"),
     (4s, "1c"),
   ] {
@@ -28,7 +29,7 @@ fn sloppy_fun_run() -> BrowserTab {
   tab
 }
 
-test "late cards leave one runner unresolved and one misplaced, as the sheets show" {
+test "missed cards leave one runner unresolved and one misplaced, as the sheets show" {
   tab = sloppy_fun_run()
   expect tab.texts(css(".sheet:nth-child(1) li"))[..5] == ["Card 1", "16", "22", "Card 3", "7"]
   expect tab.texts(css(".sheet:nth-child(2) li"))[..6] == ["3", "Card 2", "14", "5", "Card 4", "12"]
