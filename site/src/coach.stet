@@ -15,6 +15,7 @@ pub type Advice =
   | send(lane: Int)
 
 pub fn advise(race: Chutes) -> Advice? {
+  if race.cards_left() > 0 and race.row_for_late_card() is not none { return :hand_card }
   if not race.is_everyone_in_a_lane() and race.cards_left() > 0 {
     if race.needs_card() { return :hand_card }
     if better_lane(race) is some(lane) { return :swing(lane) }

@@ -53,3 +53,32 @@ test "the advice follows a switch from the full lane to the empty desk" {
     "Nobody is writing in lane 4. Send a volunteer to its desk.",
   ]
 }
+
+// Runners 2 and 3 go into lane 2 with no card. The last is in on beat 15, and written down on 34.
+test "with everyone in a lane, the card is asked for until there's nobody left to pass it to" {
+  var race = helpers.procession(3)
+  helpers.play_to_beat(edit race, 7)
+  race.obey(:swing(1))
+  helpers.play_to_beat(edit race, each(15..=34))
+  expect race.is_everyone_in_a_lane()
+  expect advise(race) == if race.beat < 34 { some(Advice.hand_card) } else { none }
+
+  // It's no use once it has been handed out, or once the rope has been away.
+  for command in each([Command.hand_card, :hand_card], [Command.swing(2), :swing(1)]) {
+    race.obey(command)
+  }
+
+  expect advise(race) is none
+}
+
+test "a late card isn't asked for when there's none left" {
+  var race = helpers.procession(14)
+  for turn in 1..=12 {
+    helpers.play_to_beat(edit race, 2 + 5 * turn)
+    race.obey(:swing(turn % 2))
+    race.obey(:hand_card)
+  }
+
+  helpers.play_to_beat(edit race, 70)
+  expect race.row_for_late_card() is not none and advise(race) != some(:hand_card)
+}
