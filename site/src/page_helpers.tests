@@ -33,6 +33,14 @@ pub fn clock(tab: BrowserTab) -> Text { tab.texts(css("[role=timer]"))[0] }
 // Sets the replay's slider to a time in milliseconds.
 pub fn go_to(tab: BrowserTab, time: Int) { tab.type("Moment in the race", "{time / 250}") }
 
+pub fn take_over_at(tab: BrowserTab, time: Int) {
+  tab.click("Watch it again")
+  go_to(tab, time)
+  tab.click("Take over")
+}
+
+pub fn score(tab: BrowserTab) -> (Text, Int) { (tab.texts(css(".totals dd"))[0], stars(tab, "h1")) }
+
 // The results of the Fun Run, after a swing to lane 2 at 13 s with no card, and back at 18.25 s.
 pub fn run_a() -> BrowserTab {
   tab = start("The Fun Run")

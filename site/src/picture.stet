@@ -28,6 +28,7 @@ pub view Picture(scene: Scene, children: view()) {
           figure={figure}
           runner={race.field.wearer(figure.bib)}
           pose={pose(figure.bib, race)}
+          card={card_held_by(figure.bib, race)}
           is_disputed={race.is_disputed(figure.bib)}
         />
       }
@@ -92,12 +93,20 @@ fn pose(bib: Bib, race: Chutes) -> Pose {
   if holdup.cause == :tiredness { :doubled_over } else { :turned_round }
 }
 
-view Finisher(figure: Figure, runner: Runner, pose: Pose, is_disputed: Bool) {
+fn card_held_by(bib: Bib, race: Chutes) -> Int? {
+  for lane in race.lanes {
+    if lane.queue.first_where(it => it.line.bib == bib) is some(walker) { return walker.line.card }
+  }
+
+  none
+}
+
+view Finisher(figure: Figure, runner: Runner, pose: Pose, card: Int?, is_disputed: Bool) {
   <g transform={figure.body.at.translation()} opacity={figure.opacity}>
     <g class="upright finisher pose-{pose.name}">
       <people.Athlete runner={runner} stride={figure.body.stride}/>
       if is_disputed { <QuestionMark/> }
-      if figure.card is some(number) { <HeldCard number={number}/> }
+      if card is some(number) { <HeldCard number={number}/> }
     </g>
   </g>
 }

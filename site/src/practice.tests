@@ -1,15 +1,7 @@
 import test_tabs { BrowserTab, css, wait }
-import ./page_helpers { go_to, open_lane, play_keys, run_a, sheet, stars }
+import ./page_helpers { go_to, open_lane, play_keys, run_a, score, sheet, stars, take_over_at }
 
 with test_tabs
-
-fn take_over_at(tab: BrowserTab, time: Int) {
-  tab.click("Watch it again")
-  go_to(tab, time)
-  tab.click("Take over")
-}
-
-fn score(tab: BrowserTab) -> (Text, Int) { (tab.texts(css(".totals dd"))[0], stars(tab, "h1")) }
 
 fn mentions_practice(tab: BrowserTab) -> Bool { tab.screen().lower_ascii().contains("practice") }
 

@@ -15,7 +15,7 @@ const ms_to_fade = 900.0
 // `stride` swings between -1 and 1 while the figure moves, and is 0 while it stands.
 pub data Body { at: Point, walked: F64 = 0.0, stride: F64 = 0.0 }
 
-pub data Figure { key bib: Bib, body: Body, card: Int? = none, opacity: F64 = 1.0 }
+pub data Figure { key bib: Bib, body: Body, opacity: F64 = 1.0 }
 
 pub type Scene {
   pub readonly recording: Recording,
@@ -156,7 +156,7 @@ fn standing(race: Chutes) -> List<Figure> {
   for i, lane in race.lanes {
     for walker in lane.queue {
       at = ground.spot_at(walker.spot, lane_y(race, i))
-      figures.push(Figure { bib: walker.line.bib, body: Body { at }, card: walker.line.card })
+      figures.push(Figure { bib: walker.line.bib, body: Body { at } })
     }
   }
 
