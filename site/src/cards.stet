@@ -20,13 +20,29 @@ pub spec fn is_latest_in(lanes: [[Int?]], given: Int, latest: Int?) -> Bool {
   }
 }
 
-// How many runners went into a lane with no card for the switch.
-pub spec fn times_missed(mishaps: [Mishap]) -> Int { mishaps.count(it => it is :uncarded(_, _)) }
+// The rows that were taken with no card for the switch, and that no late card has covered.
+pub spec fn missed(mishaps: [Mishap]) -> [Mishap] { mishaps.filter(it => it is :uncarded(_, _)) }
+
+pub spec fn times_missed(mishaps: [Mishap]) -> Int { missed(mishaps).size }
+
+pub spec fn is_missed(missed: [Mishap], lane: Int, row: Int) -> Bool {
+  any miss in missed {
+    miss is :uncarded(into, taken) and into == lane and taken == row
+  }
+}
+
+// The misses on this row of the lane and below it have been struck off, and nothing else has.
+pub spec fn are_struck_off(before: [Mishap], after: [Mishap], lane: Int, row: Int) -> Bool {
+  after == before.filter(it => match it {
+    :uncarded(into, taken) => into != lane or taken < row
+    else => true
+  })
+}
 
 pub spec fn are_unchanged(before: Chutes, after: Chutes) -> Bool {
   by_lane(after.lanes) == by_lane(before.lanes)
     and (after.cards_given, after.last_carded_lane) == (before.cards_given, before.last_carded_lane)
-    and times_missed(after.mishaps) == times_missed(before.mishaps)
+    and missed(after.mishaps) == missed(before.mishaps)
 }
 
 // One runner has joined the back of the open lane, with the next card in number if it was in hand.
@@ -34,11 +50,24 @@ pub spec fn are_unchanged(before: Chutes, after: Chutes) -> Bool {
 pub spec fn has_one_passed_rope(before: Chutes, after: Chutes) -> Bool {
   (lanes, open) = (by_lane(before.lanes), before.open_lane)
   card = if before.has_card_in_hand { some(after.cards_given) } else { none }
-  is_missed = not before.has_card_in_hand and before.last_carded_lane != some(open)
+  is_miss = not before.has_card_in_hand and before.last_carded_lane != some(open)
   0 <= open < lanes.size
     and by_lane(after.lanes) == lanes.with_item_at(open, lanes[open] + [card])
     and after.cards_given == before.cards_given + Int(before.has_card_in_hand)
-    and times_missed(after.mishaps) == times_missed(before.mishaps) + Int(is_missed)
+    and times_missed(after.mishaps) == times_missed(before.mishaps) + Int(is_miss)
+}
+
+// The next card in number has gone to this row of the open lane, and nobody has moved.
+pub spec fn is_passed_up(before: Chutes, after: Chutes, row: Int) -> Bool {
+  open = before.open_lane
+  after.cards_given == before.cards_given + 1
+    and not after.has_card_in_hand
+    and after.last_carded_lane == some(open)
+    and are_struck_off(before.mishaps, after.mishaps, open, row)
+    and after.funnel == before.funnel
+    and after.lanes[open].queue == before.lanes[open].queue_with_card(after.cards_given, row)
+    and after.lanes[open].beats_spent_writing == before.lanes[open].beats_spent_writing
+    and every i in 0..before.lanes.size { i == open or after.lanes[i] == before.lanes[i] }
 }
 
 // Cards rise down each lane, and none is above the latest.

@@ -70,6 +70,13 @@ pub type Chutes {
   claim cards.is_latest_in(cards.by_lane(@lanes), @cards_given, @last_carded_lane)
   claim not (@has_card_in_hand and @last_carded_lane == some(@open_lane))
 
+  // A swing gets one card at most, so a late card never replaces another or goes ahead of one.
+  claim 0 <= @open_lane < @lanes.size and 0 <= @first_row_since_swing
+  claim @last_carded_lane == some(@open_lane)
+    or every row, card in cards.by_lane(@lanes)[@open_lane] {
+      row < @first_row_since_swing or card is none
+    }
+
   // Nobody is lost or doubled between the line and the sheets.
   claim roll.is_answered(@snapshot())
 
@@ -118,10 +125,14 @@ pub type Chutes {
     }
   }
 
-  // Only a runner's passing the rope gives out a card, and only the marshal moves the rope.
-  claim every method except [advance, pass_rope] { cards.are_unchanged(old self, self) }
-  claim every method except [obey, swing] { @open_lane == old @open_lane }
-  claim every method except [advance, pass_rope, obey, swing] {
+  // A card is only given out at the rope or passed up a lane, and only the marshal moves the rope.
+  claim every method except [advance, pass_rope, obey, hand_card, pass_card_up] {
+    cards.are_unchanged(old self, self)
+  }
+  claim every method except [obey, swing] {
+    @open_lane == old @open_lane and @first_row_since_swing == old @first_row_since_swing
+  }
+  claim every method except [advance, pass_rope, obey, swing, hand_card] {
     @has_card_in_hand == old @has_card_in_hand
   }
 
@@ -142,6 +153,8 @@ spec fn Chutes.snapshot(self) -> Snapshot {
     crossed: @crossed,
     funnel: @funnel,
     lanes: @lanes,
+    open_lane: @open_lane,
+    first_row_since_swing: @first_row_since_swing,
     mishaps: @mishaps,
     finishes: @close_finishes,
   }
@@ -178,8 +191,9 @@ pub fn Chutes.post(self) -> Posting {
   claim every p in result.placed { @field.runners.count(runner => runner.bib == p.bib) == 1 }
   claim every u in result.unresolved { @field.runners.count(runner => runner.bib == u.bib) == 1 }
 
-  // With a card at every switch, everyone who's written down is placed, and they're in their true
-  // order apart from the pairs that were left turned round.
+  // With a card at every switch, on time or passed up to its first runner, everyone who's written
+  // down is placed, and they're in their true order apart from the pairs that were left turned
+  // round.
   spec is_carded = cards.times_missed(@mishaps) == 0
   claim if is_carded {
     every u in result.unresolved { u.doubt == :never_written }
@@ -318,6 +332,40 @@ pub fn Chutes.obey(edit self, command: Command) {
     @has_card_in_hand or @last_carded_lane == some(@open_lane)
   }
 
+  // A card goes to the first since the swing who's still in the lane, or else waits for the next
+  // runner. With none left or none needed, nothing happens. No other command gives one out.
+  spec open = (old @lanes)[old @open_lane]
+  spec first_row = max(old @first_row_since_swing, open.sheet.size)
+  spec is_handed_out = command == :hand_card
+    and old (@cards_given < @race.cards
+      and not @has_card_in_hand
+      and @last_carded_lane != some(@open_lane))
+  spec is_late = is_handed_out and first_row < open.lines().size
+  claim if is_late {
+    cards.is_passed_up(old self, self, first_row)
+  } else {
+    cards.are_unchanged(old self, self)
+  }
+
+  claim if command == :hand_card and not is_late {
+    identical(self, Chutes { ..old self, has_card_in_hand: old @has_card_in_hand or is_handed_out })
+  }
+
+  // A swing marks off the spots that are already taken, and no card ever reaches one of those.
+  claim @first_row_since_swing
+    == if @open_lane == old @open_lane {
+      old @first_row_since_swing
+    } else {
+      @lanes[@open_lane].lines().size
+    }
+
+  claim every i, held in cards.by_lane(old @lanes) {
+    every row, card in held {
+      cards.by_lane(@lanes)[i][row] == card
+        or (card is none and i == @open_lane and row >= @first_row_since_swing)
+    }
+  }
+
   // A call that comes too soon after another photograph is dropped, and leaves no trace.
   spec is_ready = old @is_ready_for_call()
   claim if command is :call_first(_) and not is_ready { identical(self, old self) }
@@ -338,9 +386,11 @@ pub fn Chutes.obey(edit self, command: Command) {
     }
   }
 
-  claim (@funnel == old @funnel and @lanes == old @lanes) or any finish in old @close_finishes {
-    finish.awaits_call(@beat) and command == :call_first(finish.behind)
-  }
+  claim (@funnel == old @funnel and @lanes == old @lanes)
+    or is_late
+    or any finish in old @close_finishes {
+      finish.awaits_call(@beat) and command == :call_first(finish.behind)
+    }
 
   // Only a call on it changes a photograph, and that can come just once, before it has run out.
   claim @close_finishes.size == old @close_finishes.size
@@ -369,6 +419,7 @@ fn Chutes.swing(edit self, lane: Int) {
 
   // Back in the lane that took the latest card, another would change nothing, so it's saved.
   if @last_carded_lane == some(lane) { @has_card_in_hand = false }
+  proof standing.survives_swing(old @snapshot(), @snapshot())
 }
 
 fn Chutes.hand_card(edit self) {
@@ -380,11 +431,14 @@ fn Chutes.hand_card(edit self) {
 }
 
 fn Chutes.pass_card_up(edit self, row: Int) {
+  proved require @row_for_late_card() == some(row) and @cards_left() > 0
+
   open = @open_lane
   @cards_given += 1
   @last_carded_lane = open
   @lanes[open].pass_up(@cards_given, row)
   @mishaps.retain(it => not (it is :uncarded(into, missed) and into == open and missed >= row))
+  proof standing.survives_late_card(old @snapshot(), @snapshot(), row, @cards_given)
 }
 
 fn Chutes.send(edit self, volunteer: Int, lane: Int) {

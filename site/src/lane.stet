@@ -75,8 +75,21 @@ pub fn Lane.admit(edit self, line: Line) {
 // Hands a card to whoever is queueing to be written on this row.
 pub fn Lane.pass_up(edit self, card: Int, row: Int) {
   require @sheet.size <= row < @next_row()
+  claim @sheet == old @sheet and @queue == (old self).queue_with_card(card, row)
+  claim @lines() == (old @lines()).with_item_at(row, Line { ..(old @lines())[row], card })
+  claim @cards() == (old @cards()).with_item_at(row, some(card))
+  claim every first: Bib {
+    every second: Bib {
+      if (old self).is_holding(first, second) { @is_holding(first, second) }
+    }
+  }
 
   @queue[row - @sheet.size].line.card = card
+}
+
+pub spec fn Lane.queue_with_card(self, card: Int, row: Int) -> [Walker] {
+  holder = @queue[row - @sheet.size]
+  @queue.with_item_at(row - @sheet.size, Walker { ..holder, line: Line { ..holder.line, card } })
 }
 
 // Moves up everyone who has a free spot in front of them.

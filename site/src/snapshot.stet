@@ -11,14 +11,22 @@ pub spec data Snapshot {
   crossed: Int,
   funnel: List<Waiting>,
   lanes: List<Lane>,
+  open_lane: Int,
+  first_row_since_swing: Int,
   mishaps: List<Mishap>,
   finishes: List<CloseFinish>,
+}
+
+pub spec fn is_same_swing(before: Snapshot, after: Snapshot) -> Bool {
+  after.open_lane == before.open_lane
+    and after.first_row_since_swing == before.first_row_since_swing
 }
 
 // Each of the two stands where the other did, and every card and every other runner has stayed put.
 pub spec fn are_exchanged(before: Snapshot, after: Snapshot, one: Bib, other: Bib) -> Bool {
   after.field == before.field
     and after.crossed == before.crossed
+    and is_same_swing(before, after)
     and after.funnel
       == before.funnel.map(it => Waiting { ..it, bib: lane.traded(it.bib, one, other) })
     and after.lanes.size == before.lanes.size

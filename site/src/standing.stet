@@ -1,11 +1,12 @@
 // The order in which runners stand, by which it's proved that a card at every switch recovers the
 // finishing order. None of this runs.
 import ./cards
+import ./chutes { Mishap }
 import ./field { Field }
 import ./lane
 import ./records { Bib, Line, Placing, Posting, Sheet }
 import ./roll
-import ./snapshot { Snapshot, are_exchanged }
+import ./snapshot { Snapshot, are_exchanged, is_same_swing }
 
 part standing_proofs
 
@@ -56,9 +57,19 @@ spec fn funnel_ranks(now: Snapshot) -> [Int] {
 
 pub spec fn is_orderly(now: Snapshot) -> Bool {
   is_single_file(lane_ranks(now), funnel_ranks(now), now.crossed)
-    and if cards.times_missed(now.mishaps) == 0 {
-      is_fully_carded(lane_ranks(now), cards.by_lane(now.lanes))
+    and are_last_in(lane_ranks(now), now.open_lane, now.first_row_since_swing)
+    and is_carded(lane_ranks(now), cards.by_lane(now.lanes), cards.missed(now.mishaps))
+}
+
+// Those in the open lane from this row on are behind everyone in the other lanes.
+spec fn are_last_in(lanes: [[Int]], open: Int, first_row: Int) -> Bool {
+  opaque
+
+  0 <= open < lanes.size and 0 <= first_row and every row in first_row..lanes[open].size {
+    every other in 0..lanes.size {
+      other == open or every rank in lanes[other] { rank < lanes[open][row] }
     }
+  }
 }
 
 // Nobody overtakes. Ranks rise down each lane, and then on through the funnel.
@@ -78,17 +89,19 @@ spec fn is_rising(numbers: [Int]) -> Bool {
   }
 }
 
-// Each lane starts with a card, and everyone who passed the rope after a card was given has that
-// card or a later one above them.
-spec fn is_fully_carded(ranks: [[Int]], held: [[Int?]]) -> Bool {
+// Apart from the rows that were missed, each lane starts with a card, and everyone who passed the
+// rope after a card's holder has that card or a later one above them.
+spec fn is_carded(ranks: [[Int]], held: [[Int?]], missed: [Mishap]) -> Bool {
   opaque
 
   ranks.size == held.size
     and (every a in 0..held.size { ranks[a].size == held[a].size })
-    and (every lane in held { lane.size == 0 or lane[0] is not none })
+    and (every a in 0..held.size {
+      held[a].size == 0 or held[a][0] is not none or cards.is_missed(missed, a, 0)
+    })
     and every a in 0..held.size {
       every row in 0..held[a].size {
-        every b in 0..held.size {
+        cards.is_missed(missed, a, row) or every b in 0..held.size {
           every top in 0..held[b].size {
             if held[b][top] is some(card) and ranks[a][row] >= ranks[b][top] {
               has_reached(held[a], row, card)

@@ -6,7 +6,7 @@ pub proof fn survives_trade(before: Snapshot, after: Snapshot, one: Bib, other: 
   require is_orderly(before) and are_exchanged(before, after, one, other)
   require roll.can_move(before, one) and roll.can_move(before, other)
   require cards.by_lane(after.lanes) == cards.by_lane(before.lanes)
-  require cards.times_missed(after.mishaps) == cards.times_missed(before.mishaps)
+  require cards.missed(after.mishaps) == cards.missed(before.mishaps)
   require 0 <= place < before.field.runners.size - 1
     and before.field.runners[place].quirk.involves_next()
   require (true_place(before.field, one), true_place(before.field, other)) == (place, place + 1)
@@ -46,11 +46,13 @@ pub proof fn survives_passing(
   require after.field == before.field
     and after.crossed == before.crossed
     and after.finishes == before.finishes
+  require is_same_swing(before, after) and open == before.open_lane
   require after.funnel == before.funnel[1..] and after.lanes.size == before.lanes.size
   require after.lanes[open].lines()
     == before.lanes[open].lines() + [Line { bib: before.funnel[0].bib, card }]
   require every i in 0..before.lanes.size { i == open or after.lanes[i] == before.lanes[i] }
-  require after.mishaps == before.mishaps + [:uncarded(open, before.lanes[open].next_row())]
+  require (card is none
+      and after.mishaps == before.mishaps + [:uncarded(open, before.lanes[open].next_row())])
     or (after.mishaps == before.mishaps
       and (card == some(latest) or (card is none and before.lanes[open].cards().has(some(latest)))))
   require cards.are_in_order(cards.by_lane(before.lanes), latest)
@@ -63,9 +65,26 @@ pub proof fn survives_passing(
   prove lane_ranks(after)[open] == ranks[open] + [newcomer]
   prove cards.by_lane(after.lanes) == held.with_item_at(open, held[open] + [card])
   passing_keeps_single_file(ranks, funnel_ranks(before), before.crossed, open)
-  if cards.times_missed(after.mishaps) == 0 {
-    passing_keeps_it_carded(ranks, held, open, newcomer, card, latest)
+  passing_keeps_them_last(ranks, open, before.first_row_since_swing, newcomer)
+  passing_keeps_it_carded(
+    ranks,
+    held,
+    cards.missed(before.mishaps),
+    cards.missed(after.mishaps),
+    open,
+    newcomer,
+    card,
+    latest,
+  )
+}
+
+proof fn passing_keeps_them_last(lanes: [[Int]], open: Int, first_row: Int, newcomer: Int) {
+  require are_last_in(lanes, open, first_row) and 0 <= open < lanes.size
+  require every lane in lanes {
+    every earlier in lane { earlier < newcomer }
   }
+
+  claim are_last_in(lanes.with_item_at(open, lanes[open] + [newcomer]), open, first_row)
 }
 
 proof fn passing_keeps_single_file(lanes: [[Int]], funnel: [Int], crossed: Int, open: Int) {
@@ -79,21 +98,137 @@ proof fn passing_keeps_single_file(lanes: [[Int]], funnel: [Int], crossed: Int, 
 proof fn passing_keeps_it_carded(
   ranks: [[Int]],
   held: [[Int?]],
+  missed: [Mishap],
+  missed_after: [Mishap],
   open: Int,
   newcomer: Int,
   card: Int?,
   latest: Int,
 ) {
-  require is_fully_carded(ranks, held) and 0 <= open < ranks.size and ranks.size == held.size
+  require is_carded(ranks, held, missed) and 0 <= open < ranks.size and ranks.size == held.size
   require every lane in ranks {
     every earlier in lane { earlier < newcomer }
   }
 
   require cards.are_in_order(held, latest)
-  require card == some(latest) or (card is none and held[open].has(some(latest)))
-  claim is_fully_carded(
+  require every miss in missed { missed_after.has(miss) }
+  require card == some(latest)
+    or (card is none
+      and (held[open].has(some(latest)) or cards.is_missed(missed_after, open, held[open].size)))
+  claim is_carded(
     ranks.with_item_at(open, ranks[open] + [newcomer]),
     held.with_item_at(open, held[open] + [card]),
+    missed_after,
+  )
+}
+
+// The rope has moved, and nobody has gone in since.
+pub proof fn survives_swing(before: Snapshot, after: Snapshot) {
+  require is_orderly(before) and 0 <= after.open_lane < before.lanes.size
+  require after == Snapshot {
+    ..before,
+    open_lane: after.open_lane,
+    first_row_since_swing: before.lanes[after.open_lane].next_row(),
+  }
+
+  claim is_orderly(after)
+
+  prove lane_ranks(after) == lane_ranks(before) and funnel_ranks(after) == funnel_ranks(before)
+
+  nobody_is_in_yet(lane_ranks(after), after.open_lane)
+}
+
+proof fn nobody_is_in_yet(lanes: [[Int]], open: Int) {
+  require 0 <= open < lanes.size
+  claim are_last_in(lanes, open, lanes[open].size)
+}
+
+// The latest card has gone to someone who came in since the swing. Everyone who passed the rope
+// after them is behind them in that lane, so it's as good as if they'd had it at the rope.
+pub proof fn survives_late_card(before: Snapshot, after: Snapshot, row: Int, card: Int) {
+  require is_orderly(before) and 0 <= before.open_lane < before.lanes.size
+  require after == Snapshot { ..before, lanes: after.lanes, mishaps: after.mishaps }
+  require 0 <= before.first_row_since_swing <= row < before.lanes[before.open_lane].lines().size
+  require after.lanes.size == before.lanes.size and every i in 0..before.lanes.size {
+    lines = before.lanes[i].lines()
+    after.lanes[i].lines()
+      == if i == before.open_lane {
+        lines.with_item_at(row, Line { ..lines[row], card })
+      } else {
+        lines
+      }
+  }
+
+  require cards.are_struck_off(before.mishaps, after.mishaps, before.open_lane, row)
+  require cards.are_in_order(cards.by_lane(before.lanes), card)
+  claim is_orderly(after)
+
+  (ranks, held, open) = (lane_ranks(before), cards.by_lane(before.lanes), before.open_lane)
+  prove turned(after) == turned(before)
+  prove funnel_ranks(after) == funnel_ranks(before)
+  prove every i in 0..before.lanes.size { lane_ranks(after)[i] == ranks[i] }
+  prove lane_ranks(after) == ranks
+  prove cards.by_lane(after.lanes)[open] == held[open].with_item_at(row, some(card))
+  prove cards.by_lane(after.lanes)
+    == held.with_item_at(open, held[open].with_item_at(row, some(card)))
+  only_those_below_are_behind(
+    ranks,
+    funnel_ranks(before),
+    before.crossed,
+    open,
+    before.first_row_since_swing,
+    row,
+  )
+  late_card_keeps_it_carded(
+    ranks,
+    held,
+    cards.missed(before.mishaps),
+    cards.missed(after.mishaps),
+    open,
+    row,
+    card,
+  )
+}
+
+proof fn only_those_below_are_behind(
+  lanes: [[Int]],
+  funnel: [Int],
+  crossed: Int,
+  open: Int,
+  first_row: Int,
+  row: Int,
+) {
+  require is_single_file(lanes, funnel, crossed) and are_last_in(lanes, open, first_row)
+  require 0 <= open < lanes.size and 0 <= first_row <= row < lanes[open].size
+  claim every a in 0..lanes.size {
+    every at in 0..lanes[a].size { (a == open and at >= row) or lanes[a][at] < lanes[open][row] }
+  }
+}
+
+proof fn late_card_keeps_it_carded(
+  ranks: [[Int]],
+  held: [[Int?]],
+  missed: [Mishap],
+  missed_after: [Mishap],
+  open: Int,
+  row: Int,
+  card: Int,
+) {
+  require is_carded(ranks, held, missed) and cards.are_in_order(held, card)
+  require 0 <= open < held.size and ranks.size == held.size
+  require 0 <= row < held[open].size and ranks[open].size == held[open].size
+  require every a in 0..ranks.size {
+    every at in 0..ranks[a].size { (a == open and at >= row) or ranks[a][at] < ranks[open][row] }
+  }
+
+  require every miss in missed {
+    missed_after.has(miss) or (miss is :uncarded(a, at) and a == open and at >= row)
+  }
+
+  claim is_carded(
+    ranks,
+    held.with_item_at(open, held[open].with_item_at(row, some(card))),
+    missed_after,
   )
 }
 
@@ -102,8 +237,9 @@ pub proof fn survives_crossing(before: Snapshot, after: Snapshot) {
   require is_orderly(before) and roll.is_answered(before)
   require after.field == before.field
     and after.lanes == before.lanes
+    and is_same_swing(before, after)
     and before.crossed <= after.crossed <= after.field.runners.size
-  require cards.times_missed(after.mishaps) == cards.times_missed(before.mishaps)
+  require cards.missed(after.mishaps) == cards.missed(before.mishaps)
   require every place in 0..before.crossed { is_turned(after, place) == is_turned(before, place) }
   require after.funnel.size >= before.funnel.size
     and after.funnel[..before.funnel.size] == before.funnel
