@@ -419,7 +419,6 @@ fn Chutes.swing(edit self, lane: Int) {
 
   // Back in the lane that took the latest card, another would change nothing, so it's saved.
   if @last_carded_lane == some(lane) { @has_card_in_hand = false }
-  proof standing.survives_swing(old @snapshot(), @snapshot())
 }
 
 fn Chutes.hand_card(edit self) {
@@ -486,6 +485,18 @@ fn Chutes.call_first(edit self, bib: Bib) {
 
   if bib != finish.ahead {
     trade(edit @funnel, edit @lanes, finish.ahead, finish.behind)
+    prove every holdup in @holdups { holdup.is_in(@field, @lanes) } by {
+      if holdup.cause is :chat(friend) {
+        (old @lanes)[holdup.lane].keeps_holding(
+          @lanes[holdup.lane],
+          finish.ahead,
+          finish.behind,
+          holdup.bib,
+          friend,
+        )
+      }
+    }
+
     proof roll.survives_trade(old @snapshot(), @snapshot(), finish.ahead, finish.behind)
     proof standing.survives_trade(
       old @snapshot(),
@@ -642,6 +653,7 @@ fn Chutes.receive_next(edit self) {
   @crossed += bibs.size
   if @funnel.size >= crush {
     @mishaps += bibs.map(bib => Mishap.walked_off(bib))
+    prove cards.missed(@mishaps) == cards.missed(old @mishaps)
   } else {
     ready_at = @beat + beats_through_funnel
     @funnel += bibs.map(bib => Waiting { bib, ready_at })
@@ -649,6 +661,15 @@ fn Chutes.receive_next(edit self) {
       until = @beat + close_finish.beats_to_call
       @close_finishes.push(CloseFinish { place, ahead, behind, until })
     }
+  }
+
+  prove every earlier in 0..place {
+    standing.is_turned(@snapshot(), earlier) == standing.is_turned(old @snapshot(), earlier)
+  }
+
+  prove every at in place..@crossed {
+    standing.is_turned(@snapshot(), at)
+      == (@funnel.size > old @funnel.size and @field.runners[at].quirk == :close_to_next(true))
   }
 
   proof standing.survives_crossing(old @snapshot(), @snapshot())

@@ -17,6 +17,7 @@ pub proof fn survives_trade(before: Snapshot, after: Snapshot, one: Bib, other: 
 
   claim is_orderly(after)
 
+  // Pairs never overlap, so turning this one disturbs no other.
   prove not is_turned(before, place - 1) and not is_turned(before, place + 1)
   prove every bib: Bib {
     rank(after, lane.traded(bib, one, other)) == rank(before, bib)
@@ -122,27 +123,6 @@ proof fn passing_keeps_it_carded(
   )
 }
 
-// The rope has moved, and nobody has gone in since.
-pub proof fn survives_swing(before: Snapshot, after: Snapshot) {
-  require is_orderly(before) and 0 <= after.open_lane < before.lanes.size
-  require after == Snapshot {
-    ..before,
-    open_lane: after.open_lane,
-    first_row_since_swing: before.lanes[after.open_lane].next_row(),
-  }
-
-  claim is_orderly(after)
-
-  prove lane_ranks(after) == lane_ranks(before) and funnel_ranks(after) == funnel_ranks(before)
-
-  nobody_is_in_yet(lane_ranks(after), after.open_lane)
-}
-
-proof fn nobody_is_in_yet(lanes: [[Int]], open: Int) {
-  require 0 <= open < lanes.size
-  claim are_last_in(lanes, open, lanes[open].size)
-}
-
 // The latest card has gone to someone who came in since the swing. Everyone who passed the rope
 // after them is behind them in that lane, so it's as good as if they'd had it at the rope.
 pub proof fn survives_late_card(before: Snapshot, after: Snapshot, row: Int, card: Int) {
@@ -165,20 +145,7 @@ pub proof fn survives_late_card(before: Snapshot, after: Snapshot, row: Int, car
 
   (ranks, held, open) = (lane_ranks(before), cards.by_lane(before.lanes), before.open_lane)
   prove turned(after) == turned(before)
-  prove funnel_ranks(after) == funnel_ranks(before)
   prove every i in 0..before.lanes.size { lane_ranks(after)[i] == ranks[i] }
-  prove lane_ranks(after) == ranks
-  prove cards.by_lane(after.lanes)[open] == held[open].with_item_at(row, some(card))
-  prove cards.by_lane(after.lanes)
-    == held.with_item_at(open, held[open].with_item_at(row, some(card)))
-  only_those_below_are_behind(
-    ranks,
-    funnel_ranks(before),
-    before.crossed,
-    open,
-    before.first_row_since_swing,
-    row,
-  )
   late_card_keeps_it_carded(
     ranks,
     held,
@@ -188,21 +155,6 @@ pub proof fn survives_late_card(before: Snapshot, after: Snapshot, row: Int, car
     row,
     card,
   )
-}
-
-proof fn only_those_below_are_behind(
-  lanes: [[Int]],
-  funnel: [Int],
-  crossed: Int,
-  open: Int,
-  first_row: Int,
-  row: Int,
-) {
-  require is_single_file(lanes, funnel, crossed) and are_last_in(lanes, open, first_row)
-  require 0 <= open < lanes.size and 0 <= first_row <= row < lanes[open].size
-  claim every a in 0..lanes.size {
-    every at in 0..lanes[a].size { (a == open and at >= row) or lanes[a][at] < lanes[open][row] }
-  }
 }
 
 proof fn late_card_keeps_it_carded(
