@@ -9,7 +9,7 @@ import ./session
 
 table Lesson | title: Str            | text: Str {
   rope       | "Swing the rope"      | "A lane holds eight. When it's full, click another or press its key, before the queue backs up over the line."
-  cards      | "Hand out a card"     | "Do it after every swing, or nobody will know where those runners belong. A late card is passed up the lane, until you swing again. A double click on a lane does both."
+  cards      | "Hand out a card"     | "Do it after every swing, or nobody will know where those runners belong. A double click on a lane does both. A late card is passed up the lane, until you swing again."
   volunteers | "Move the volunteers" | "A lane only empties while someone's at its desk. Click an empty desk to send the volunteer it names, or click another volunteer first."
   tired      | "Help the tired"      | "A runner who stalls blocks the lane. Click their bubble to send a volunteer over."
   friends    | "Watch for friends"   | "Two who stop to chat will swap places, unless you click their bubble in time."
