@@ -53,3 +53,60 @@ numbers gray until 37 s.
   card left. They say "You're out of cards. Another swing would go unrecorded." But going back to
   lane 2 needs no card. Staying gives 22 of 28 and one star, and going back at 18 s gives 28 of 28
   and three. A test expects those words there, so they may be deliberate.
+
+## 2027-01-09, second review, of d8b3d81
+
+I too found no way to break SPEC.md's three rules, or the late card's two. I found two bugs, both
+with high contrast turned on. The code hasn't changed since the review above, so its three stand.
+
+### What I tried
+
+All of it was on the released page, in Chromium, which emulated the touch screen, the keyboards and
+the display settings.
+
+- 100 races, most with new runners, played by a bot that took some of the advice and made mistakes.
+  The notes' times, lanes and pairs agreed with what play had shown, and the notes accounted for
+  everyone on no sheet. A race had three stars just when it had no notes. Taking the advice always
+  did something, apart from a call on a gray number.
+- 72 more in nine windows, checking twice a second that a press on each sign, bubble, desk, photograph
+  number and the cards would reach it.
+- High contrast, dark mode, reduced motion and large text. Caps Lock, the number pad, and French and
+  Russian keyboards. Two thumbs at once, and a double press on a bubble as it runs out.
+- The briefings and the results on phones, each sort of the cup's table, the slider while the replay
+  plays, and Escape after a pause for leaving the window.
+- Speed and memory. A jump in a County Classic with 33 notes took 34 ms at most, and its replay kept
+  time on a processor slowed six times. Half an hour of the demonstration and twelve races left 6 MB.
+
+### Bugs, worst first
+
+Both need high contrast (`forced-colors: active`, which Windows' contrast themes turn on, as does
+Rendering in Chromium's developer tools). I saw both with a light theme and a dark one, at 900x560.
+
+1. **With high contrast, the open lane is painted over, runners and all.**
+   - Input: in The Fun Run, press 2 at 13 s and C at 16 s.
+   - Right: 12, 21, 19 and 26 can be seen in lane 2, and 12 holds card 2. The ticket says that a late
+     card "is drawn in that runner's hand", and the head marshal says "Watch the open lane fill."
+   - Seen: a nearly solid bar of navy or cyan covers the lane. The runners' numbers and the card's are
+     all but hidden, and only the tops of their heads stand clear. The bar goes wherever the rope
+     does, in a replay too.
+2. **With high contrast, the replay's slider is invisible.**
+   - Input: in that race, go on to press 1 at 18.25 s. On the results, click the note.
+   - Right: a slider "which has a mark for each note", as README.md says.
+   - Seen: a blank between "15.25 s" and the step buttons, with no track, thumb or mark.
+
+### For the owner to decide
+
+- **Should two thumbs work at once?** In The Fun Run at 844x390, at 13 s, touch lane 2, and touch the
+  cards just before the first thumb lifts. Both taps are lost, so the rope doesn't even swing. That's
+  how the browser treats buttons, but a swing and then a card invites it, on a phone on its side.
+- **Should there be a way to give up a practice and keep the real run?** Its pause menu has only "All
+  races", "Start over" and "Carry on". The first two drop the real run's results and replay without
+  warning, so the only way back is to play the practice to its end.
+- **Should a briefing open at its top?** One that's too long for the window opens scrolled to its
+  foot. With no stars yet, Junior Trials at 660x330 opens past its title and the lessons on the rope
+  and the cards. They can be scrolled back to.
+- **Should the letter keys work on a keyboard that isn't Latin?** With a Russian layout, the keys
+  marked R and P did nothing. With a French one, the lanes' digits need Shift.
+- **Should the head marshal say "All in hand" while the line is blocked?** In the County Classic,
+  press 2 and C at 24 s. They say it while "Line blocked" climbs from 1.8 s to 3.5 s, past the limit
+  for two stars.
