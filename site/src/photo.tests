@@ -142,6 +142,46 @@ test "a press that begins too soon is dropped, though it's held until the second
   expect on_show(tab).is_empty()
 }
 
+fn play_county_ending(tab: BrowserTab, since: Int) {
+  page_helpers.play_keys(tab, page_helpers.one_wrong_call, since, 80_000)
+}
+
+test "Space that goes down too soon calls nobody, and a call at 37 s still wins three stars" {
+  set_time_limit(3m)
+  tab = county_at(36_000)
+  tab.press("t")
+  call(tab, 17)
+  wait(750ms)
+  if each("too soon", "in time") == "too soon" {
+    tab.focus("84 was first")
+    tab.key_down("space")
+    wait(250ms)
+    tab.key_up("space")
+    expect on_show(tab) == [14, 84]
+    tab.press("a")
+  } else {
+    wait(250ms)
+    tab.press_in("14 was first", "space")
+  }
+
+  expect on_show(tab).is_empty()
+  play_county_ending(tab, 37_000)
+  expect page_helpers.score(tab) == ("90 of 90", 3)
+}
+
+test "Enter calls a photograph, though a click on it was begun too soon and given up" {
+  set_time_limit(3m)
+  tab = county_at(36_000)
+  call(tab, 17)
+  tab.hover("14 was first")
+  tab.pointer_down()
+  tab.point_at(css(".coaching"), 10.0, 10.0)
+  tab.pointer_up()
+  wait(2s)
+  tab.press_in("14 was first", "enter")
+  expect on_show(tab).is_empty()
+}
+
 test "after a photograph runs out, the next takes no call until a second is up" {
   set_time_limit(3m)
   tab = county_at(37_000)
