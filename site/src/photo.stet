@@ -4,6 +4,7 @@ import ./camera { Photograph, Subject }
 import ./chutes { Chutes }
 import ./close_finish { CloseFinish, beats_to_call }
 import ./people
+import ./presses { RaceButton }
 import ./records { Bib }
 import ./session
 
@@ -66,22 +67,14 @@ pub view PhotoCall(race: Chutes, finish: CloseFinish) {
 }
 
 view Choice(bib: Bib, keys: Keys, is_ready: Bool) {
-  // A click comes when the finger lifts, and by then a press that began too soon could count.
-  var was_pressed_too_soon = false
-
-  fn call() {
-    if not @was_pressed_too_soon { session.give(:call_first(bib)) }
-    @was_pressed_too_soon = false
-  }
-
-  <button
+  <RaceButton
     class="plain"
     aria-label="{bib} was first"
     aria-disabled={not is_ready}
-    on.pointerdown={@was_pressed_too_soon = not is_ready}
-    on.click={call()}
+    is_ready={is_ready}
+    on.press={session.give(:call_first(bib))}
   >
     "{bib}"
     <KeyCaps keys={keys}/>
-  </button>
+  </RaceButton>
 }

@@ -51,7 +51,7 @@ fn is_called(tab: BrowserTab) -> Bool { not tab.is_visible("Who was first?") }
 type Fate = never_made | lifted_in_wait | lifted_after_wait | given_up | held
 
 test "a press on a number counts just when it began outside the wait, whatever came before it" {
-  set_time_limit(5m)
+  set_time_limit(3m)
   (in_time, round) = (each(Means.all), each(0..Fate.all.size))
   var rng = random.stream(round, Int(in_time)), order = Means.all.map(it => it)
   rng.shuffle(edit order)
