@@ -1,7 +1,7 @@
 // Presses that overlap, or are held or given up, beside a plain account of which should count.
 import random
-import test_tabs { BrowserTab, css, wait }
-import ./page_helpers
+import test_tabs { BrowserTab, css, open_blank_tab, wait }
+import ./page_helpers { open_lane }
 
 with test_tabs
 
@@ -83,4 +83,48 @@ test "a press on a number counts just when it began outside the wait, whatever c
 
   lift(tab, in_time)
   expect is_called(tab)
+}
+
+fn fun_run_on_phone() -> BrowserTab {
+  tab = on_touch_screen("The Fun Run")
+  wait(13s)
+  tab
+}
+
+fn on_touch_screen(title: Str) -> BrowserTab {
+  tab = open_blank_tab()
+  tab.add_touch_screen()
+  tab.visit("/")
+  tab.resize(844, 390)
+  page_helpers.start_in(tab, title)
+  tab
+}
+
+fn cards(tab: BrowserTab) -> Text { tab.texts(css(".cards :is(b, small)")).join(", ") }
+
+test "one thumb on a lane and another on the cards swing the rope and hand out the card" {
+  set_time_limit(3m)
+  tab = fun_run_on_phone()
+  tab.finger_down("Lane 2", 100.0, 20.0, finger: 1)
+  tab.finger_down("Hand out a card", 20.0, 20.0, finger: 2)
+  tab.finger_up(finger: 1)
+  expect open_lane(tab) == ["2"] and cards(tab) == "Hand out card 2, 5 left"
+  tab.finger_up(finger: 2)
+  expect open_lane(tab) == ["2"] and cards(tab) == "Card 2 ready, 4 left"
+  wait(30s)
+  expect page_helpers.score(tab) == ("28 of 28", 3)
+}
+
+test "a drag from a lane only scrolls, and each tap on it after that counts once" {
+  set_time_limit(3m)
+  tab = fun_run_on_phone()
+  top = tab.bounding_box(css(".picture")).y
+  tab.finger_down("Lane 2", 100.0, 20.0)
+  tab.finger_move("Lane 2", 100.0, -80.0)
+  tab.finger_up()
+  expect tab.bounding_box(css(".picture")).y < top and open_lane(tab) == ["1"]
+  tab.tap("Lane 2")
+  expect open_lane(tab) == ["2"] and cards(tab) == "Hand out card 2, 5 left"
+  tab.tap("Lane 2")
+  expect cards(tab) == "Card 2 ready, 4 left"
 }
