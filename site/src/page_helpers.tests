@@ -54,18 +54,25 @@ pub fn run_a() -> BrowserTab {
 
 // Plays on from `since` to `stop`, in milliseconds, pressing the keys that are due between them.
 pub fn play_keys(tab: BrowserTab, presses: [(Int, Text)], since: Int, stop: Int) {
+  play_keys_in([tab], presses, since, stop)
+}
+
+pub fn play_keys_in(tabs: [BrowserTab], presses: [(Int, Text)], since: Int, stop: Int) {
   var now = since
   for (time, keys) in presses {
     if not (since < time <= stop) { continue }
     wait(Duration.from_ms(time - now))
-    for key in keys.chars { tab.press("{key}") }
+    for tab in tabs {
+      for key in keys.chars { tab.press("{key}") }
+    }
+
     now = time
   }
 
   wait(Duration.from_ms(stop - now))
 }
 
-const county_opening: List<(Int, Text)> = [
+pub const county_opening: List<(Int, Text)> = [
   (11_750, "z"), (13_000, "2c"), (20_250, "f"), (21_750, "3c"), (25_500, "t"), (26_250, "1c"),
   (29_250, "4c"), (32_500, "2c"), (33_000, "f"), (35_500, "3c"),
 ]
@@ -88,3 +95,7 @@ pub fn county_at(time: Int) -> BrowserTab {
   play_county(tab, 0, time)
   tab
 }
+
+// In the Four Schools Cup's lane 2, these stall 15 at 23.75 s. Two friends stop right behind from
+// 24.25 s to 28.75 s.
+pub const crowded_lane: List<(Int, Text)> = [(17_000, "2"), (19_500, "3"), (21_500, "2")]

@@ -128,3 +128,119 @@ test "a drag from a lane only scrolls, and each tap on it after that counts once
   tab.tap("Lane 2")
   expect cards(tab) == "Card 2 ready, 4 left"
 }
+
+// What there is to touch at 36 s in the County Classic, and the key that does the same.
+const targets: List<(Text, Text?)> = [
+  ("Lane 1", "1"), ("Lane 2", "2"), ("Lane 3", "3"), ("Lane 4", "4"), ("Desk 1", "q"),
+  ("Desk 2", "w"), ("Desk 3", "e"), ("Desk 4", "r"), ("Hand out a card", "c"), ("Help 35", "t"),
+  ("5 was first", "a"), ("17 was first", "z"), (css(".coaching"), none), (css("main"), none),
+]
+
+fn state_of_play(tab: BrowserTab) -> List<Text> {
+  tab.texts(css(".coaching, .sign, .tile b, .words, .call .bib-number, dialog h2"))
+    + tab.texts(css("[aria-pressed=true] b"))
+}
+
+test "however fingers overlap, each tap does what its key would, once, as it lifts" {
+  set_time_limit(3m)
+  var rng = random.new(each(1..=4)), down = Map<Int, Text?>()
+  (tab, keyboard) = (on_touch_screen("County Classic"), page_helpers.start("County Classic"))
+  page_helpers.play_keys_in([tab, keyboard], page_helpers.county_opening, 0, 36_000)
+  for _ in 0..80 {
+    finger = rng.between(1, 3)
+    (target, key) = targets[rng.below(targets.size)]
+    if rng.chance(0.05) and not down.is_empty() {
+      tab.cancel_touch()
+      down.clear()
+    } else if down.swap_remove(finger) is some(its_key) {
+      tab.finger_up(finger: finger)
+      if its_key is some(same) { keyboard.press(same) }
+    } else if tab.is_visible(target) {
+      tab.finger_down(target, 12.0 + F64(finger), 6.0, finger: finger)
+      down[finger] = key
+    }
+
+    expect state_of_play(tab) == state_of_play(keyboard)
+  }
+}
+
+test "a tap counts while another finger is dragging, and the drag doesn't, even if it comes back" {
+  set_time_limit(3m)
+  tab = fun_run_on_phone()
+  tab.finger_down("Desk 1", 20.0, 10.0, finger: 1)
+  tab.finger_move(css("main"), 700.0, 60.0, finger: 1)
+  tab.finger_down("Lane 2", 100.0, 20.0, finger: 2)
+  tab.finger_up(finger: 2)
+  tab.finger_move("Desk 1", 20.0, 10.0, finger: 1)
+  tab.finger_up(finger: 1)
+  expect tab.texts(css("[aria-pressed=true] b")) == ["2"]
+    and cards(tab) == "Hand out card 2, 5 left"
+}
+
+test "a pinch presses nothing, though one of its fingers stays still" {
+  set_time_limit(3m)
+  tab = fun_run_on_phone()
+  tab.finger_down("Lane 2", 20.0, 20.0, finger: 1)
+  tab.finger_down("Desk 2", 20.0, 10.0, finger: 2)
+  tab.finger_move(css("main"), 840.0, 20.0, finger: 2)
+  for finger in each([1, 2], [2, 1]) { tab.finger_up(finger: finger) }
+  expect tab.texts(css("[aria-pressed=true] b")) == ["1"]
+}
+
+test "Pause takes a double tap or a second thumb, and a thumb that lifts after it does nothing" {
+  set_time_limit(3m)
+  tab = fun_run_on_phone()
+  pause = tab.bounding_box("Pause")
+  if each("double tap", "second thumb") == "double tap" {
+    tab.tap("Pause")
+    wait(150ms)
+    tab.finger_down(css("dialog"), pause.x + 10.0 - tab.bounding_box(css("dialog")).x, 10.0)
+    tab.finger_up()
+  } else {
+    tab.finger_down("Desk 1", 20.0, 10.0, finger: 1)
+    tab.finger_down("Pause", 10.0, 10.0, finger: 2)
+    tab.finger_up(finger: 2)
+    tab.finger_up(finger: 1)
+  }
+
+  expect tab.is_visible("Paused") and tab.count(css(".desk[aria-pressed=true]")) == 0
+}
+
+// Presses where the friends' bubble lies over lane 1, from `since` to a quarter second later.
+fn press_by_friends(since: Int, means: Means) -> BrowserTab {
+  tab = page_helpers.start("Four Schools Cup")
+  page_helpers.play_keys(tab, page_helpers.crowded_lane, 0, since)
+  if means == :finger {
+    tab.finger_down(css(".picture"), 720.0, 230.0)
+  } else {
+    tab.point_at(css(".picture"), 720.0, 230.0)
+    tab.pointer_down()
+  }
+
+  wait(250ms)
+  lift(tab, means)
+  tab
+}
+
+test "a press stays with the control that it began on, as a bubble comes or goes under it" {
+  set_time_limit(3m)
+  (since, lane, bubbles) = each(
+    (24_000, "1", "Help 15, No swapping!"),
+    (25_000, "2", "Help 15, Sorry, marshal!"),
+    (28_500, "2", "Help 15"),
+  )
+  tab = press_by_friends(since, each(Means.mouse, :finger))
+  expect open_lane(tab) == [lane] and tab.texts(css(".words")).join(", ") == bubbles
+}
+
+test "a click counts if the mouse slides along its control, and not if it slides off" {
+  set_time_limit(3m)
+  tab = fun_run_on_phone()
+  for (onto, lane) in [("Hand out a card", "1"), (css(".sign", showing: "8 free"), "2")] {
+    tab.hover("Lane 2")
+    tab.pointer_down()
+    tab.point_at(onto, 10.0, 10.0)
+    tab.pointer_up()
+    expect open_lane(tab) == [lane]
+  }
+}
