@@ -1,6 +1,7 @@
 import widgets/shortcuts
 import ./keys
 import ./menu_screen { MenuScreen }
+import ./presses
 import ./progress
 import ./race_screen { RaceScreen }
 import ./results_screen { ResultsScreen }
@@ -42,7 +43,12 @@ view Page() {
     }
   }
 
-  <main class="light" tabindex="-1" on.keydown={press(event)}>
+  <main
+    class="light"
+    tabindex="-1"
+    on.keydown={press(event)}
+    on.touchstart={presses.count_fingers(event.handle)}
+  >
     match @screen {
       :menu => <MenuScreen/>
       :race => <RaceScreen/>

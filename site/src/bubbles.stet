@@ -4,6 +4,7 @@ import ./chutes { Chutes }
 import ./ground
 import ./holdups { Holdup }
 import ./picture { Pin }
+import ./presses { RaceButton }
 import ./scene
 import ./session
 
@@ -22,14 +23,14 @@ view Bubble(holdup: Holdup, race: Chutes) {
   is_chat = holdup.cause is :chat(_)
 
   <Pin at={feet}>
-    <button
+    <RaceButton
       class="plain bubble"
       class.chat={is_chat}
       class.attended={holdup.is_attended}
       style.--left="{percent_left}%"
       style.--nudge={nudge(holdup, race)}
       style.--to-desk={ground.lane_end_x - feet.x}
-      on.click={session.give(:attend(holdup.bib))}
+      on.press={session.give(:attend(holdup.bib))}
     >
       if holdup.is_attended {
         <span class="words">
@@ -43,7 +44,7 @@ view Bubble(holdup: Holdup, race: Chutes) {
           <KeyCaps keys={if is_chat { "f" } else { "t" }}/>
         </span>
       }
-    </button>
+    </RaceButton>
   </Pin>
 }
 

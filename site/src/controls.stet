@@ -4,6 +4,7 @@ import ./chutes { Chutes }
 import ./ground { Point }
 import ./keys
 import ./picture { Pin }
+import ./presses { RaceButton }
 import ./scene
 import ./session
 
@@ -18,11 +19,11 @@ view LaneButton(race: Chutes, lane: Int) {
   room = race.lanes[lane].room()
 
   <Pin at={Point { x: (ground.mouth_x + ground.lane_end_x) / 2.0, y: scene.lane_y(race, lane) }}>
-    <button
+    <RaceButton
       class="plain lane"
       aria-label="Lane {lane + 1}"
       aria-pressed={lane == race.open_lane}
-      on.click={session.choose_lane(lane)}
+      on.press={session.choose_lane(lane)}
     >
       <span class="sign" class.tight={room <= 2}>
         <b>"{lane + 1}"</b>
@@ -30,7 +31,7 @@ view LaneButton(race: Chutes, lane: Int) {
           if room == 0 { "full" } else { "{room} free" }
         </span>
       </span>
-    </button>
+    </RaceButton>
   </Pin>
 }
 
@@ -39,12 +40,12 @@ view CardButton(race: Chutes) {
   can_hand = race.needs_card() and left > 0
 
   <Pin at={Point { x: 380.0, y: 128.0 }}>
-    <button
+    <RaceButton
       class="plain tile cards"
       class.urgent={can_hand}
       aria-label="Hand out a card"
       aria-disabled={not can_hand}
-      on.click={session.give(:hand_card)}
+      on.press={session.give(:hand_card)}
     >
       <b>
         if race.has_card_in_hand {
@@ -58,7 +59,7 @@ view CardButton(race: Chutes) {
         }
       </b>
       <small>"{left} left" <KeyCaps keys="c"/></small>
-    </button>
+    </RaceButton>
   </Pin>
 }
 
@@ -67,13 +68,13 @@ view DeskButton(race: Chutes, lane: Int) {
   is_picked = volunteer is not none and volunteer == session.picked
 
   <Pin at={Point { x: 1124.0, y: scene.lane_y(race, lane) - 6.0 }}>
-    <button
+    <RaceButton
       class="plain tile desk"
       class.staffed={volunteer is not none}
       class.urgent={volunteer is none and not race.lanes[lane].queue.is_empty()}
       aria-label="Desk {lane + 1}"
       aria-pressed={is_picked}
-      on.click={session.choose_desk(lane)}
+      on.press={session.choose_desk(lane)}
     >
       <b>
         if volunteer is some(index) {
@@ -86,6 +87,6 @@ view DeskButton(race: Chutes, lane: Int) {
         if is_picked { "Where to?" } else { "Desk {lane + 1}" }
         <KeyCaps keys={keys.desk_keys[lane]}/>
       </small>
-    </button>
+    </RaceButton>
   </Pin>
 }

@@ -7,6 +7,7 @@ import ./controls { Controls }
 import ./dialogs { Briefing, PauseMenu }
 import ./photo { PhotoCall }
 import ./picture { Picture }
+import ./presses { RaceButton }
 import ./replay_bar { ReplayBar }
 import ./session
 import ./sheets { Sheets }
@@ -20,9 +21,9 @@ pub view RaceScreen() {
       <Forecast race={race}/>
       <Counts race={race}/>
       if not session.is_replay {
-        <button class="icon" aria-label="Pause" on.click={session.pause()}>
+        <RaceButton class="icon" aria-label="Pause" on.press={session.pause()}>
           <Icon name={icons.pause}/>
-        </button>
+        </RaceButton>
       }
     </header>
     <Coaching race={race}/>

@@ -92,6 +92,7 @@ pub fn choose_lane(lane: Int) {
 }
 
 pub fn choose_desk(lane: Int) {
+  if @phase != :running { return }
   if @scene.race().volunteer_at(lane) is some(volunteer) {
     @scene.pick(if @picked == some(volunteer) { none } else { volunteer })
   } else {
