@@ -207,6 +207,36 @@ test "on a phone, two bubbles in one lane can both be read and pressed" {
   expect tab.count(css(".bubble")) == 2 and fault_in(tab, width, height) is none
 }
 
+// Points all round a control's edge and across it, short of its rounded corners. A step fails if
+// the pointer would land on something else.
+fn point_all_over(tab: BrowserTab, target: Str) {
+  box = tab.bounding_box(target)
+  for across in [0.2, 0.5, 0.8] {
+    for y in [1.0, box.height - 1.0] { tab.point_at(target, across * box.width, y) }
+  }
+
+  for x in [1.0, box.width - 1.0] { tab.point_at(target, x, box.height / 2.0) }
+}
+
+test "on a desk, two bubbles in one lane both show whole, and a click on either goes to it" {
+  set_time_limit(3m)
+  tab = page_helpers.start("Four Schools Cup")
+  page_helpers.play_keys(tab, page_helpers.crowded_lane, 0, 24_500)
+  (width, height) = each((1024, 768), (1280, 800), (1920, 1080))
+  expect fault_in(tab, width, height) is none
+  expect are_apart(boxes(tab, ".bubble"))
+  for bubble in ["Help 15", "No swapping!"] { point_all_over(tab, bubble) }
+
+  // Each is clicked at the edge that's next to the other.
+  (bubble, x, said) = each(
+    ("Help 15", 1.0, "Help is coming, No swapping!"),
+    ("No swapping!", tab.bounding_box("No swapping!").width - 1.0, "Help 15, Sorry, marshal!"),
+  )
+  tab.point_at(bubble, x, 18.0)
+  tab.click(bubble)
+  expect tab.texts(css(".words")).join(", ") == said
+}
+
 test "on a phone, a bubble at the very end of a lane leaves the desks clear" {
   set_time_limit(3m)
   tab = page_helpers.start("Four Schools Cup")
