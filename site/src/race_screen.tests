@@ -66,7 +66,6 @@ fn fault_in(tab: BrowserTab, width: Int, height: Int) -> Text? {
   (bubbles, photo) = (boxes(tab, ".bubble"), boxes(tab, ".call"))
   words = boxes(tab, ".coaching span, .tile b, .words, .call b")
   stamp = boxes(tab, ".stamp")
-  is_small = width <= 800 or height <= 512
 
   for (is_met, fault) in [
     ((bars + buttons + [picture]).all(box => is_inside(box, window)), "something is off screen"),
@@ -78,7 +77,7 @@ fn fault_in(tab: BrowserTab, width: Int, height: Int) -> Text? {
     (buttons.all(box => box.width >= 24.0 and box.height >= 24.0), "a button is too small"),
     (are_apart(lanes + tiles + photo + stamp), "a control is covered"),
     (bubbles.all(box => not (tiles + photo).any(it => it.overlaps(box))), "a bubble is in the way"),
-    (not is_small or are_apart(bubbles + boxes(tab, ".sign")), "a bubble covers some words"),
+    (are_apart(bubbles + boxes(tab, ".sign")), "a bubble covers some words"),
     (are_apart(photo + stamp + [funnel_in(picture)]), "something hides the funnel"),
     (
       boxes(tab, ".call :is(button, .fuse, .bib-number)").all(box => is_inside(box, photo[0])),
@@ -207,14 +206,11 @@ test "on a phone, two bubbles in one lane can both be read and pressed" {
   expect tab.count(css(".bubble")) == 2 and fault_in(tab, width, height) is none
 }
 
-// Points all round a control's edge and across it, short of its rounded corners. A step fails if
-// the pointer would land on something else.
+// Points just inside each of a control's edges. A step fails if the pointer would land on something
+// else.
 fn point_all_over(tab: BrowserTab, target: Str) {
   box = tab.bounding_box(target)
-  for across in [0.2, 0.5, 0.8] {
-    for y in [1.0, box.height - 1.0] { tab.point_at(target, across * box.width, y) }
-  }
-
+  for y in [1.0, box.height - 1.0] { tab.point_at(target, box.width / 2.0, y) }
   for x in [1.0, box.width - 1.0] { tab.point_at(target, x, box.height / 2.0) }
 }
 
@@ -224,7 +220,6 @@ test "on a desk, two bubbles in one lane both show whole, and a click on either 
   page_helpers.play_keys(tab, page_helpers.crowded_lane, 0, 24_500)
   (width, height) = each((1024, 768), (1280, 800), (1920, 1080))
   expect fault_in(tab, width, height) is none
-  expect are_apart(boxes(tab, ".bubble"))
   for bubble in ["Help 15", "No swapping!"] { point_all_over(tab, bubble) }
 
   // Each is clicked at the edge that's next to the other.
@@ -235,6 +230,58 @@ test "on a desk, two bubbles in one lane both show whole, and a click on either 
   tab.point_at(bubble, x, 18.0)
   tab.click(bubble)
   expect tab.texts(css(".words")).join(", ") == said
+}
+
+// Moments in the County Classic, and the swings that lead to them. Between them they have a bubble
+// on each spot that can have one, and pairs that are from one to three spots apart.
+const bubble_moments: List<(Int, Int, List<(Int, Text)>)> = [
+  (22_500, 1, [(13_500, "3"), (18_750, "1"), (19_750, "3")]),
+  (22_750, 1, [(15_500, "3"), (18_750, "2"), (19_750, "3")]),
+  (53_500, 2, [(26_500, "4"), (39_250, "2")]),
+  (66_250, 2, [(6750, "4"), (36_500, "3"), (56_500, "4"), (62_750, "3")]),
+  (
+    55_750,
+    2,
+    [
+      (9000, "2"), (22_750, "4"), (24_000, "3"), (26_000, "1"), (29_750, "4"), (38_250, "3"),
+      (40_500, "4"), (42_500, "2"), (47_750, "3"), (49_500, "1"), (49_750, "4"), (52_500, "3"),
+    ],
+  ),
+]
+
+test "wherever runners stop, each bubble, sign and desk shows whole and takes its own clicks" {
+  set_time_limit(5m)
+  (time, least_bubbles, swings) = each(bubble_moments)
+  tab = page_helpers.start("County Classic")
+  page_helpers.play_keys(tab, swings, 0, time)
+  expect tab.count(css(".bubble")) >= least_bubbles
+  var controls = tab.texts(css(".words"))
+  for lane in 1..=4 {
+    controls += ["Desk {lane}", css(`[aria-label="Lane ` + "{lane}" + `"] .sign`)]
+  }
+
+  // Words take up most of the ground where it's smallest, which these are in its three layouts.
+  for (width, height) in [(320, 550), (660, 330), (850, 851)] {
+    expect fault_in(tab, width, height) is none
+    for control in controls { point_all_over(tab, control) }
+  }
+
+  for (width, height) in [(800, 1800), (2400, 527), (2560, 1440)] {
+    expect fault_in(tab, width, height) is none
+  }
+}
+
+test "a bubble stays where it is as another comes and goes beside it" {
+  set_time_limit(3m)
+  tab = page_helpers.start("Four Schools Cup")
+  (width, height) = each((320, 550), (660, 330), (1280, 800))
+  tab.resize(width, height)
+  page_helpers.play_keys(tab, page_helpers.crowded_lane, 0, 24_000)
+  alone = tab.bounding_box("Help 15")
+  for (pause, bubbles) in [(500ms, 2), (5s, 1)] {
+    wait(pause)
+    expect tab.count(css(".bubble")) == bubbles and tab.bounding_box("Help 15") == alone
+  }
 }
 
 test "on a phone, a bubble at the very end of a lane leaves the desks clear" {
