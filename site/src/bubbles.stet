@@ -8,9 +8,6 @@ import ./presses { RaceButton }
 import ./scene
 import ./session
 
-// On a small ground, a bubble takes up this much of its lane, in the drawing's units.
-const small_length = 145.0
-
 pub view Bubbles(race: Chutes) {
   for holdup in race.holdups { <Bubble holdup={holdup} race={race}/> }
 }
@@ -18,18 +15,19 @@ pub view Bubbles(race: Chutes) {
 // It lingers after it's pressed, or the second half of a double click would swing the rope to the
 // lane underneath.
 view Bubble(holdup: Holdup, race: Chutes) {
-  feet = ground.spot_at(holdup.spot, scene.lane_y(race, holdup.lane))
+  y = scene.lane_y(race, holdup.lane)
+  (feet, anchor) = (ground.spot_at(holdup.spot, y), ground.spot_at(2 * berth(holdup), y))
   percent_left = 100 * (holdup.until - race.beat) / holdups.beats_unattended(holdup.cause)
   is_chat = holdup.cause is :chat(_)
 
-  <Pin at={feet}>
+  <Pin at={anchor} style.z-index={berth(holdup)}>
     <RaceButton
       class="plain bubble"
       class.chat={is_chat}
       class.attended={holdup.is_attended}
       style.--left="{percent_left}%"
-      style.--nudge={nudge(holdup, race)}
-      style.--to-desk={ground.lane_end_x - feet.x}
+      style.--berth={berth(holdup)}
+      style.--to-runner={feet.x - anchor.x}
       on.press={session.give(:attend(holdup.bib))}
     >
       if holdup.is_attended {
@@ -48,10 +46,6 @@ view Bubble(holdup: Holdup, race: Chutes) {
   </Pin>
 }
 
-// How far along a small ground a bubble has to move, to clear one that's behind it in its lane.
-fn nudge(holdup: Holdup, race: Chutes) -> F64 {
-  behind = race.holdups.filter(it => it.lane == holdup.lane and it.spot > holdup.spot)
-  nearest = behind.min_by(it => it.spot) else return 0.0
-  gap = ground.spot_at(holdup.spot, 0.0).x - ground.spot_at(nearest.spot, 0.0).x
-  max(nudge(nearest, race) + small_length - gap, 0.0)
-}
+// A lane has three berths for bubbles, counting from its desk, and each serves two spots. No two
+// holdups need the same one: runners stall only on spot 3, and a chat takes up the spot behind too.
+fn berth(holdup: Holdup) -> Int { holdup.spot / 2 }

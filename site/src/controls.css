@@ -63,12 +63,12 @@ button { cursor: pointer; font-size: max(11px, 15 * var(--unit)); color: var(--i
 
 @container (width < 50rem) {
   .cards small { font-size: 1em }
+  .sign > * { padding: 0 0.25em }
 }
 
 @media (orientation: portrait) and (max-width: 50rem) {
   .lane { width: calc(108 * var(--across-unit)); height: calc(424 * var(--unit)) }
-  .sign { top: 0; left: calc(84 * var(--across-unit)); flex-direction: column; text-align: center }
-  .sign > * { padding: 0 0.25em }
+  .sign { top: 0; left: min(84 * var(--across-unit), 115 * var(--across-unit) - 1.6em); flex-direction: column; text-align: center }
   .room { writing-mode: vertical-rl; padding: 0.4em 0 }
   .desk { width: calc(110 * var(--across-unit)); min-height: calc(110 * var(--unit)); padding: 0.1em 0; align-content: center }
   .cards { width: calc(170 * var(--across-unit)); min-height: 4.4em; align-content: center; translate: -12% -12% }

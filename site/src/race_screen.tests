@@ -78,6 +78,10 @@ fn fault_in(tab: BrowserTab, width: Int, height: Int) -> Text? {
     (are_apart(lanes + tiles + photo + stamp), "a control is covered"),
     (bubbles.all(box => not (tiles + photo).any(it => it.overlaps(box))), "a bubble is in the way"),
     (are_apart(bubbles + boxes(tab, ".sign")), "a bubble covers some words"),
+    (
+      boxes(tab, ".sign").all(sign => lanes.count(it => it.overlaps(sign)) == 1),
+      "a sign is under the next lane",
+    ),
     (are_apart(photo + stamp + [funnel_in(picture)]), "something hides the funnel"),
     (
       boxes(tab, ".call :is(button, .fuse, .bib-number)").all(box => is_inside(box, photo[0])),
@@ -261,12 +265,12 @@ test "wherever runners stop, each bubble, sign and desk shows whole and takes it
   }
 
   // Words take up most of the ground where it's smallest, which these are in its three layouts.
-  for (width, height) in [(320, 550), (660, 330), (850, 851)] {
+  for (width, height) in [(320, 550), (551, 550), (850, 851)] {
     expect fault_in(tab, width, height) is none
     for control in controls { point_all_over(tab, control) }
   }
 
-  for (width, height) in [(800, 1800), (2400, 527), (2560, 1440)] {
+  for (width, height) in [(660, 330), (800, 1800), (2400, 527), (2560, 1440)] {
     expect fault_in(tab, width, height) is none
   }
 }
