@@ -65,14 +65,20 @@ async function countChanged(...pictures) {
   return count;
 }
 
-// This runs in the page. It sets or removes an attribute, and returns what it was.
-function swapAttribute(selector, index, name, value) {
+// This runs in the page. It takes a cue away, and leaves `putBack` to undo that.
+function takeAway({ selector, index = 0, style, dropClass, dropAttribute, value }) {
   const element = document.querySelectorAll(selector)[index];
-  const was = element.getAttribute(name);
-  if (name === "style") element.style.cssText = value ?? "";
-  else if (value === null) element.removeAttribute(name);
-  else element.setAttribute(name, value);
-  return was;
+  const was = element.cloneNode();
+  if (style) element.style.cssText += style;
+  if (dropClass) element.classList.remove(dropClass);
+  if (dropAttribute) element.removeAttribute(dropAttribute);
+  if (value) element.value = value;
+  window.putBack = () => {
+    element.style.cssText = was.style.cssText;
+    if (dropClass) element.classList.add(dropClass);
+    if (dropAttribute) element.setAttribute(dropAttribute, was.getAttribute(dropAttribute));
+    if (value) element.value = was.value;
+  };
 }
 
 async function picture(tab) {
@@ -80,46 +86,100 @@ async function picture(tab) {
   return (await tab.send("Page.captureScreenshot", { optimizeForSpeed: true })).data;
 }
 
-// Each cue is an element, and a value for one of its attributes that takes the cue away. With high
-// contrast, it has to keep most of its pixels, or enough to be plain if it's a large one.
+// With high contrast, each cue has to keep most of its pixels, or enough to be plain if it's large.
+// One that `mayBeHidden` can be behind something else in the usual colors.
 async function expectShown(tab, moment, cues) {
   const usual = [];
   for (const theme of [null, "light", "dark"]) {
     await setTheme(tab, theme);
     const whole = await picture(tab);
-    for (const [i, { title, selector, index = 0, name, value }] of cues.entries()) {
-      const was = await tab.run(swapAttribute, selector, index, name, value);
+    for (const [i, cue] of cues.entries()) {
+      await tab.run(takeAway, cue);
       const pixels = await tab.run(countChanged, whole, await picture(tab));
-      await tab.run(swapAttribute, selector, index, name, was);
+      await tab.run(() => putBack());
       if (!theme) usual[i] = pixels;
-      if (pixels === 0 || pixels < Math.min(0.8 * usual[i], 100)) {
-        faults.push(`${moment}, ${theme ?? "usual"} colors: ${title} shows ${pixels} of ${usual[i]} pixels`);
+      if (pixels < Math.min(0.8 * usual[i], 100) || (pixels === 0 && !cue.mayBeHidden)) {
+        faults.push(`${moment}, ${theme ?? "usual"} colors: ${cue.title} shows ${pixels} of ${usual[i]} pixels`);
       }
     }
   }
 }
 
-const hiding = { name: "style", value: "visibility: hidden" };
+const hidden = "visibility: hidden";
+const openLane = { title: "which lane is open", selector: ".lane[aria-pressed=true]", dropAttribute: "aria-pressed" };
 
 // The element with just this text, among those that match.
 async function words(tab, selector, text) {
   const texts = await tab.run((selector) => [...document.querySelectorAll(selector)].map((it) => it.textContent), selector);
-  return { title: `${selector} ${text}`, selector, index: texts.indexOf(text), ...hiding };
+  return { title: `${selector} ${text}`, selector, index: texts.indexOf(text), style: hidden };
 }
 
 async function lookAtOpenLane(tab) {
   await play(tab, "The Fun Run", [900, 560], [[13, "2"], [16, "c"]], 16);
   for (const moment of ["The Fun Run at 16 s", "Its replay"]) {
     if (moment === "Its replay") await watchAgain(tab, 16);
-    const cues = [
-      await words(tab, ".marker-number", "2"),
-      { title: "which lane is open", selector: ".lane", index: 1, name: "aria-pressed", value: "false" },
-    ];
+    const cues = [openLane, await words(tab, ".marker-number", "2")];
     for (const bib of ["12", "21", "19", "26"]) cues.push(await words(tab, ".bib-number", bib));
     await expectShown(tab, moment, cues);
   }
 }
 
-await withTab(process.env.SITE, lookAtOpenLane);
+// This runs in the page. It finds one of each kind of word and shape, so a part that's added later
+// is looked at too. The ground's drawing keeps its colors, so there it looks at what could be
+// covered: the rope, a runner who has stopped, and every number.
+function findParts() {
+  const parts = new Map();
+  document.querySelectorAll(".race *").forEach((element, index) => {
+    const isWanted = element.matches(".picture svg *")
+      ? element.matches(".rope, .blockage, .question, .pose-doubled_over, .line, .bib-number, .marker-number")
+      : element.children.length === 0 || [...element.childNodes].some((it) => it.nodeType === Node.TEXT_NODE && it.data);
+    const within = (selector) => element.closest(selector)?.getAttribute("class") ?? "";
+    const number = element.matches("text") ? element.textContent : "";
+    const title = `<${element.tagName}>${number} in [${within("[class]")}] of [${within("button")}]`;
+    if (isWanted && !parts.has(title)) parts.set(title, index);
+  });
+  return [...parts];
+}
+
+// What's told by a color or a shape, and not by words.
+const signals = [
+  openLane,
+  { title: "which volunteer is picked", selector: ".desk[aria-pressed=true]", dropAttribute: "aria-pressed" },
+  { title: "that a desk needs someone", selector: ".desk.urgent", dropClass: "urgent" },
+  { title: "that a card is needed", selector: ".cards.urgent", dropClass: "urgent" },
+  { title: "that a lane is nearly full", selector: ".tight", dropClass: "tight" },
+  { title: "that there's advice", selector: ".pressing", dropClass: "pressing" },
+  { title: "that a number is gray", selector: ".call [aria-disabled=true]", dropAttribute: "aria-disabled" },
+  { title: "a bubble's time", selector: ".bubble", style: "--left: 0%" },
+];
+
+const slider = [
+  { title: "the slider", selector: "input", style: hidden },
+  { title: "the slider's thumb", selector: "input", value: "0" },
+];
+
+// At 36 s there's a stall, a gray photograph, a volunteer singled out, and a swing with no card.
+const countyOpening = [
+  [11.75, "z"], [13, "2c"], [20.25, "f"], [21.75, "3c"], [25.5, "t"], [26.25, "1c"], [29.25, "4c"],
+  [32.5, "2c"], [33, "f"], [35.5, "3"], [36, "zq"],
+];
+
+async function lookAtBusyRace(tab, size) {
+  await play(tab, "County Classic", size, countyOpening, 36);
+  for (const isReplay of [false, true]) {
+    if (isReplay) await watchAgain(tab, 36);
+    const parts = (await tab.run(findParts)).map(([title, index]) => (
+      { title, selector: ".race *", index, style: hidden, mayBeHidden: true }
+    ));
+    const moment = `The County Classic${isReplay ? "'s replay" : ""} at ${size.join("x")}`;
+    await expectShown(tab, moment, [...parts, ...signals, ...(isReplay ? slider : [])]);
+  }
+}
+
+await Promise.all([
+  withTab(process.env.SITE, lookAtOpenLane),
+  withTab(process.env.SITE, (tab) => lookAtBusyRace(tab, [900, 700])),
+  withTab(process.env.SITE, (tab) => lookAtBusyRace(tab, [390, 800])),
+]);
 for (const fault of faults) console.error(fault);
 process.exitCode = faults.length === 0 ? 0 : 1;
