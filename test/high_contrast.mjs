@@ -87,7 +87,7 @@ async function picture(tab) {
 }
 
 // With high contrast, each cue has to keep most of its pixels, or enough to be plain if it's large.
-// One that `mayBeHidden` can be behind something else in the usual colors.
+// `least` is how many it needs whatever it has in the usual colors.
 async function expectShown(tab, moment, cues) {
   const usual = [];
   for (const theme of [null, "light", "dark"]) {
@@ -98,8 +98,8 @@ async function expectShown(tab, moment, cues) {
       const pixels = await tab.run(countChanged, whole, await picture(tab));
       await tab.run(() => putBack());
       if (!theme) usual[i] = pixels;
-      if (pixels < Math.min(0.8 * usual[i], 100) || (pixels === 0 && !cue.mayBeHidden)) {
-        faults.push(`${moment}, ${theme ?? "usual"} colors: ${cue.title} shows ${pixels} of ${usual[i]} pixels`);
+      if (theme && pixels < Math.max(Math.min(0.8 * usual[i], 100), cue.least ?? 1)) {
+        faults.push(`${moment}, ${theme} theme: ${cue.title} shows ${pixels} of ${usual[i]} pixels`);
       }
     }
   }
@@ -118,7 +118,8 @@ async function lookAtOpenLane(tab) {
   await play(tab, "The Fun Run", [900, 560], [[13, "2"], [16, "c"]], 16);
   for (const moment of ["The Fun Run at 16 s", "Its replay"]) {
     if (moment === "Its replay") await watchAgain(tab, 16);
-    const cues = [openLane, await words(tab, ".marker-number", "2")];
+    const frame = { title: "the open lane's frame", selector: ".open-lane", style: hidden, least: 2000 };
+    const cues = [openLane, frame, await words(tab, ".marker-number", "2")];
     for (const bib of ["12", "21", "19", "26"]) cues.push(await words(tab, ".bib-number", bib));
     await expectShown(tab, moment, cues);
   }
@@ -169,7 +170,7 @@ async function lookAtBusyRace(tab, size) {
   for (const isReplay of [false, true]) {
     if (isReplay) await watchAgain(tab, 36);
     const parts = (await tab.run(findParts)).map(([title, index]) => (
-      { title, selector: ".race *", index, style: hidden, mayBeHidden: true }
+      { title, selector: ".race *", index, style: hidden, least: 0 }
     ));
     const moment = `The County Classic${isReplay ? "'s replay" : ""} at ${size.join("x")}`;
     await expectShown(tab, moment, [...parts, ...signals, ...(isReplay ? slider : [])]);

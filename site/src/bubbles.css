@@ -80,3 +80,15 @@
     pointer-events: none;
   }
 }
+
+/* With high contrast, its time drains from a bar along its foot. */
+@media (forced-colors: active) {
+  .bubble {
+    --ink: CanvasText;
+    forced-color-adjust: none;
+    background: linear-gradient(Highlight 0 0) 0 100% / var(--left) 0.25em no-repeat, Canvas;
+  }
+
+  .attended { background: Canvas }
+  .key { forced-color-adjust: auto }
+}

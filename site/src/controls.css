@@ -73,3 +73,19 @@ button { cursor: pointer; font-size: max(11px, 15 * var(--unit)); color: var(--i
   .desk { width: calc(110 * var(--across-unit)); min-height: calc(110 * var(--unit)); padding: 0.1em 0; align-content: center }
   .cards { width: calc(170 * var(--across-unit)); min-height: 4.4em; align-content: center; translate: -12% -12% }
 }
+
+/* High contrast drops the colors above, and Stet's look would fill the open lane over its runners.
+   The picture draws a frame round it instead. */
+@media (forced-colors: active) {
+  .lane { forced-color-adjust: auto; border: 0; background: none }
+  .sign b, .tight .room, .urgent { forced-color-adjust: none; background: CanvasText; color: Canvas }
+  .sign b, .tight .room { outline: 1px solid Canvas }
+  .urgent { border-color: Canvas }
+
+  [aria-pressed="true"] .sign b, .desk[aria-pressed="true"] {
+    background: linear-gradient(Highlight 0 0), Canvas;
+    color: HighlightText;
+  }
+
+  .tile :global(kbd) { border-color: currentColor; color: inherit }
+}

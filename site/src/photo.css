@@ -90,3 +90,7 @@ button[aria-disabled="true"] { border: 2px dashed #8c8a80; background: #ecebe6; 
   .fuse { grid-row: 4 }
   .more { grid-area: 5 / 1 / auto / -1; justify-self: stretch; width: auto; margin: 0; padding: 0 }
 }
+
+@media (forced-colors: active) {
+  .fuse { background: CanvasText }
+}

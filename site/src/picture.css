@@ -35,6 +35,13 @@ svg { position: absolute; inset: 0; width: 100cqw; height: 100cqh }
 
 @keyframes flash { from { opacity: 0.8 } }
 
+.open-lane { display: none; fill: none }
+
+@media (forced-colors: active) {
+  .open-lane { display: inline; stroke: Canvas; stroke-width: 14 }
+  .open-lane :last-child { stroke: Highlight; stroke-width: 8 }
+}
+
 /* style.css says how a race is turned to fit a tall screen. */
 @media (orientation: portrait) and (max-width: 50rem) {
   :global(.race) .picture {

@@ -17,6 +17,7 @@ pub view Picture(scene: Scene, children: view()) {
       aria-label="The finish, from above"
     >
       <Scenery lanes={race.lanes.size}/>
+      <OpenLane y={ground.lane_y(race.open_lane, race.lanes.size)}/>
       <Rope y={scene.rope_y}/>
       if race.is_line_blocked() {
         <ellipse class="blockage" cx={ground.line_x} cy={middle} rx="62" ry="84"/>
@@ -50,6 +51,14 @@ pub view Pin(at: Point, children: view(), ...div) {
   >
     children()
   </div>
+}
+
+// A frame that shows only with high contrast. It's drawn before the runners, so it can't hide them.
+view OpenLane(y: F64) {
+  (top, bottom) = (y - lane_half_width - 12.0, y + lane_half_width + 12.0)
+  outline = "M{mouth_x} {top}H{ground.lane_end_x + 12.0}V{bottom}H{mouth_x}"
+
+  <g class="open-lane"><path d={outline}/><path d={outline}/></g>
 }
 
 // The swinging rope, which leads from the funnel's neck to the mouth of a lane.

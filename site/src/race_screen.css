@@ -120,3 +120,7 @@ fieldset:disabled :global(button) { opacity: 1; pointer-events: none }
   .replay h1 { left: 0 }
   .replay dl { display: grid; gap: 0.1rem; line-height: 1.2 }
 }
+
+@media (forced-colors: active) {
+  .pressing { outline: 2px solid; outline-offset: -2px }
+}

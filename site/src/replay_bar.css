@@ -45,3 +45,12 @@ input::-moz-range-thumb { width: var(--thumb); height: var(--thumb); border: 0; 
   .exits { display: grid; grid-area: exits }
   .exits button { padding: 0 }
 }
+
+/* High contrast drops any background that isn't one of its own colors. */
+@media (forced-colors: active) {
+  input::-webkit-slider-runnable-track { background: CanvasText }
+  input::-moz-range-track { background: CanvasText }
+  input::-webkit-slider-thumb { border: 2px solid CanvasText; background: Highlight }
+  input::-moz-range-thumb { box-sizing: border-box; border: 2px solid CanvasText; background: Highlight }
+  .mark { background: CanvasText }
+}
