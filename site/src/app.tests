@@ -345,3 +345,31 @@ test "no way of pausing and carrying on moves the page, and the next screen star
   tab.click("All races")
   expect tab.bounding_box(css("main")).y == 0.0
 }
+
+fn head_marshal(tab: BrowserTab) -> Text { tab.texts(css(".coaching"))[0] }
+
+// Swings to lane 2 with a card at `since`, and hears of the blocked line on each beat to `until`.
+fn swing_too_late(title: Str, since: Int, until: Int) -> BrowserTab {
+  tab = page_helpers.start(title)
+  page_helpers.play_keys(tab, [(since, "2c")], 0, since)
+  for _ in since..=until by 250 {
+    expect head_marshal(tab) == "The line is blocked. Let the funnel clear."
+    wait(250ms)
+  }
+
+  tab
+}
+
+test "the head marshal says that the line is blocked, until they have advice to give" {
+  set_time_limit(3m)
+  tab = swing_too_late("County Classic", 24_000, 26_500)
+  expect head_marshal(tab) == "Lane 2 is full. Swing the rope to lane 3."
+}
+
+test "all is in hand again once the funnel is down to eight" {
+  set_time_limit(3m)
+  tab = swing_too_late("The Fun Run", 20_000, 21_250)
+  expect head_marshal(tab) == "All in hand. Watch the open lane fill."
+  wait(30s)
+  expect page_helpers.score(tab) == ("28 of 28", 2) and tab.texts(css(".totals dd"))[3] == "2.5 s"
+}
