@@ -60,8 +60,15 @@ pub fn Advice.words(self, race: Chutes) -> Text {
   }
 }
 
+const all_in_hand = "All in hand. Watch the open lane fill."
+
 // What they say when there's nothing to be done.
 pub fn small_talk(race: Chutes) -> Str {
+  // They never reassure a player who's losing time on the line, or has nowhere to put a runner.
+  claim if result == all_in_hand {
+    not race.is_line_blocked() and race.lanes[race.open_lane].room() != 0
+  }
+
   if race.crossed == 0 {
     return "Here they come. The first runner takes card 1 from you."
   }
@@ -72,7 +79,7 @@ pub fn small_talk(race: Chutes) -> Str {
   }
 
   if race.lanes[race.open_lane].room() == 0 { return "There's little room anywhere. Hold on." }
-  "All in hand. Watch the open lane fill."
+  all_in_hand
 }
 
 // What someone who takes the advice does.
