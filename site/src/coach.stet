@@ -61,6 +61,7 @@ pub fn Advice.words(self, race: Chutes) -> Text {
 }
 
 const all_in_hand = "All in hand. Watch the open lane fill."
+const line_is_blocked = "The line is blocked. Let the funnel clear."
 
 // What they say when there's nothing to be done.
 pub fn small_talk(race: Chutes) -> Str {
@@ -68,6 +69,8 @@ pub fn small_talk(race: Chutes) -> Str {
   claim if result == all_in_hand {
     not race.is_line_blocked() and race.lanes[race.open_lane].room() != 0
   }
+
+  claim if result == line_is_blocked { race.is_line_blocked() }
 
   if race.crossed == 0 {
     return "Here they come. The first runner takes card 1 from you."
@@ -79,7 +82,7 @@ pub fn small_talk(race: Chutes) -> Str {
   }
 
   if race.lanes[race.open_lane].room() == 0 { return "There's little room anywhere. Hold on." }
-  all_in_hand
+  if race.is_line_blocked() { line_is_blocked } else { all_in_hand }
 }
 
 // What someone who takes the advice does.
