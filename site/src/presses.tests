@@ -85,6 +85,20 @@ test "a press on a number counts just when it began outside the wait, whatever c
   expect is_called(tab)
 }
 
+test "of two fingers on the numbers, only the one that went down in time calls" {
+  set_time_limit(3m)
+  tab = page_helpers.county_at(36_000)
+  tab.press("z")
+  wait(750ms)
+  tab.finger_down(number, 10.0, 10.0, finger: 1)
+  wait(250ms)
+  tab.finger_down(each(number, "14 was first"), 40.0, 10.0, finger: 2)
+  tab.finger_up(finger: 1)
+  expect not is_called(tab)
+  tab.finger_up(finger: 2)
+  expect is_called(tab)
+}
+
 fn fun_run_on_phone() -> BrowserTab {
   tab = on_touch_screen("The Fun Run")
   wait(13s)
