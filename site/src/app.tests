@@ -1,15 +1,14 @@
 import test_tabs { BrowserTab, becomes_true, css, open_tab, wait }
 import ./field
-import ./page_helpers { numbers, open_lane }
+import ./page_helpers {
+  cards, counts, desks, gaps_to_line, head_marshal, in_photo, numbers, open_lane, play_keys, score,
+  start, totals,
+}
 
 with test_tabs
 
 // The County Classic has four lanes and three volunteers. Its leader finishes after 3 seconds.
-fn start_county() -> BrowserTab { page_helpers.start("County Classic") }
-
-fn card_button(tab: BrowserTab) -> List<Text> { tab.texts(css(".cards b")) }
-fn desks(tab: BrowserTab) -> List<Text> { tab.texts(css(".desk b")) }
-fn counts(tab: BrowserTab) -> List<Text> { tab.texts(css("header dd")) }
+fn start_county() -> BrowserTab { start("County Classic") }
 
 test "the first runner takes card 1 from the marshal, and is written down under it" {
   tab = start_county()
@@ -26,12 +25,12 @@ test "the first runner takes card 1 from the marshal, and is written down under 
 test "a lane's key swings the rope, and C hands out one card however often it's pressed" {
   tab = start_county()
   wait(5s)
-  expect open_lane(tab) == ["1"] and card_button(tab) == ["Cards"]
+  expect open_lane(tab) == ["1"] and cards(tab) == "Cards, 14 left"
   tab.press("3")
-  expect open_lane(tab) == ["3"] and card_button(tab) == ["Hand out card 2"]
+  expect open_lane(tab) == ["3"] and cards(tab) == "Hand out card 2, 14 left"
   tab.press("c")
   tab.press("c")
-  expect card_button(tab) == ["Card 2 ready"] and tab.has_text(css(".cards"), "13 left")
+  expect cards(tab) == "Card 2 ready, 13 left"
   wait(2s)
   expect tab.texts(css(".finisher .held-card")).sorted() == ["1", "2"]
 }
@@ -40,7 +39,7 @@ test "a double click on a lane swings the rope and hands out the card" {
   tab = start_county()
   wait(5s)
   tab.double_click("Lane 2")
-  expect open_lane(tab) == ["2"] and card_button(tab) == ["Card 2 ready"]
+  expect open_lane(tab) == ["2"] and cards(tab) == "Card 2 ready, 13 left"
 }
 
 test "an empty desk says who it will fetch, and another volunteer can be picked" {
@@ -99,7 +98,7 @@ test "even a shambles ends, with every runner listed once beside the true order"
   (placed, lost) = (numbers(tab, ".posted .bib"), numbers(tab, ".unresolved .bib"))
   expect (placed + lost).sorted() == List.filled_by(90, i => i + 1)
   expect numbers(tab, ".true-order .bib") == field.draw(:county, 1).runners.map(it => it.bib)
-  expect tab.texts(css(".totals dd"))[2] == "{lost.size}" and lost.size > 4
+  expect totals(tab)[2] == "{lost.size}" and lost.size > 4
 
   tab.click("Run it again")
   tab.click("Start the race")
@@ -118,14 +117,6 @@ test "a tired runner's bubble sends help, and the key for friends doesn't" {
   expect tab.count(css(".pose-doubled_over")) == 0
 }
 
-// How far to the right each runner in the waiting photograph is drawn, from top to bottom.
-fn positions_in_photo(tab: BrowserTab) -> List<Int> {
-  List.filled_by(2, i => {
-    transform = tab.attribute(css(".call .sitter:nth-of-type({i + 1})"), "transform") else ""
-    (transform.strip_prefix("translate(") else "").cut(' ').0.to_int() else panic("no runner")
-  })
-}
-
 test "a photograph shows the true winner on the line, and calling it posts them in that order" {
   set_time_limit(3m)
   runners = field.draw(:county, 1).runners
@@ -133,12 +124,13 @@ test "a photograph shows the true winner on the line, and calling it posts them 
   (winner, loser) = (runners[place].bib, runners[place + 1].bib)
   tab = start_county()
   expect becomes_true(1m, () => tab.is_visible("Who was first?"))
-  shown = numbers(tab, ".call .bib-number")
+  shown = in_photo(tab)
   top = if shown == [winner, loser] { 0 } else { 1 }
   expect shown[top] == winner and shown[1 - top] == loser
 
-  // The line is at 150, and a runner's chest is 15 ahead of their middle.
-  expect positions_in_photo(tab)[top] == 135 and positions_in_photo(tab)[1 - top] < 130
+  gaps = gaps_to_line(tab, ".call .print")
+  expect tab.attribute(css(".call .line"), "d") == some("M150 0v164")
+  expect gaps[top] == 0 and gaps[1 - top] > 5
   expect tab.count(css(".question")) == 2
 
   (key, called) = each(("a", 0), ("z", 1))
@@ -153,9 +145,9 @@ test "the head marshal asks for the card after a swing, and stops once it's hand
   tab = start_county()
   wait(5s)
   tab.click("Lane 2")
-  expect tab.texts(css(".coaching")) == ["Record the switch: hand out card 2."]
+  expect head_marshal(tab) == "Record the switch: hand out card 2."
   tab.click("Hand out a card")
-  expect tab.texts(css(".coaching")) == ["All in hand. Watch the open lane fill."]
+  expect head_marshal(tab) == "All in hand. Watch the open lane fill."
 }
 
 test "on a phone the lanes stand side by side, within reach, and no screen scrolls sideways" {
@@ -185,7 +177,7 @@ test "a race is in view, though its button had to be scrolled to" {
 }
 
 test "the forecast has a tick for each runner due, and then counts down to closing time" {
-  tab = page_helpers.start("The Fun Run")
+  tab = start("The Fun Run")
   wait(20s)
 
   // The last two finish at 20.967 and 22.238 seconds, and the desks close 40 seconds after that.
@@ -207,7 +199,7 @@ test "leaving the tab pauses the race" {
 
 test "F stops two friends from swapping, and without it they swap" {
   set_time_limit(3m)
-  tab = page_helpers.start("Four Schools Cup")
+  tab = start("Four Schools Cup")
   expect becomes_true(1m, () => tab.count(css(".bubble.chat")) == 1)
   is_stopped = each(true, false)
   if is_stopped { tab.press("f") }
@@ -222,7 +214,7 @@ test "F stops two friends from swapping, and without it they swap" {
 
 test "a double click on a bubble doesn't fall through to the lane beneath" {
   set_time_limit(3m)
-  tab = page_helpers.start("Four Schools Cup")
+  tab = start("Four Schools Cup")
   tab.double_click("Lane 2")
   expect becomes_true(1m, () => tab.count(css(".bubble.chat")) == 1)
   box = tab.bounding_box(css(".bubble.chat"))
@@ -252,7 +244,7 @@ test "the rope and a volunteer are drawn where they've been sent" {
 
 test "a stall takes away the spots ahead of it, and T sends help" {
   set_time_limit(3m)
-  tab = page_helpers.start("Junior Trials")
+  tab = start("Junior Trials")
   expect becomes_true(1m, () => tab.count(css(".bubble")) == 1)
   wait(5s)
 
@@ -264,11 +256,11 @@ test "a stall takes away the spots ahead of it, and T sends help" {
 
 test "each of a photograph's buttons is level with its runner, and calls them first" {
   set_time_limit(3m)
-  tab = page_helpers.start("District Final")
+  tab = start("District Final")
   expect becomes_true(1m, () => tab.is_visible("Who was first?"))
   wait(1s)
   print = tab.bounding_box(css(".print"))
-  for bib in numbers(tab, ".call .bib-number") {
+  for bib in in_photo(tab) {
     button = tab.bounding_box("{bib} was first")
     vest = tab.bounding_box(css(".call .bib-number", text: "{bib}"))
     expect button.y < vest.y + vest.height / 2.0 < button.y + button.height
@@ -281,7 +273,7 @@ test "each of a photograph's buttons is level with its runner, and calls them fi
 }
 
 test "once the cards have run out, the button and the head marshal say so" {
-  tab = page_helpers.start("The Fun Run")
+  tab = start("The Fun Run")
   wait(5s)
   for lane in [2, 1, 2, 1, 2] {
     tab.double_click("Lane {lane}")
@@ -289,8 +281,8 @@ test "once the cards have run out, the button and the head marshal say so" {
   }
 
   tab.double_click("Lane 1")
-  expect card_button(tab) == ["No cards"] and tab.has_text(css(".cards"), "0 left")
-  expect tab.texts(css(".coaching")) == ["You're out of cards. Another swing would go unrecorded."]
+  expect cards(tab) == "No cards, 0 left"
+  expect head_marshal(tab) == "You're out of cards. Another swing would go unrecorded."
 }
 
 test "only the key that pauses a race carries it on, and not a browser's shortcut" {
@@ -346,12 +338,10 @@ test "no way of pausing and carrying on moves the page, and the next screen star
   expect tab.bounding_box(css("main")).y == 0.0
 }
 
-fn head_marshal(tab: BrowserTab) -> Text { tab.texts(css(".coaching"))[0] }
-
 // Swings to lane 2 with a card at `since`, and hears of the blocked line on each beat to `until`.
 fn swing_too_late(title: Str, since: Int, until: Int) -> BrowserTab {
-  tab = page_helpers.start(title)
-  page_helpers.play_keys(tab, [(since, "2c")], 0, since)
+  tab = start(title)
+  play_keys(tab, [(since, "2c")], 0, since)
   for _ in since..=until by 250 {
     expect head_marshal(tab) == "The line is blocked. Let the funnel clear."
     wait(250ms)
@@ -371,5 +361,5 @@ test "all is in hand again once the funnel is down to eight" {
   tab = swing_too_late("The Fun Run", 20_000, 21_250)
   expect head_marshal(tab) == "All in hand. Watch the open lane fill."
   wait(30s)
-  expect page_helpers.score(tab) == ("28 of 28", 2) and tab.texts(css(".totals dd"))[3] == "2.5 s"
+  expect score(tab) == ("28 of 28", 2) and totals(tab)[3] == "2.5 s"
 }

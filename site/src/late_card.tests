@@ -1,5 +1,7 @@
 import test_tabs { BrowserTab, css, open_tab, wait }
-import ./page_helpers { go_to, numbers, play_keys, score, sheet, start }
+import ./page_helpers {
+  go_to, head_marshal, notes, numbers, play_keys, run_a, score, sheet, start, take_over_at, totals,
+}
 
 with test_tabs
 
@@ -7,8 +9,6 @@ with test_tabs
 fn holders(tab: BrowserTab) -> List<Int> {
   numbers(tab, ".finisher:has(.held-card) :is(.bib-number, .marker-number)")
 }
-
-fn notes(tab: BrowserTab) -> List<Text> { tab.texts(css(".notes li")) }
 
 fn fun_run_until(time: Int, presses: [(Int, Text)]) -> BrowserTab {
   tab = start("The Fun Run")
@@ -76,25 +76,25 @@ test "a swing can't be mended from the lane that took the latest card" {
   tab = fun_run_until(16_000, [(13_000, "2"), (15_500, "1"), (16_000, "c")])
   expect holders(tab).is_empty() and tab.has_text(css(".cards"), "5 left")
   wait(40s)
-  expect tab.texts(css(".totals dd"))[..3] == ["23 of 28", "0", "5"]
+  expect totals(tab)[..3] == ["23 of 28", "0", "5"]
 }
 
 test "a late card is asked for, and works, after the last finisher has gone in" {
   tab = fun_run_until(23_750, [(13_000, "2c"), (20_500, "1")])
-  expect tab.texts(css(".coaching")) == ["Record the switch: hand out card 3."]
+  expect head_marshal(tab) == "Record the switch: hand out card 3."
   wait(250ms)
   tab.press("c")
   expect holders(tab) == [4, 3]
-  expect tab.texts(css(".coaching")) == ["That's everyone in. Now to empty the lanes."]
+  expect head_marshal(tab) == "That's everyone in. Now to empty the lanes."
   wait(40s)
   expect score(tab) == ("28 of 28", 3)
 }
 
 test "a late card works in a practice, and its replay shows when it came" {
   set_time_limit(3m)
-  tab = page_helpers.run_a()
+  tab = run_a()
   expect score(tab) == ("19 of 28", 0)
-  page_helpers.take_over_at(tab, 16_000)
+  take_over_at(tab, 16_000)
   tab.press("c")
   expect_all_recovered(tab)
   tab.click("Watch it again")

@@ -1,5 +1,5 @@
 import test_tabs { BrowserTab, css, open_tab, wait }
-import ./page_helpers { stars, start }
+import ./page_helpers { counts, stars, start, totals }
 
 with test_tabs
 
@@ -46,8 +46,7 @@ test "a race that's given up earns nothing, and the next one starts afresh" {
   expect stars(tab, "ol") == 0
   tab.click("Junior Trials")
   tab.click("Start the race")
-  expect tab.texts(css("header dd"))[0] == "0/36"
-    and tab.count(css(".desk[aria-pressed=true]")) == 0
+  expect counts(tab)[0] == "0/36" and tab.count(css(".desk[aria-pressed=true]")) == 0
 }
 
 test "at a relaxed pace, ten seconds are six of the race's" {
@@ -57,7 +56,7 @@ test "at a relaxed pace, ten seconds are six of the race's" {
   tab.click("Relaxed pace")
   tab.click("Start the race")
   wait(10s)
-  expect tab.texts(css("header dd"))[0] == "3/28"
+  expect counts(tab)[0] == "3/28"
 }
 
 test "the sound can be turned off, and stays off" {
@@ -88,7 +87,7 @@ test "random use never breaks the page" {
 test "the stars that are saved count the blocked line, as those on the results do" {
   tab = start("The Fun Run")
   wait(80s)
-  expect tab.texts(css(".totals dd"))[0] == "28 of 28" and stars(tab, "h1") == 1
+  expect totals(tab)[0] == "28 of 28" and stars(tab, "h1") == 1
   tab.click("All races")
   expect stars(tab, "ol") == 1
 }

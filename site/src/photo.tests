@@ -1,12 +1,15 @@
 import test_tabs { BrowserTab, css, wait }
 import ./field { Runner }
-import ./page_helpers { county_at, numbers, play_county }
+import ./page_helpers {
+  county_at, gaps_to_line, head_marshal, in_photo, notes, numbers, one_wrong_call, play_county,
+  play_keys, score, start,
+}
 
 with test_tabs
 
 // Does what the head marshal says, apart from calling a photograph.
 fn take_advice(tab: BrowserTab) {
-  advice = tab.texts(css(".coaching")).join("")
+  advice = head_marshal(tab)
   if advice.contains("hand out card") { tab.press("c") }
   if advice.contains("has stalled") { tab.press("t") }
   if advice.contains("Two friends") { tab.press("f") }
@@ -14,19 +17,6 @@ fn take_advice(tab: BrowserTab) {
     if advice.contains("rope to lane {lane + 1}") { tab.press("{lane + 1}") }
     if advice.contains("writing in lane {lane + 1}") { tab.press(desk_key) }
   }
-}
-
-// How far each runner's chest is short of the line that's drawn, from top to bottom.
-fn gaps_to_line(tab: BrowserTab, print: Str) -> List<Int> {
-  line_x = first_number(tab.attribute(css("{print} .line"), "d"), "M")
-  List.filled_by(2, i => {
-    transform = tab.attribute(css("{print} .sitter:nth-of-type({i + 1})"), "transform")
-    line_x - 15 - first_number(transform, "translate(")
-  })
-}
-
-fn first_number(attribute: Text?, prefix: Str) -> Int {
-  ((attribute else "").strip_prefix(prefix) else "").cut(' ').0.to_int() else panic("not drawn")
 }
 
 // Returns the row that the winner is drawn in.
@@ -46,7 +36,7 @@ test "each of a race's photographs shows its own winner, when it's called and in
   set_time_limit(3m)
   runners = field.draw(:county, 1).runners
   places = List.filled_by(90, i => i).filter(i => runners[i].quirk is :close_to_next(_))
-  tab = page_helpers.start("County Classic")
+  tab = start("County Classic")
   var rows = List<Int>()
   while not tab.is_visible("As posted") {
     take_advice(tab)
@@ -70,16 +60,14 @@ test "each of a race's photographs shows its own winner, when it's called and in
   }
 }
 
-fn on_show(tab: BrowserTab) -> List<Int> { numbers(tab, ".call .bib-number") }
-
 test "a press that's doubled, or a moment late, doesn't call the next photograph" {
   set_time_limit(3m)
   tab = county_at(36_000)
-  expect on_show(tab) == [5, 17]
+  expect in_photo(tab) == [5, 17]
   if each("doubled", "late") == "doubled" { tab.press("z") } else { wait(750ms) }
-  expect on_show(tab) == [14, 84]
+  expect in_photo(tab) == [14, 84]
   tab.press("z")
-  expect on_show(tab) == [14, 84]
+  expect in_photo(tab) == [14, 84]
 }
 
 fn is_ready(tab: BrowserTab) -> Bool {
@@ -92,7 +80,7 @@ type Means = key | click | tap
 
 fn call(tab: BrowserTab, bib: Int, means: Means = :key) {
   match means {
-    :key => tab.press(if on_show(tab).find(bib) == some(0) { "a" } else { "z" })
+    :key => tab.press(if in_photo(tab).find(bib) == some(0) { "a" } else { "z" })
     :click => tab.click("{bib} was first")
     :tap => tab.tap("{bib} was first")
   }
@@ -102,8 +90,7 @@ fn call(tab: BrowserTab, bib: Int, means: Means = :key) {
 fn notes_on_photos(tab: BrowserTab) -> List<Text> {
   wait(80s)
   expect tab.is_visible("What went wrong")
-  tab.texts(css(".notes li"))
-    .filter(note => { ["17 beat 5", "14 beat 84"].any(pair => note.contains(pair)) })
+  notes(tab).filter(note => { ["17 beat 5", "14 beat 84"].any(pair => note.contains(pair)) })
 }
 
 test "after a call, the next photograph takes no key, click or tap until a second is up" {
@@ -112,14 +99,14 @@ test "after a call, the next photograph takes no key, click or tap until a secon
   tab = county_at(36_000)
   call(tab, 17, means)
   for _ in 0..4 {
-    expect on_show(tab) == [14, 84] and not is_ready(tab)
+    expect in_photo(tab) == [14, 84] and not is_ready(tab)
     call(tab, 84, means)
     wait(250ms)
   }
 
-  expect on_show(tab) == [14, 84] and is_ready(tab)
+  expect in_photo(tab) == [14, 84] and is_ready(tab)
   call(tab, 14, means)
-  expect on_show(tab).is_empty() and notes_on_photos(tab).is_empty()
+  expect in_photo(tab).is_empty() and notes_on_photos(tab).is_empty()
 }
 
 test "a press that begins too soon is dropped, though it's held until the second is up" {
@@ -137,14 +124,12 @@ test "a press that begins too soon is dropped, though it's held until the second
 
   wait(250ms)
   if is_finger { tab.finger_up() } else { tab.pointer_up() }
-  expect on_show(tab) == [14, 84] and is_ready(tab)
+  expect in_photo(tab) == [14, 84] and is_ready(tab)
   call(tab, 84, if is_finger { :tap } else { :click })
-  expect on_show(tab).is_empty()
+  expect in_photo(tab).is_empty()
 }
 
-fn play_county_ending(tab: BrowserTab, since: Int) {
-  page_helpers.play_keys(tab, page_helpers.one_wrong_call, since, 80_000)
-}
+fn play_county_ending(tab: BrowserTab, since: Int) { play_keys(tab, one_wrong_call, since, 80_000) }
 
 test "Space that goes down too soon calls nobody, and a call at 37 s still wins three stars" {
   set_time_limit(3m)
@@ -157,16 +142,16 @@ test "Space that goes down too soon calls nobody, and a call at 37 s still wins 
     tab.key_down("space")
     wait(250ms)
     tab.key_up("space")
-    expect on_show(tab) == [14, 84]
+    expect in_photo(tab) == [14, 84]
     tab.press("a")
   } else {
     wait(250ms)
     tab.press_in("14 was first", "space")
   }
 
-  expect on_show(tab).is_empty()
+  expect in_photo(tab).is_empty()
   play_county_ending(tab, 37_000)
-  expect page_helpers.score(tab) == ("90 of 90", 3)
+  expect score(tab) == ("90 of 90", 3)
 }
 
 test "Enter calls a photograph, though a click on it was begun too soon and given up" {
@@ -179,7 +164,7 @@ test "Enter calls a photograph, though a click on it was begun too soon and give
   tab.pointer_up()
   wait(2s)
   tab.press_in("14 was first", "enter")
-  expect on_show(tab).is_empty()
+  expect in_photo(tab).is_empty()
 }
 
 test "after a photograph runs out, the next takes no call until a second is up" {
@@ -192,26 +177,26 @@ test "after a photograph runs out, the next takes no call until a second is up" 
   wait(250ms)
   expect is_ready(tab)
   call(tab, 14)
-  expect on_show(tab).is_empty()
+  expect in_photo(tab).is_empty()
   expect notes_on_photos(tab) == ["26.75 s Number 17 beat 5, but their photograph wasn't called."]
 }
 
 test "a photograph that had to wait still runs out ten seconds after its own finish" {
   set_time_limit(3m)
   tab = county_at(45_250)
-  expect on_show(tab) == [14, 84]
+  expect in_photo(tab) == [14, 84]
   wait(250ms)
-  expect not on_show(tab).has(14)
+  expect not in_photo(tab).has(14)
 }
 
 test "a photograph that appears during that second waits out the rest of it" {
   set_time_limit(3m)
   tab = county_at(35_250)
   call(tab, 17)
-  expect on_show(tab).is_empty()
+  expect in_photo(tab).is_empty()
   play_county(tab, 35_250, 35_500)
   call(tab, 84)
-  expect on_show(tab) == [14, 84] and not is_ready(tab)
+  expect in_photo(tab) == [14, 84] and not is_ready(tab)
   wait(750ms)
   call(tab, 84)
   expect notes_on_photos(tab)
@@ -221,21 +206,21 @@ test "a photograph that appears during that second waits out the rest of it" {
 test "a photograph that doesn't follow another can be called the moment that it appears" {
   set_time_limit(3m)
   tab = county_at(26_750)
-  expect on_show(tab) == [5, 17] and is_ready(tab)
+  expect in_photo(tab) == [5, 17] and is_ready(tab)
   call(tab, 17)
-  expect on_show(tab).is_empty()
+  expect in_photo(tab).is_empty()
   play_county(tab, 26_750, 35_500)
-  expect on_show(tab) == [14, 84] and is_ready(tab)
+  expect in_photo(tab) == [14, 84] and is_ready(tab)
   call(tab, 14)
-  expect on_show(tab).is_empty() and notes_on_photos(tab).is_empty()
+  expect in_photo(tab).is_empty() and notes_on_photos(tab).is_empty()
 }
 
 test "a photograph says so while another is waiting behind it" {
   set_time_limit(3m)
   tab = county_at(35_250)
-  expect on_show(tab) == [5, 17] and not tab.has_text(css(".call"), "waiting")
+  expect in_photo(tab) == [5, 17] and not tab.has_text(css(".call"), "waiting")
   play_county(tab, 35_250, 35_500)
-  expect on_show(tab) == [5, 17] and tab.is_visible("1 more waiting") and is_ready(tab)
+  expect in_photo(tab) == [5, 17] and tab.is_visible("1 more waiting") and is_ready(tab)
   if each("called", "left") == "called" { call(tab, 17) } else { wait(1250ms) }
-  expect on_show(tab) == [14, 84] and not tab.has_text(css(".call"), "waiting")
+  expect in_photo(tab) == [14, 84] and not tab.has_text(css(".call"), "waiting")
 }

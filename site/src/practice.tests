@@ -1,5 +1,8 @@
 import test_tabs { BrowserTab, css, wait }
-import ./page_helpers { go_to, open_lane, play_keys, run_a, score, sheet, stars, take_over_at }
+import ./page_helpers {
+  desks, go_to, notes, one_wrong_call, open_lane, play_keys, run_a, score, sheet, stars, start,
+  take_over_at,
+}
 
 with test_tabs
 
@@ -41,7 +44,7 @@ test "a practice can be taken over, even before it began, and the real run stays
   wait(50s)
   expect score(tab) == ("28 of 28", 1) and tab.is_visible("Practice, from 10.00 s")
   expect tab.is_visible("The real run: 19 of 28 in order")
-  expect tab.texts(css(".notes li")) == ["19.00 s The queue stood on the finish line for 5.3 s."]
+  expect notes(tab) == ["19.00 s The queue stood on the finish line for 5.3 s."]
 
   tab.click("Back to the real run")
   expect score(tab) == ("19 of 28", 0) and not mentions_practice(tab) and tab.is_focused(css("h1"))
@@ -128,26 +131,25 @@ test "a replay that's playing can be taken over, and a pause doesn't make it a r
 
 test "a volunteer who was singled out is in the replay too, and after taking over" {
   set_time_limit(3m)
-  tab = page_helpers.start("Junior Trials")
+  tab = start("Junior Trials")
   play_keys(tab, [(2000, "q"), (3000, "q")], 0, 70_000)
   tab.click("Watch it again")
   for (time, name) in [(1750, "Mr Hale"), (3000, "Mr Hale"), (2000, "Mrs Obi")] {
     go_to(tab, time)
-    expect tab.texts(css(".desk b"))[2] == "Send {name}"
+    expect desks(tab)[2] == "Send {name}"
   }
 
   tab.click("Take over")
   tab.press("e")
-  expect tab.texts(css(".desk b"))[1..] == ["Mr Hale", "Mrs Obi"]
+  expect desks(tab)[1..] == ["Mr Hale", "Mrs Obi"]
 }
 
 test "a photograph's time and the second without calls carry on, and it can be called afresh" {
   set_time_limit(3m)
-  tab = page_helpers.start("County Classic")
-  play_keys(tab, page_helpers.one_wrong_call, 0, 80_000)
+  tab = start("County Classic")
+  play_keys(tab, one_wrong_call, 0, 80_000)
   expect score(tab) == ("89 of 90", 2)
-  expect tab.texts(css(".notes li"))
-    == ["35.50 s Number 14 beat 84, but their photograph was called the other way."]
+  expect notes(tab) == ["35.50 s Number 14 beat 84, but their photograph was called the other way."]
 
   take_over_at(tab, 36_500)
   expect (tab.attribute(css(".fuse"), "style") else "").contains("90%")
@@ -160,7 +162,7 @@ test "a photograph's time and the second without calls carry on, and it can be c
   expect tab.is_visible("14 was first")
   tab.press("a")
   expect not tab.is_visible("Who was first?")
-  play_keys(tab, page_helpers.one_wrong_call, 37_000, 80_000)
+  play_keys(tab, one_wrong_call, 37_000, 80_000)
   expect score(tab) == ("90 of 90", 3) and stars(tab, ".practice") == 2
 
   tab.click("Back to the real run")

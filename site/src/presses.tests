@@ -1,7 +1,9 @@
 // Presses that overlap, or are held or given up, beside a plain account of which should count.
 import random
-import test_tabs { BrowserTab, css, open_blank_tab, wait }
-import ./page_helpers { open_lane }
+import test_tabs { BrowserTab, css, wait }
+import ./page_helpers {
+  cards, county_at, county_opening, crowded_lane, open_lane, play_keys, play_keys_in, score, start,
+}
 
 with test_tabs
 
@@ -58,7 +60,7 @@ test "a press on a number counts just when it began outside the wait, whatever c
 
   // Over the rounds, each means meets each fate ahead of each means that's in time.
   too_soon = order.map(means => (means, Fate.all[(Int(means) + round) % Fate.all.size]))
-  tab = page_helpers.county_at(36_000)
+  tab = county_at(36_000)
   tab.press("z")
   wait(750ms)
   for (means, fate) in too_soon {
@@ -87,7 +89,7 @@ test "a press on a number counts just when it began outside the wait, whatever c
 
 test "of two fingers on the numbers, only the one that went down in time calls" {
   set_time_limit(3m)
-  tab = page_helpers.county_at(36_000)
+  tab = county_at(36_000)
   tab.press("z")
   wait(750ms)
   tab.finger_down(number, 10.0, 10.0, finger: 1)
@@ -99,22 +101,13 @@ test "of two fingers on the numbers, only the one that went down in time calls" 
   expect is_called(tab)
 }
 
+const phone_on_its_side = (844, 390)
+
 fn fun_run_on_phone() -> BrowserTab {
-  tab = on_touch_screen("The Fun Run")
+  tab = start("The Fun Run", has_touch_screen: true, window: phone_on_its_side)
   wait(13s)
   tab
 }
-
-fn on_touch_screen(title: Str) -> BrowserTab {
-  tab = open_blank_tab()
-  tab.add_touch_screen()
-  tab.visit("/")
-  tab.resize(844, 390)
-  page_helpers.start_in(tab, title)
-  tab
-}
-
-fn cards(tab: BrowserTab) -> Text { tab.texts(css(".cards :is(b, small)")).join(", ") }
 
 test "one thumb on a lane and another on the cards swing the rope and hand out the card" {
   set_time_limit(3m)
@@ -126,7 +119,7 @@ test "one thumb on a lane and another on the cards swing the rope and hand out t
   tab.finger_up(finger: 2)
   expect open_lane(tab) == ["2"] and cards(tab) == "Card 2 ready, 4 left"
   wait(30s)
-  expect page_helpers.score(tab) == ("28 of 28", 3)
+  expect score(tab) == ("28 of 28", 3)
 }
 
 test "a drag from a lane only scrolls, and each tap on it after that counts once" {
@@ -150,7 +143,8 @@ const targets: List<(Text, Text?)> = [
   ("5 was first", "a"), ("17 was first", "z"), (css(".coaching"), none), (css("main"), none),
 ]
 
-fn state_of_play(tab: BrowserTab) -> List<Text> {
+// Whatever a press can change, as it reads on any device.
+fn effects_of_presses(tab: BrowserTab) -> List<Text> {
   tab.texts(css(".coaching, .sign, .tile b, .words, .call .bib-number, dialog h2"))
     + tab.texts(css("[aria-pressed=true] b"))
 }
@@ -158,8 +152,9 @@ fn state_of_play(tab: BrowserTab) -> List<Text> {
 test "however fingers overlap, each tap does what its key would, once, as it lifts" {
   set_time_limit(3m)
   var rng = random.new(each(1..=4)), down = Map<Int, Text?>()
-  (tab, keyboard) = (on_touch_screen("County Classic"), page_helpers.start("County Classic"))
-  page_helpers.play_keys_in([tab, keyboard], page_helpers.county_opening, 0, 36_000)
+  tab = start("County Classic", has_touch_screen: true, window: phone_on_its_side)
+  keyboard = start("County Classic")
+  play_keys_in([tab, keyboard], county_opening, 0, 36_000)
   for _ in 0..80 {
     finger = rng.between(1, 3)
     (target, key) = targets[rng.below(targets.size)]
@@ -174,7 +169,7 @@ test "however fingers overlap, each tap does what its key would, once, as it lif
       down[finger] = key
     }
 
-    expect state_of_play(tab) == state_of_play(keyboard)
+    expect effects_of_presses(tab) == effects_of_presses(keyboard)
   }
 }
 
@@ -222,8 +217,8 @@ test "Pause takes a double tap or a second thumb, and a thumb that lifts after i
 
 // Presses where the friends' bubble lies over lane 1, from `since` to a quarter second later.
 fn press_by_friends(since: Int, means: Means) -> BrowserTab {
-  tab = page_helpers.start("Four Schools Cup")
-  page_helpers.play_keys(tab, page_helpers.crowded_lane, 0, since)
+  tab = start("Four Schools Cup")
+  play_keys(tab, crowded_lane, 0, since)
   if means == :finger {
     tab.finger_down(css(".picture"), 720.0, 230.0)
   } else {

@@ -1,6 +1,6 @@
 import random
-import test_tabs { BoundingBox, BrowserTab, becomes_true, css, open_blank_tab, open_tab, wait }
-import ./page_helpers
+import test_tabs { BoundingBox, BrowserTab, becomes_true, css, wait }
+import ./page_helpers { crowded_lane, go_to, one_wrong_call, play_county, play_keys, run_a, start }
 import ./races { Race }
 
 with test_tabs
@@ -20,7 +20,7 @@ fn resize(tab: BrowserTab, width: Int, height: Int) -> BoundingBox {
 
 test "on a small phone, the County's first photograph and all the controls are in the window" {
   set_time_limit(3m)
-  tab = page_helpers.start("County Classic")
+  tab = start("County Classic")
   wait(13s)
   for (width, height) in [(667, 331), (750, 342), (320, 568), (375, 553), (360, 640)] {
     window = resize(tab, width, height)
@@ -103,9 +103,7 @@ fn fault_in(tab: BrowserTab, width: Int, height: Int) -> Text? {
 test "every race can be played from start to finish, and watched again, in the smallest windows" {
   set_time_limit(5m)
   race = each(Race.all)
-  tab = open_tab("/")
-  tab.resize(660, 330)
-  page_helpers.start_in(tab, race.title)
+  tab = start(race.title, window: (660, 330))
 
   // The rope goes round the lanes, and bubbles are left for a while, so that several are up at
   // once.
@@ -123,37 +121,29 @@ test "every race can be played from start to finish, and watched again, in the s
   tab.click("Watch it again")
   end = 250 * ((tab.attribute("Moment in the race", "max") else "").to_int() else panic("no end"))
   for sixth in 1..=6 {
-    page_helpers.go_to(tab, end * sixth / 6)
+    go_to(tab, end * sixth / 6)
     expect fault_in(tab, 320, 550) is none
     expect fault_in(tab, 660, 330) is none
   }
 }
 
-fn county_with(pointer: Str) -> BrowserTab {
-  tab = open_blank_tab()
-  if pointer == "touch" { tab.add_touch_screen() }
-  tab.visit("/")
-  page_helpers.start_in(tab, "County Classic")
-  tab
-}
-
 test "a race's busiest moment fits a window of any size, with a mouse or a touch screen" {
   set_time_limit(5m)
-  tab = county_with(each("mouse", "touch"))
-  page_helpers.play_county(tab, 0, 36_000)
+  tab = start("County Classic", has_touch_screen: each(false, true))
+  play_county(tab, 0, 36_000)
   expect tab.is_visible("1 more waiting") and tab.is_visible("Help 35")
   for (width, height) in window_sizes() { expect fault_in(tab, width, height) is none }
 }
 
 test "a replay and its controls fit a window of any size, and a practice fits the smallest" {
   set_time_limit(5m)
-  tab = county_with(each("mouse", "touch"))
-  page_helpers.play_keys(tab, page_helpers.one_wrong_call, 0, 70_000)
+  tab = start("County Classic", has_touch_screen: each(false, true))
+  play_keys(tab, one_wrong_call, 0, 70_000)
   tab.resize(375, 553)
   note = tab.bounding_box(css(".notes button"))
   expect note.height >= 24.0 and note.y < tab.bounding_box(css("h2", text: "As posted")).y
   tab.tap(css(".notes button"))
-  page_helpers.go_to(tab, 35_750)
+  go_to(tab, 35_750)
   expect ["Replay", "1 more waiting", "Help 35"].all(words => tab.is_visible(words))
   expect boxes(tab, ".replay-bar :is(b, input, button)").size == 7
   for (width, height) in window_sizes() { expect fault_in(tab, width, height) is none }
@@ -185,12 +175,12 @@ fn window_sizes() -> List<(Int, Int)> {
 fn watch_at(tab: BrowserTab, time: Int) {
   wait(1m)
   tab.click("Watch it again")
-  page_helpers.go_to(tab, time)
+  go_to(tab, time)
 }
 
 test "on a phone, two bubbles in one lane can both be read and pressed" {
   set_time_limit(3m)
-  tab = page_helpers.start("Four Schools Cup")
+  tab = start("Four Schools Cup")
 
   // This puts two friends right behind a tired runner.
   for (pause, lane) in [(17s, "2"), (2500ms, "3"), (2s, "2")] {
@@ -220,8 +210,8 @@ fn point_all_over(tab: BrowserTab, target: Str) {
 
 test "on a desk, two bubbles in one lane both show whole, and a click on either goes to it" {
   set_time_limit(3m)
-  tab = page_helpers.start("Four Schools Cup")
-  page_helpers.play_keys(tab, page_helpers.crowded_lane, 0, 24_500)
+  tab = start("Four Schools Cup")
+  play_keys(tab, crowded_lane, 0, 24_500)
   (width, height) = each((1024, 768), (1280, 800), (1920, 1080))
   expect fault_in(tab, width, height) is none
   for bubble in ["Help 15", "No swapping!"] { point_all_over(tab, bubble) }
@@ -256,8 +246,8 @@ const bubble_moments: List<(Int, Int, List<(Int, Text)>)> = [
 test "wherever runners stop, each bubble, sign and desk shows whole and takes its own clicks" {
   set_time_limit(5m)
   (time, least_bubbles, swings) = each(bubble_moments)
-  tab = page_helpers.start("County Classic")
-  page_helpers.play_keys(tab, swings, 0, time)
+  tab = start("County Classic")
+  play_keys(tab, swings, 0, time)
   expect tab.count(css(".bubble")) >= least_bubbles
   var controls = tab.texts(css(".words"))
   for lane in 1..=4 {
@@ -277,10 +267,10 @@ test "wherever runners stop, each bubble, sign and desk shows whole and takes it
 
 test "a bubble stays where it is as another comes and goes beside it" {
   set_time_limit(3m)
-  tab = page_helpers.start("Four Schools Cup")
+  tab = start("Four Schools Cup")
   (width, height) = each((320, 550), (660, 330), (1280, 800))
   tab.resize(width, height)
-  page_helpers.play_keys(tab, page_helpers.crowded_lane, 0, 24_000)
+  play_keys(tab, crowded_lane, 0, 24_000)
   alone = tab.bounding_box("Help 15")
   for (pause, bubbles) in [(500ms, 2), (5s, 1)] {
     wait(pause)
@@ -290,7 +280,7 @@ test "a bubble stays where it is as another comes and goes beside it" {
 
 test "on a phone, a bubble at the very end of a lane leaves the desks clear" {
   set_time_limit(3m)
-  tab = page_helpers.start("Four Schools Cup")
+  tab = start("Four Schools Cup")
 
   // The rope holds up the second of two friends, so they don't meet until the desk.
   wait(7500ms)
@@ -315,7 +305,7 @@ test "on a phone, a bubble at the very end of a lane leaves the desks clear" {
 
 test "on a phone, a double press on Take over doesn't fall through to the desk that replaces it" {
   set_time_limit(3m)
-  tab = page_helpers.run_a()
+  tab = run_a()
   tab.resize(320, 550)
   tab.click(css(".notes button"))
   button = tab.bounding_box("Take over")

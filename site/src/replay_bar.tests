@@ -1,9 +1,10 @@
-import test_tabs { BrowserTab, css, open_tab, wait }
-import ./page_helpers { clock, go_to, open_lane, run_a, sheet }
+import test_tabs { BrowserTab, css, wait }
+import ./page_helpers {
+  clock, counts, go_to, head_marshal, notes, one_wrong_call, open_lane, play_keys, run_a, sheet,
+  start, totals,
+}
 
 with test_tabs
-
-fn counts(tab: BrowserTab) -> List<Text> { tab.texts(css("header dd")) }
 
 fn replay_of_run_a() -> BrowserTab {
   tab = run_a()
@@ -13,8 +14,7 @@ fn replay_of_run_a() -> BrowserTab {
 
 test "a note opens the replay three seconds before it, and each step shows what was done on it" {
   tab = run_a()
-  expect tab.texts(css(".notes li"))
-    == ["13.00 s 9 runners went into lane 2 with no card for the switch."]
+  expect notes(tab) == ["13.00 s 9 runners went into lane 2 with no card for the switch."]
   tab.click(css(".notes button"))
   wait(2s)
   expect tab.is_visible("Replay") and clock(tab) == "10.00 s"
@@ -23,7 +23,7 @@ test "a note opens the replay three seconds before it, and each step shows what 
 
   for _ in 0..12 { tab.press("right") }
   expect clock(tab) == "13.00 s" and open_lane(tab) == ["2"]
-  expect tab.texts(css(".coaching")) == ["Record the switch: hand out card 2."]
+  expect head_marshal(tab) == "Record the switch: hand out card 2."
   expect (tab.attribute(css(".way"), "d") else "").ends_with("566 374")
   tab.press("left")
   expect clock(tab) == "12.75 s" and open_lane(tab) == ["1"]
@@ -31,7 +31,7 @@ test "a note opens the replay three seconds before it, and each step shows what 
 }
 
 test "a note at three seconds opens the replay at the start" {
-  tab = page_helpers.start("The Fun Run")
+  tab = start("The Fun Run")
 
   // A rope that never stops swinging keeps even the winner in the funnel.
   for turn in 1..=63 {
@@ -39,7 +39,7 @@ test "a note at three seconds opens the replay at the start" {
     wait(1s)
   }
 
-  expect tab.texts(css(".notes li"))[0] == "3.00 s 11 runners never got out of the funnel."
+  expect notes(tab)[0] == "3.00 s 11 runners never got out of the funnel."
   tab.press_in(css(".notes li:first-child button"), "enter")
   expect clock(tab) == "0.00 s" and tab.is_focused("Play")
 }
@@ -77,7 +77,7 @@ test "the race's own keys and controls do nothing, and the results are the same 
   set_time_limit(3m)
   tab = run_a()
   results = tab.screen()
-  expect tab.texts(css(".totals dd")) == ["19 of 28", "0", "9", "0.0 s"]
+  expect totals(tab) == ["19 of 28", "0", "9", "0.0 s"]
   tab.click("Watch it again")
   for time in [13_000, 20_000, 34_750] {
     go_to(tab, time)
@@ -129,8 +129,7 @@ test "an arrow that's held down keeps stepping, but P counts once" {
 }
 
 test "at a relaxed pace, ten seconds are six of the replay's" {
-  tab = open_tab("/")
-  page_helpers.start_in(tab, "The Fun Run")
+  tab = start("The Fun Run")
   tab.press("p")
   tab.click("Relaxed pace")
   tab.click("Carry on")
@@ -143,7 +142,7 @@ test "at a relaxed pace, ten seconds are six of the replay's" {
 
 test "the slider has a mark for each note, and a mouse or a finger on one finds its moment" {
   set_time_limit(3m)
-  tab = page_helpers.start("County Classic")
+  tab = start("County Classic")
   wait(2m)
   tab.click("Watch it again")
   slider = tab.bounding_box("Moment in the race")
@@ -174,26 +173,26 @@ test "the slider has a mark for each note, and a mouse or a finger on one finds 
 }
 
 // The counts, the advice, the cards, the lanes, the desks, the photograph and the sheets.
-fn state_of_play(tab: BrowserTab) -> List<Text> {
+fn race_in_words(tab: BrowserTab) -> List<Text> {
   tab.texts(css("header dd, .forecast, .coaching, fieldset button, .more, .sheet"))
     + tab.texts(css("fieldset :is([aria-pressed=true], [aria-disabled=true])"))
 }
 
 test "stepping back through a busy race shows just what the page showed as it was played" {
   set_time_limit(3m)
-  tab = page_helpers.start("County Classic")
-  page_helpers.play_keys(tab, page_helpers.one_wrong_call, 0, 30_000)
+  tab = start("County Classic")
+  play_keys(tab, one_wrong_call, 0, 30_000)
   var as_played = List<List<Text>>()
   for time in 30_000..40_000 by 250 {
-    page_helpers.play_keys(tab, page_helpers.one_wrong_call, time, time + 250)
-    as_played.push(state_of_play(tab))
+    play_keys(tab, one_wrong_call, time, time + 250)
+    as_played.push(race_in_words(tab))
   }
 
   wait(1m)
   tab.click("Watch it again")
   go_to(tab, 40_000)
   for shown in reverse as_played {
-    expect state_of_play(tab) == shown
+    expect race_in_words(tab) == shown
     tab.press("left")
   }
 }

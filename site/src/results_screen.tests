@@ -1,5 +1,5 @@
 import test_tabs { BrowserTab, css, wait }
-import ./page_helpers { numbers, start }
+import ./page_helpers { notes, numbers, stars, start, totals }
 
 with test_tabs
 
@@ -45,9 +45,9 @@ test "missed cards leave one runner unresolved and one misplaced, as the sheets 
 
 test "the totals, the notes and the cup follow from those lists" {
   tab = sloppy_fun_run()
-  expect tab.texts(css(".totals dd")) == ["26 of 28", "1", "1", "0.0 s"]
-  expect page_helpers.stars(tab, "h1") == 2
-  expect tab.texts(css(".notes li")) == [
+  expect totals(tab) == ["26 of 28", "1", "1", "0.0 s"]
+  expect stars(tab, "h1") == 2
+  expect notes(tab) == [
     "4.00 s Number 3 went into lane 2 with no card for the switch.",
     "7.50 s Number 22 went into lane 1 with no card for the switch.",
   ]
@@ -100,7 +100,7 @@ test "standing still earns one star at most with new runners too" {
     tab.click("New runners")
     tab.click("Start the race")
     wait(80s)
-    expect tab.is_visible("As posted") and page_helpers.stars(tab, "h1") <= 1
+    expect tab.is_visible("As posted") and stars(tab, "h1") <= 1
   }
 }
 
@@ -109,7 +109,7 @@ test "with nobody writing, everyone is unresolved as on no sheet, and the cup is
   tab = start("Junior Trials")
   tab.press("3")
   wait(80s)
-  expect tab.count(css(".posted li")) == 0 and page_helpers.stars(tab, "h1") == 0
+  expect tab.count(css(".posted li")) == 0 and stars(tab, "h1") == 0
   expect numbers(tab, ".unresolved .bib") == List.filled_by(36, i => i + 1)
   expect tab.texts(css(".unresolved small")).all(reason => reason == "on no sheet")
   expect tab.is_visible("No school has four runners placed, so the cup stays in its box.")
