@@ -1,7 +1,7 @@
 import test_tabs { BrowserTab, becomes_true, css, open_tab, wait }
 import ./field
 import ./page_helpers {
-  cards, counts, desks, gaps_to_line, head_marshal, in_photo, numbers, open_lane, play_keys, score,
+  cards, counts, desks, gaps_to_line, head_marshal, in_photo, numbers, open_lane, played, score,
   start, totals,
 }
 
@@ -340,8 +340,7 @@ test "no way of pausing and carrying on moves the page, and the next screen star
 
 // Swings to lane 2 with a card at `since`, and hears of the blocked line on each beat to `until`.
 fn swing_too_late(title: Str, since: Int, until: Int) -> BrowserTab {
-  tab = start(title)
-  play_keys(tab, [(since, "2c")], 0, since)
+  tab = played(title, [(since, "2c")], since)
   for _ in since..=until by 250 {
     expect head_marshal(tab) == "The line is blocked. Let the funnel clear."
     wait(250ms)

@@ -1,6 +1,6 @@
 import test_tabs { BrowserTab, css, wait }
 import ./field { School }
-import ./page_helpers { numbers, start }
+import ./page_helpers { numbers, played, start }
 
 with test_tabs
 
@@ -11,19 +11,13 @@ fn rows(tab: BrowserTab, column: Int = 1) -> List<Text> {
 
 // Runs a race whose switch misses its card, so that the posted order isn't the true one. The rope
 // goes away and back before the card comes, so it's only for those who follow.
-fn with_missed_card(title: Str, swing: Duration, card: Duration) -> BrowserTab {
-  tab = start(title)
-  wait(swing)
-  tab.press("2")
-  wait(card - swing)
-  for key in ["1", "2", "c"] { tab.press(key) }
-  wait(80s)
-  tab
+fn with_missed_card(title: Str, swing: Int, card: Int) -> BrowserTab {
+  played(title, [(swing, "2"), (card, "12c")], card + 80_000)
 }
 
 test "a school that wins the cup on its fourth runner is at the top of the table" {
   // Thornhill's fourth runner is posted 11th, and Kingsmead's 13th.
-  tab = with_missed_card("Junior Trials", 5500ms, 10s)
+  tab = with_missed_card("Junior Trials", 5500, 10_000)
   expect tab.has_text(css(".cup-verdict"), "Thornhill take the cup")
   expect rows(tab) == ["Thornhill 27", "Kingsmead 27", "Brookside 41", "Ashgrove 42"]
 }
@@ -83,11 +77,11 @@ test "in field after field, the table is in the cup's own order, whichever colum
 test "the table is in the cup's own order when the posted places aren't the true ones" {
   set_time_limit(3m)
   (title, swing, card) = each(
-    ("The Fun Run", 10s, 11500ms),
-    ("The Fun Run", 13s, 15s),
-    ("The Fun Run", 4s, 16s),
-    ("The Fun Run", 4s, 40s),
-    ("Junior Trials", 5500ms, 10s),
+    ("The Fun Run", 10_000, 11_500),
+    ("The Fun Run", 13_000, 15_000),
+    ("The Fun Run", 4000, 16_000),
+    ("The Fun Run", 4000, 40_000),
+    ("Junior Trials", 5500, 10_000),
   )
   _ = expect_table_follows_lists(with_missed_card(title, swing, card))
 }

@@ -1,19 +1,14 @@
 import test_tabs { BrowserTab, css, open_tab, wait }
 import ./page_helpers {
-  go_to, head_marshal, notes, numbers, play_keys, run_a, score, sheet, start, take_over_at, totals,
+  go_to, head_marshal, notes, numbers, play_keys, played, score, sheet, take_over_at, totals,
 }
+import ./playthroughs { amended, fun_run_missing_a_card, perfect_county }
 
 with test_tabs
 
 // The number of each runner who's drawn with a card in their hand, and then the card's.
 fn holders(tab: BrowserTab) -> List<Int> {
   numbers(tab, ".finisher:has(.held-card) :is(.bib-number, .marker-number)")
-}
-
-fn fun_run_until(time: Int, presses: [(Int, Text)]) -> BrowserTab {
-  tab = start("The Fun Run")
-  play_keys(tab, presses, 0, time)
-  tab
 }
 
 // The results of the Fun Run whose one swing, to lane 2 at 13 s, has its card.
@@ -30,7 +25,7 @@ test "the briefing says that a late card is passed up the lane" {
 }
 
 test "a card that's three seconds late is in the first runner's hand at once, however it's given" {
-  tab = fun_run_until(16_000, [(13_000, "2")])
+  tab = played("The Fun Run", [(13_000, "2")], 16_000)
   expect holders(tab).is_empty() and tab.has_text(css(".cards"), "5 left")
   way = each("c", "2", "Hand out a card", "Lane 2")
   if way.size == 1 { tab.press(way) } else { tab.click(way) }
@@ -40,7 +35,7 @@ test "a card that's three seconds late is in the first runner's hand at once, ho
 }
 
 test "the runners who follow a late card need no other" {
-  tab = fun_run_until(15_000, [(13_000, "2")])
+  tab = played("The Fun Run", [(13_000, "2")], 15_000)
   tab.click("Lane 2")
   expect holders(tab) == [12, 2]
   wait(1s)
@@ -50,7 +45,7 @@ test "the runners who follow a late card need no other" {
 }
 
 test "a card waits for the next runner if nobody has gone in since the swing" {
-  tab = fun_run_until(14_000, [(13_000, "2"), (14_000, "c")])
+  tab = played("The Fun Run", [(13_000, "2"), (14_000, "c")], 14_000)
   expect tab.is_visible("Card 2 ready") and holders(tab).is_empty()
   wait(250ms)
   expect holders(tab) == [12, 2]
@@ -58,14 +53,14 @@ test "a card waits for the next runner if nobody has gone in since the swing" {
 }
 
 test "a late card doesn't go to those who were in the lane before the swing" {
-  tab = fun_run_until(20_000, [(13_000, "2c"), (17_000, "1"), (20_000, "c")])
+  tab = played("The Fun Run", [(13_000, "2c"), (17_000, "1"), (20_000, "c")], 20_000)
   expect holders(tab) == [9, 3]
   wait(40s)
   expect score(tab) == ("28 of 28", 3) and notes(tab).is_empty()
 }
 
 test "only the latest swing to a lane is mended" {
-  tab = fun_run_until(21_000, [(13_000, "2"), (15_500, "1"), (18_250, "2"), (21_000, "c")])
+  tab = played("The Fun Run", [(13_000, "2"), (15_500, "1"), (18_250, "2"), (21_000, "c")], 21_000)
   expect holders(tab) == [2, 2]
   wait(40s)
   expect score(tab) == ("23 of 28", 1)
@@ -73,14 +68,14 @@ test "only the latest swing to a lane is mended" {
 }
 
 test "a swing can't be mended from the lane that took the latest card" {
-  tab = fun_run_until(16_000, [(13_000, "2"), (15_500, "1"), (16_000, "c")])
+  tab = played("The Fun Run", [(13_000, "2"), (15_500, "1"), (16_000, "c")], 16_000)
   expect holders(tab).is_empty() and tab.has_text(css(".cards"), "5 left")
   wait(40s)
   expect totals(tab)[..3] == ["23 of 28", "0", "5"]
 }
 
 test "a late card is asked for, and works, after the last finisher has gone in" {
-  tab = fun_run_until(23_750, [(13_000, "2c"), (20_500, "1")])
+  tab = played("The Fun Run", [(13_000, "2c"), (20_500, "1")], 23_750)
   expect head_marshal(tab) == "Record the switch: hand out card 3."
   wait(250ms)
   tab.press("c")
@@ -92,7 +87,7 @@ test "a late card is asked for, and works, after the last finisher has gone in" 
 
 test "a late card works in a practice, and its replay shows when it came" {
   set_time_limit(3m)
-  tab = run_a()
+  tab = fun_run_missing_a_card()
   expect score(tab) == ("19 of 28", 0)
   take_over_at(tab, 16_000)
   tab.press("c")
@@ -106,22 +101,16 @@ test "a late card works in a practice, and its replay shows when it came" {
 
 test "a late card doesn't cost the County Classic its three stars" {
   set_time_limit(3m)
-  presses: List<(Int, Text)> = [
-    (11_750, "z"), (13_000, "2c"), (20_250, "f"), (21_750, "3"), (24_500, "c"), (25_500, "t"),
-    (26_250, "1c"), (29_250, "4c"), (32_500, "2c"), (33_000, "f"), (35_500, "3c"), (36_000, "tz"),
-    (37_000, "a"), (38_250, "1c"), (42_250, "2c"), (44_500, "3c"), (47_750, "t"), (48_000, "1c"),
-    (49_250, "z"), (50_250, "2c"), (60_500, "r"),
-  ]
-  tab = start("County Classic")
-  play_keys(tab, presses, 0, 24_500)
+  script = amended(perfect_county, [(21_750, "3"), (24_500, "c")])
+  tab = played("County Classic", script, 24_500)
   expect holders(tab) == [60, 3]
-  play_keys(tab, presses, 24_500, 80_000)
+  play_keys(tab, script, 24_500, 80_000)
   expect sheet(tab, 3)[..5] == ["Card 3", "60", "21", "2", "61"]
   expect score(tab) == ("90 of 90", 3)
 }
 
 test "a card that comes after the first runner is written down covers just the rest" {
-  tab = fun_run_until(18_250, [(13_000, "2"), (18_250, "c")])
+  tab = played("The Fun Run", [(13_000, "2"), (18_250, "c")], 18_250)
   expect sheet(tab, 2) == ["12"] and holders(tab) == [21, 2]
   wait(40s)
   expect sheet(tab, 2)[..3] == ["12", "Card 2", "21"] and score(tab) == ("27 of 28", 2)

@@ -79,25 +79,24 @@ pub fn score(tab: BrowserTab) -> (Text, Int) { (totals(tab)[0], stars(tab, "h1")
 
 pub fn notes(tab: BrowserTab) -> List<Text> { tab.texts(css(".notes li")) }
 
-// The results of the Fun Run, after a swing to lane 2 at 13 s with no card, and back at 18.25 s.
-pub fn run_a() -> BrowserTab {
-  tab = start("The Fun Run")
-  wait(13s)
-  tab.press("2")
-  wait(5250ms)
-  tab.press("1")
-  wait(20s)
+// The keys to press at each time on the race's clock, in milliseconds.
+pub type Script = List<(Int, Text)>
+
+// Starts a race, and plays it up to `stop`.
+pub fn played(title: Str, script: Script, stop: Int) -> BrowserTab {
+  tab = start(title)
+  play_keys(tab, script, 0, stop)
   tab
 }
 
 // Plays on from `since` to `stop`, in milliseconds, pressing the keys that are due between them.
-pub fn play_keys(tab: BrowserTab, presses: [(Int, Text)], since: Int, stop: Int) {
-  play_keys_in([tab], presses, since, stop)
+pub fn play_keys(tab: BrowserTab, script: Script, since: Int, stop: Int) {
+  play_keys_in([tab], script, since, stop)
 }
 
-pub fn play_keys_in(tabs: [BrowserTab], presses: [(Int, Text)], since: Int, stop: Int) {
+pub fn play_keys_in(tabs: [BrowserTab], script: Script, since: Int, stop: Int) {
   var now = since
-  for (time, keys) in presses {
+  for (time, keys) in script {
     if not (since < time <= stop) { continue }
     wait(Duration.from_ms(time - now))
     for tab in tabs {
@@ -109,31 +108,3 @@ pub fn play_keys_in(tabs: [BrowserTab], presses: [(Int, Text)], since: Int, stop
 
   wait(Duration.from_ms(stop - now))
 }
-
-pub const county_opening: List<(Int, Text)> = [
-  (11_750, "z"), (13_000, "2c"), (20_250, "f"), (21_750, "3c"), (25_500, "t"), (26_250, "1c"),
-  (29_250, "4c"), (32_500, "2c"), (33_000, "f"), (35_500, "3c"),
-]
-
-// The whole County Classic, with no mistake but the call at 37 s.
-pub const one_wrong_call: List<(Int, Text)> = county_opening + [
-  (36_000, "tz"), (37_000, "z"), (38_250, "1c"), (42_250, "2c"), (44_500, "3c"), (47_750, "t"),
-  (48_000, "1c"), (49_250, "z"), (50_250, "2c"), (60_500, "r"),
-]
-
-// Plays the County Classic's first field from `since` to `stop`, in milliseconds, leaving its
-// second and third photographs alone. One, of 5 and 17, appears at 26.75 s, and 17 won. The other,
-// of 14 and 84, appears at 35.5 s, and 14 won.
-pub fn play_county(tab: BrowserTab, since: Int, stop: Int) {
-  play_keys(tab, county_opening, since, stop)
-}
-
-pub fn county_at(time: Int) -> BrowserTab {
-  tab = start("County Classic")
-  play_county(tab, 0, time)
-  tab
-}
-
-// In the Four Schools Cup's lane 2, these stall 15 at 23.75 s. Two friends stop right behind from
-// 24.25 s to 28.75 s.
-pub const crowded_lane: List<(Int, Text)> = [(17_000, "2"), (19_500, "3"), (21_500, "2")]

@@ -1,9 +1,9 @@
 import test_tabs { BrowserTab, css, wait }
 import ./field { Runner }
 import ./page_helpers {
-  county_at, gaps_to_line, head_marshal, in_photo, notes, numbers, one_wrong_call, play_county,
-  play_keys, score, start,
+  gaps_to_line, head_marshal, in_photo, notes, numbers, play_keys, score, start,
 }
+import ./playthroughs { county_at, county_opening, perfect_county }
 
 with test_tabs
 
@@ -129,8 +129,6 @@ test "a press that begins too soon is dropped, though it's held until the second
   expect in_photo(tab).is_empty()
 }
 
-fn play_county_ending(tab: BrowserTab, since: Int) { play_keys(tab, one_wrong_call, since, 80_000) }
-
 test "Space that goes down too soon calls nobody, and a call at 37 s still wins three stars" {
   set_time_limit(3m)
   tab = county_at(36_000)
@@ -150,7 +148,7 @@ test "Space that goes down too soon calls nobody, and a call at 37 s still wins 
   }
 
   expect in_photo(tab).is_empty()
-  play_county_ending(tab, 37_000)
+  play_keys(tab, perfect_county, 37_000, 80_000)
   expect score(tab) == ("90 of 90", 3)
 }
 
@@ -194,7 +192,7 @@ test "a photograph that appears during that second waits out the rest of it" {
   tab = county_at(35_250)
   call(tab, 17)
   expect in_photo(tab).is_empty()
-  play_county(tab, 35_250, 35_500)
+  play_keys(tab, county_opening, 35_250, 35_500)
   call(tab, 84)
   expect in_photo(tab) == [14, 84] and not is_ready(tab)
   wait(750ms)
@@ -209,7 +207,7 @@ test "a photograph that doesn't follow another can be called the moment that it 
   expect in_photo(tab) == [5, 17] and is_ready(tab)
   call(tab, 17)
   expect in_photo(tab).is_empty()
-  play_county(tab, 26_750, 35_500)
+  play_keys(tab, county_opening, 26_750, 35_500)
   expect in_photo(tab) == [14, 84] and is_ready(tab)
   call(tab, 14)
   expect in_photo(tab).is_empty() and notes_on_photos(tab).is_empty()
@@ -219,7 +217,7 @@ test "a photograph says so while another is waiting behind it" {
   set_time_limit(3m)
   tab = county_at(35_250)
   expect in_photo(tab) == [5, 17] and not tab.has_text(css(".call"), "waiting")
-  play_county(tab, 35_250, 35_500)
+  play_keys(tab, county_opening, 35_250, 35_500)
   expect in_photo(tab) == [5, 17] and tab.is_visible("1 more waiting") and is_ready(tab)
   if each("called", "left") == "called" { call(tab, 17) } else { wait(1250ms) }
   expect in_photo(tab) == [14, 84] and not tab.has_text(css(".call"), "waiting")

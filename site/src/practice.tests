@@ -1,16 +1,16 @@
 import test_tabs { BrowserTab, css, wait }
 import ./page_helpers {
-  desks, go_to, notes, one_wrong_call, open_lane, play_keys, run_a, score, sheet, stars, start,
-  take_over_at,
+  desks, go_to, notes, open_lane, play_keys, played, score, sheet, stars, take_over_at,
 }
+import ./playthroughs { county_with_wrong_call, fun_run_missing_a_card, perfect_county }
 
 with test_tabs
 
 fn mentions_practice(tab: BrowserTab) -> Bool { tab.screen().lower_ascii().contains("practice") }
 
-// Run A's results, after it has been taken over to hand out the missing card.
-fn mended_run_a() -> BrowserTab {
-  tab = run_a()
+// The results of a practice that hands out the card which the real run missed.
+fn practice_with_the_card() -> BrowserTab {
+  tab = fun_run_missing_a_card()
   take_over_at(tab, 13_000)
   tab.press("c")
   expect tab.is_visible("Practice") and not tab.is_visible("Replay")
@@ -19,7 +19,7 @@ fn mended_run_a() -> BrowserTab {
 }
 
 test "a practice keeps the earlier moves, drops the later ones, and saves no stars" {
-  tab = mended_run_a()
+  tab = practice_with_the_card()
   lines = sheet(tab, 2)
   expect lines.size == 17 and lines[..2] == ["Card 2", "12"] and lines[16] == "20"
   expect score(tab) == ("28 of 28", 3) and tab.is_visible("Practice, from 13.00 s")
@@ -32,7 +32,7 @@ test "a practice keeps the earlier moves, drops the later ones, and saves no sta
 
 test "a practice can be taken over, even before it began, and the real run stays as it was" {
   set_time_limit(3m)
-  tab = mended_run_a()
+  tab = practice_with_the_card()
   tab.click("Watch it again")
   go_to(tab, 20_000)
   expect open_lane(tab) == ["2"] and sheet(tab, 2) == ["Card 2", "12", "21"]
@@ -62,7 +62,7 @@ test "a practice can be taken over, even before it began, and the real run stays
 
 test "a race that's begun again from a practice is a real run, and its stars are saved" {
   set_time_limit(3m)
-  tab = mended_run_a()
+  tab = practice_with_the_card()
   if each("results", "pause") == "results" {
     tab.click("Run it again")
   } else {
@@ -88,7 +88,7 @@ test "a race that's begun again from a practice is a real run, and its stars are
 
 test "new runners and the next race are real runs too" {
   set_time_limit(3m)
-  tab = mended_run_a()
+  tab = practice_with_the_card()
   tab.click(each("New runners", "Next race"))
   tab.click("Start the race")
   wait(80s)
@@ -96,7 +96,7 @@ test "new runners and the next race are real runs too" {
 }
 
 test "a race can be taken over on its last quarter second, but not at its end" {
-  tab = run_a()
+  tab = fun_run_missing_a_card()
   tab.click("Watch it again")
   go_to(tab, 34_750)
   expect tab.is_disabled("Take over")
@@ -109,7 +109,7 @@ test "a race can be taken over on its last quarter second, but not at its end" {
 }
 
 test "a replay that's playing can be taken over, and a pause doesn't make it a real run" {
-  tab = run_a()
+  tab = fun_run_missing_a_card()
   tab.click(css(".notes button"))
   tab.click("Play")
   wait(3s)
@@ -131,8 +131,7 @@ test "a replay that's playing can be taken over, and a pause doesn't make it a r
 
 test "a volunteer who was singled out is in the replay too, and after taking over" {
   set_time_limit(3m)
-  tab = start("Junior Trials")
-  play_keys(tab, [(2000, "q"), (3000, "q")], 0, 70_000)
+  tab = played("Junior Trials", [(2000, "q"), (3000, "q")], 70_000)
   tab.click("Watch it again")
   for (time, name) in [(1750, "Mr Hale"), (3000, "Mr Hale"), (2000, "Mrs Obi")] {
     go_to(tab, time)
@@ -146,8 +145,7 @@ test "a volunteer who was singled out is in the replay too, and after taking ove
 
 test "a photograph's time and the second without calls carry on, and it can be called afresh" {
   set_time_limit(3m)
-  tab = start("County Classic")
-  play_keys(tab, one_wrong_call, 0, 80_000)
+  tab = played("County Classic", county_with_wrong_call, 80_000)
   expect score(tab) == ("89 of 90", 2)
   expect notes(tab) == ["35.50 s Number 14 beat 84, but their photograph was called the other way."]
 
@@ -162,7 +160,7 @@ test "a photograph's time and the second without calls carry on, and it can be c
   expect tab.is_visible("14 was first")
   tab.press("a")
   expect not tab.is_visible("Who was first?")
-  play_keys(tab, one_wrong_call, 37_000, 80_000)
+  play_keys(tab, perfect_county, 37_000, 80_000)
   expect score(tab) == ("90 of 90", 3) and stars(tab, ".practice") == 2
 
   tab.click("Back to the real run")

@@ -1,9 +1,8 @@
 // Presses that overlap, or are held or given up, beside a plain account of which should count.
 import random
 import test_tabs { BrowserTab, css, wait }
-import ./page_helpers {
-  cards, county_at, county_opening, crowded_lane, open_lane, play_keys, play_keys_in, score, start,
-}
+import ./page_helpers { cards, open_lane, play_keys_in, played, score, start }
+import ./playthroughs { county_at, county_opening, crowded_lane }
 
 with test_tabs
 
@@ -217,8 +216,7 @@ test "Pause takes a double tap or a second thumb, and a thumb that lifts after i
 
 // Presses where the friends' bubble lies over lane 1, from `since` to a quarter second later.
 fn press_by_friends(since: Int, means: Means) -> BrowserTab {
-  tab = start("Four Schools Cup")
-  play_keys(tab, crowded_lane, 0, since)
+  tab = played("Four Schools Cup", crowded_lane, since)
   if means == :finger {
     tab.finger_down(css(".picture"), 720.0, 230.0)
   } else {

@@ -1,6 +1,9 @@
 import random
 import test_tabs { BoundingBox, BrowserTab, becomes_true, css, wait }
-import ./page_helpers { crowded_lane, go_to, one_wrong_call, play_county, play_keys, run_a, start }
+import ./page_helpers { Script, go_to, play_keys, played, start }
+import ./playthroughs {
+  county_opening, county_with_wrong_call, crowded_lane, fun_run_missing_a_card,
+}
 import ./races { Race }
 
 with test_tabs
@@ -130,7 +133,7 @@ test "every race can be played from start to finish, and watched again, in the s
 test "a race's busiest moment fits a window of any size, with a mouse or a touch screen" {
   set_time_limit(5m)
   tab = start("County Classic", has_touch_screen: each(false, true))
-  play_county(tab, 0, 36_000)
+  play_keys(tab, county_opening, 0, 36_000)
   expect tab.is_visible("1 more waiting") and tab.is_visible("Help 35")
   for (width, height) in window_sizes() { expect fault_in(tab, width, height) is none }
 }
@@ -138,7 +141,7 @@ test "a race's busiest moment fits a window of any size, with a mouse or a touch
 test "a replay and its controls fit a window of any size, and a practice fits the smallest" {
   set_time_limit(5m)
   tab = start("County Classic", has_touch_screen: each(false, true))
-  play_keys(tab, one_wrong_call, 0, 70_000)
+  play_keys(tab, county_with_wrong_call, 0, 70_000)
   tab.resize(375, 553)
   note = tab.bounding_box(css(".notes button"))
   expect note.height >= 24.0 and note.y < tab.bounding_box(css("h2", text: "As posted")).y
@@ -180,15 +183,7 @@ fn watch_at(tab: BrowserTab, time: Int) {
 
 test "on a phone, two bubbles in one lane can both be read and pressed" {
   set_time_limit(3m)
-  tab = start("Four Schools Cup")
-
-  // This puts two friends right behind a tired runner.
-  for (pause, lane) in [(17s, "2"), (2500ms, "3"), (2s, "2")] {
-    wait(pause)
-    tab.press(lane)
-  }
-
-  wait(3s)
+  tab = played("Four Schools Cup", crowded_lane, 24_500)
   (width, height) = each((320, 550), (660, 330))
   expect fault_in(tab, width, height) is none
   tab.click(css(".bubble:not(.chat)"))
@@ -210,8 +205,7 @@ fn point_all_over(tab: BrowserTab, target: Str) {
 
 test "on a desk, two bubbles in one lane both show whole, and a click on either goes to it" {
   set_time_limit(3m)
-  tab = start("Four Schools Cup")
-  play_keys(tab, crowded_lane, 0, 24_500)
+  tab = played("Four Schools Cup", crowded_lane, 24_500)
   (width, height) = each((1024, 768), (1280, 800), (1920, 1080))
   expect fault_in(tab, width, height) is none
   for bubble in ["Help 15", "No swapping!"] { point_all_over(tab, bubble) }
@@ -228,7 +222,7 @@ test "on a desk, two bubbles in one lane both show whole, and a click on either 
 
 // Moments in the County Classic, and the swings that lead to them. Between them they have a bubble
 // on each spot that can have one, and pairs that are from one to three spots apart.
-const bubble_moments: List<(Int, Int, List<(Int, Text)>)> = [
+const bubble_moments: List<(Int, Int, Script)> = [
   (22_500, 1, [(13_500, "3"), (18_750, "1"), (19_750, "3")]),
   (22_750, 1, [(15_500, "3"), (18_750, "2"), (19_750, "3")]),
   (53_500, 2, [(26_500, "4"), (39_250, "2")]),
@@ -246,8 +240,7 @@ const bubble_moments: List<(Int, Int, List<(Int, Text)>)> = [
 test "wherever runners stop, each bubble, sign and desk shows whole and takes its own clicks" {
   set_time_limit(5m)
   (time, least_bubbles, swings) = each(bubble_moments)
-  tab = start("County Classic")
-  play_keys(tab, swings, 0, time)
+  tab = played("County Classic", swings, time)
   expect tab.count(css(".bubble")) >= least_bubbles
   var controls = tab.texts(css(".words"))
   for lane in 1..=4 {
@@ -280,15 +273,9 @@ test "a bubble stays where it is as another comes and goes beside it" {
 
 test "on a phone, a bubble at the very end of a lane leaves the desks clear" {
   set_time_limit(3m)
-  tab = start("Four Schools Cup")
 
   // The rope holds up the second of two friends, so they don't meet until the desk.
-  wait(7500ms)
-  tab.press("2")
-  wait(3s)
-  tab.press("1")
-  tab.press("2")
-  wait(3250ms)
+  tab = played("Four Schools Cup", [(7500, "2"), (10_500, "12")], 13_750)
   expect not tab.is_visible(css(".bubble"))
   wait(250ms)
   expect tab.is_visible("No swapping!")
@@ -305,7 +292,7 @@ test "on a phone, a bubble at the very end of a lane leaves the desks clear" {
 
 test "on a phone, a double press on Take over doesn't fall through to the desk that replaces it" {
   set_time_limit(3m)
-  tab = run_a()
+  tab = fun_run_missing_a_card()
   tab.resize(320, 550)
   tab.click(css(".notes button"))
   button = tab.bounding_box("Take over")

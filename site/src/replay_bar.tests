@@ -1,19 +1,19 @@
 import test_tabs { BrowserTab, css, wait }
 import ./page_helpers {
-  clock, counts, go_to, head_marshal, notes, one_wrong_call, open_lane, play_keys, run_a, sheet,
-  start, totals,
+  clock, counts, go_to, head_marshal, notes, open_lane, play_keys, played, sheet, start, totals,
 }
+import ./playthroughs { county_with_wrong_call, fun_run_missing_a_card }
 
 with test_tabs
 
-fn replay_of_run_a() -> BrowserTab {
-  tab = run_a()
+fn replay_of_missed_card() -> BrowserTab {
+  tab = fun_run_missing_a_card()
   tab.click("Watch it again")
   tab
 }
 
 test "a note opens the replay three seconds before it, and each step shows what was done on it" {
-  tab = run_a()
+  tab = fun_run_missing_a_card()
   expect notes(tab) == ["13.00 s 9 runners went into lane 2 with no card for the switch."]
   tab.click(css(".notes button"))
   wait(2s)
@@ -56,7 +56,7 @@ fn everything(tab: BrowserTab) -> List<Text> {
 
 test "a moment looks the same whether it's played up to or come back to" {
   set_time_limit(3m)
-  tab = replay_of_run_a()
+  tab = replay_of_missed_card()
   expect clock(tab) == "0.00 s"
   tab.press("p")
   wait(20s)
@@ -75,7 +75,7 @@ test "a moment looks the same whether it's played up to or come back to" {
 
 test "the race's own keys and controls do nothing, and the results are the same afterward" {
   set_time_limit(3m)
-  tab = run_a()
+  tab = fun_run_missing_a_card()
   results = tab.screen()
   expect totals(tab) == ["19 of 28", "0", "9", "0.0 s"]
   tab.click("Watch it again")
@@ -98,7 +98,7 @@ test "the race's own keys and controls do nothing, and the results are the same 
 }
 
 test "a step is a quarter second wherever the focus is, stops the replay, and stays in the race" {
-  tab = replay_of_run_a()
+  tab = replay_of_missed_card()
   tab.press("left")
   expect clock(tab) == "0.00 s" and tab.is_disabled("Step back")
   tab.click("Step forward")
@@ -117,7 +117,7 @@ test "a step is a quarter second wherever the focus is, stops the replay, and st
 }
 
 test "an arrow that's held down keeps stepping, but P counts once" {
-  tab = replay_of_run_a()
+  tab = replay_of_missed_card()
   for key in ["right", "p"] {
     tab.key_down(key)
     tab.key_repeat(key)
@@ -180,11 +180,10 @@ fn race_in_words(tab: BrowserTab) -> List<Text> {
 
 test "stepping back through a busy race shows just what the page showed as it was played" {
   set_time_limit(3m)
-  tab = start("County Classic")
-  play_keys(tab, one_wrong_call, 0, 30_000)
+  tab = played("County Classic", county_with_wrong_call, 30_000)
   var as_played = List<List<Text>>()
   for time in 30_000..40_000 by 250 {
-    play_keys(tab, one_wrong_call, time, time + 250)
+    play_keys(tab, county_with_wrong_call, time, time + 250)
     as_played.push(race_in_words(tab))
   }
 
@@ -199,7 +198,7 @@ test "stepping back through a busy race shows just what the page showed as it wa
 
 test "random use never breaks a replay" {
   set_time_limit(3m)
-  tab = replay_of_run_a()
+  tab = replay_of_missed_card()
   go_to(tab, 30_000)
   tab.run_random_steps(60)
 }

@@ -1,5 +1,5 @@
 import test_tabs { BrowserTab, css, wait }
-import ./page_helpers { notes, numbers, stars, start, totals }
+import ./page_helpers { Script, notes, numbers, played, stars, start, totals }
 
 with test_tabs
 
@@ -12,21 +12,10 @@ const true_order: List<Int> = [
 // into lane 1 before card 3. Each time the rope goes away and back, so that the card can't be
 // passed up.
 fn sloppy_fun_run() -> BrowserTab {
-  tab = start("The Fun Run")
-  for (pause, keys) in [
-    (4s, "2"),
-    (1500ms, "12c"),
-    (2s, "1"),
-    (1500ms, "21c"),
-    (4s, "2c"),
-    (4s, "1c"),
-  ] {
-    wait(pause)
-    for key in keys.chars { tab.press("{key}") }
-  }
-
-  wait(30s)
-  tab
+  script: Script = [
+    (4000, "2"), (5500, "12c"), (7500, "1"), (9000, "21c"), (13_000, "2c"), (17_000, "1c"),
+  ]
+  played("The Fun Run", script, 47_000)
 }
 
 test "missed cards leave one runner unresolved and one misplaced, as the sheets show" {
