@@ -1,5 +1,7 @@
+import test_tabs { BrowserTab, wait }
 import ./entries
 import ./helpers { stars }
+import ./page_helpers { cards, head_marshal, played, score, start, totals }
 import ./races { Race }
 
 // Plays as a person might, who does one thing every so many beats.
@@ -81,4 +83,53 @@ test "a late card isn't asked for when there's none left" {
 
   helpers.play_to_beat(edit race, 70)
   expect race.row_for_late_card() is not none and advise(race) != some(:hand_card)
+}
+
+test "the head marshal asks for the card after a swing, and stops once it's handed out"
+    with test_tabs {
+  tab = start("County Classic")
+  wait(5s)
+  tab.click("Lane 2")
+  expect head_marshal(tab) == "Record the switch: hand out card 2."
+  tab.click("Hand out a card")
+  expect head_marshal(tab) == "All in hand. Watch the open lane fill."
+}
+
+test "once the cards have run out, the button and the head marshal say so" with test_tabs {
+  tab = start("The Fun Run")
+  wait(5s)
+  for lane in [2, 1, 2, 1, 2] {
+    tab.double_click("Lane {lane}")
+    wait(2s)
+  }
+
+  tab.double_click("Lane 1")
+  expect cards(tab) == "No cards, 0 left"
+  expect head_marshal(tab) == "You're out of cards. Another swing would go unrecorded."
+}
+
+// Swings to lane 2 with a card at `since`, and hears of the blocked line on each beat to `until`.
+fn swing_too_late(title: Str, since: Int, until: Int) -> BrowserTab {
+  tab = played(title, [(since, "2c")], since)
+  for _ in since..=until by 250 {
+    expect head_marshal(tab) == "The line is blocked. Let the funnel clear."
+    wait(250ms)
+  }
+
+  tab
+}
+
+test "the head marshal says that the line is blocked, until they have advice to give"
+    with test_tabs {
+  set_time_limit(3m)
+  tab = swing_too_late("County Classic", 24_000, 26_500)
+  expect head_marshal(tab) == "Lane 2 is full. Swing the rope to lane 3."
+}
+
+test "all is in hand again once the funnel is down to eight" with test_tabs {
+  set_time_limit(3m)
+  tab = swing_too_late("The Fun Run", 20_000, 21_250)
+  expect head_marshal(tab) == "All in hand. Watch the open lane fill."
+  wait(30s)
+  expect score(tab) == ("28 of 28", 2) and totals(tab)[3] == "2.5 s"
 }

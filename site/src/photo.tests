@@ -1,4 +1,4 @@
-import test_tabs { BrowserTab, css, wait }
+import test_tabs { BrowserTab, becomes_true, css, wait }
 import ./field { Runner }
 import ./page_helpers {
   gaps_to_line, head_marshal, in_photo, notes, numbers, play_keys, score, start,
@@ -221,4 +221,46 @@ test "a photograph says so while another is waiting behind it" {
   expect in_photo(tab) == [5, 17] and tab.is_visible("1 more waiting") and is_ready(tab)
   if each("called", "left") == "called" { call(tab, 17) } else { wait(1250ms) }
   expect in_photo(tab) == [14, 84] and not tab.has_text(css(".call"), "waiting")
+}
+
+test "a photograph shows the true winner on the line, and calling it posts them in that order" {
+  set_time_limit(3m)
+  runners = field.draw(:county, 1).runners
+  place = runners.find_where(it => it.quirk is :close_to_next(_)) else panic("none")
+  (winner, loser) = (runners[place].bib, runners[place + 1].bib)
+  tab = start("County Classic")
+  expect becomes_true(1m, () => tab.is_visible("Who was first?"))
+  shown = in_photo(tab)
+  top = if shown == [winner, loser] { 0 } else { 1 }
+  expect shown[top] == winner and shown[1 - top] == loser
+
+  gaps = gaps_to_line(tab, ".call .print")
+  expect tab.attribute(css(".call .line"), "d") == some("M150 0v164")
+  expect gaps[top] == 0 and gaps[1 - top] > 5
+  expect tab.count(css(".question")) == 2
+
+  (key, called) = each(("a", 0), ("z", 1))
+  tab.press(key)
+  expect not tab.is_visible("Who was first?") and tab.count(css(".question")) == 0
+  wait(2m)
+  expect numbers(tab, ".posted .bib")[place..place + 2] == [shown[called], shown[1 - called]]
+  expect tab.texts(css("figcaption"))[0].starts_with("{winner} beat {loser} by ")
+}
+
+test "each of a photograph's buttons is level with its runner, and calls them first" {
+  set_time_limit(3m)
+  tab = start("District Final")
+  expect becomes_true(1m, () => tab.is_visible("Who was first?"))
+  wait(1s)
+  print = tab.bounding_box(css(".print"))
+  for bib in in_photo(tab) {
+    button = tab.bounding_box("{bib} was first")
+    vest = tab.bounding_box(css(".call .bib-number", text: "{bib}"))
+    expect button.y < vest.y + vest.height / 2.0 < button.y + button.height
+    expect print.y < vest.y and vest.y + vest.height < print.y + print.height
+  }
+
+  tab.click("34 was first")
+  wait(2m)
+  expect numbers(tab, ".posted .bib")[9..11] == [34, 1]
 }

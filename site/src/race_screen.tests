@@ -1,5 +1,5 @@
 import random
-import test_tabs { BoundingBox, BrowserTab, becomes_true, css, wait }
+import test_tabs { BoundingBox, BrowserTab, becomes_true, css, open_tab, wait }
 import ./page_helpers { Script, go_to, play_keys, played, start }
 import ./playthroughs {
   county_opening, county_with_wrong_call, crowded_lane, fun_run_missing_a_card,
@@ -309,4 +309,85 @@ test "on a phone, a double press on Take over doesn't fall through to the desk t
 
   expect tab.is_visible("Practice") and tab.bounding_box("Desk 2").overlaps(button)
   expect tab.count(css(".desk[aria-pressed=true]")) == 0
+}
+
+test "on a phone the lanes stand side by side, within reach, and no screen scrolls sideways" {
+  set_time_limit(3m)
+  tab = open_tab("/")
+  tab.set_frame_rate(4)
+  tab.resize(390, 780)
+  expect not tab.overflows_horizontally(css("html"))
+  tab.click("The Fun Run")
+  tab.click("Start the race")
+  (first, second) = (tab.bounding_box("Lane 1"), tab.bounding_box("Lane 2"))
+  expect first.y == second.y and first.width >= 44.0 and first.x + first.width <= second.x
+  desk = tab.bounding_box("Desk 2")
+  expect desk.y + desk.height <= 780.0 and not tab.overflows_horizontally(css("html"))
+  wait(60s)
+  expect tab.is_visible("As posted") and not tab.overflows_horizontally(css("html"))
+}
+
+test "a race is in view, though its button had to be scrolled to" {
+  tab = open_tab("/")
+  tab.set_frame_rate(4)
+  tab.resize(844, 390)
+  tab.click("County Classic")
+  tab.click("Start the race")
+  picture = tab.bounding_box(css(".picture"))
+  expect picture.y > 0.0 and picture.y + picture.height <= 390.0
+}
+
+// A window that's too short for a race, and has to be scrolled a little to see the whole ground.
+fn scrolled_county() -> BrowserTab {
+  tab = start("County Classic")
+  tab.resize(667, 290)
+  tab.scroll_by(css(".coaching"), 0.0, 60.0)
+  wait(1s)
+  tab
+}
+
+test "the foot of the ground is still in view after an interruption" {
+  tab = scrolled_county()
+  before = tab.bounding_box(css(".picture"))
+  expect before.y + before.height <= 290.0
+  tab.hide()
+  tab.show()
+  tab.click("Carry on")
+  after = tab.bounding_box(css(".picture"))
+  expect after.y + after.height <= 290.0
+}
+
+test "no way of pausing and carrying on moves the page, and the next screen starts at its top" {
+  set_time_limit(3m)
+  tab = scrolled_county()
+  before = tab.bounding_box(css(".picture"))
+  for key in ["p", "escape", "enter"] {
+    for is_away in [false, true] {
+      if is_away {
+        tab.hide()
+        tab.show()
+      } else {
+        tab.press("p")
+      }
+
+      expect tab.is_visible("Paused") and tab.bounding_box(css(".picture")) == before
+      tab.press(key)
+      expect not tab.is_visible("Paused") and tab.bounding_box(css(".picture")) == before
+    }
+  }
+
+  tab.press("p")
+  tab.click("All races")
+  expect tab.bounding_box(css("main")).y == 0.0
+}
+
+test "the forecast has a tick for each runner due, and then counts down to closing time" {
+  tab = start("The Fun Run")
+  wait(20s)
+
+  // The last two finish at 20.967 and 22.238 seconds, and the desks close 40 seconds after that.
+  expect tab.count(css(".forecast path")) == 2
+  expect tab.attribute(css(".forecast path:last-child"), "d") == some("M-22238 1v8")
+  wait(3s)
+  expect tab.is_visible("Closing in 39 s")
 }
