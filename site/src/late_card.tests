@@ -1,5 +1,7 @@
 import test_tabs { BrowserTab, css, open_tab, wait }
-import ./page_helpers { go_to, head_marshal, notes, numbers, play_keys, played, score, sheet, take_over_at, totals }
+import ./page_helpers {
+  go_to, head_marshal, notes, numbers, play_keys, played, score, sheet, take_over_at, totals,
+}
 import ./playthroughs { amended, fun_run_missing_a_card, perfect_county }
 
 with test_tabs

@@ -43,6 +43,13 @@ pub fn desks(tab: BrowserTab) -> List<Text> { tab.texts(css(".desk b")) }
 // The numbers in the photograph that's waiting for a call, from top to bottom.
 pub fn in_photo(tab: BrowserTab) -> List<Int> { numbers(tab, ".call .bib-number") }
 
+// Whether the waiting photograph's numbers are both lit. They're never gray one at a time.
+pub fn takes_calls(tab: BrowserTab) -> Bool {
+  waiting = tab.count(css(".call button[aria-disabled=true]"))
+  expect tab.count(css(".call button")) == 2 and waiting != 1
+  waiting == 0
+}
+
 // How far each runner's chest is short of the line that's drawn, from top to bottom. A chest is 15
 // ahead of its runner's middle.
 pub fn gaps_to_line(tab: BrowserTab, print: Str) -> List<Int> {

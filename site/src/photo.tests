@@ -1,9 +1,9 @@
 import test_tabs { BrowserTab, becomes_true, css, wait }
 import ./field { Runner }
 import ./page_helpers {
-  gaps_to_line, head_marshal, in_photo, notes, numbers, play_keys, score, start,
+  gaps_to_line, head_marshal, in_photo, numbers, play_keys, start, takes_calls,
 }
-import ./playthroughs { county_at, county_opening, perfect_county }
+import ./playthroughs { county_at, county_opening }
 
 with test_tabs
 
@@ -60,125 +60,6 @@ test "each of a race's photographs shows its own winner, when it's called and in
   }
 }
 
-test "a press that's doubled, or a moment late, doesn't call the next photograph" {
-  set_time_limit(3m)
-  tab = county_at(36_000)
-  expect in_photo(tab) == [5, 17]
-  if each("doubled", "late") == "doubled" { tab.press("z") } else { wait(750ms) }
-  expect in_photo(tab) == [14, 84]
-  tab.press("z")
-  expect in_photo(tab) == [14, 84]
-}
-
-fn is_ready(tab: BrowserTab) -> Bool {
-  waiting = tab.count(css(".call button[aria-disabled=true]"))
-  expect tab.count(css(".call button")) == 2 and waiting != 1
-  waiting == 0
-}
-
-type Means = key | click | tap
-
-fn call(tab: BrowserTab, bib: Int, means: Means = :key) {
-  match means {
-    :key => tab.press(if in_photo(tab).find(bib) == some(0) { "a" } else { "z" })
-    :click => tab.click("{bib} was first")
-    :tap => tab.tap("{bib} was first")
-  }
-}
-
-// Lets the race finish, and returns what went wrong with those two photographs.
-fn notes_on_photos(tab: BrowserTab) -> List<Text> {
-  wait(80s)
-  expect tab.is_visible("What went wrong")
-  notes(tab).filter(note => { ["17 beat 5", "14 beat 84"].any(pair => note.contains(pair)) })
-}
-
-test "after a call, the next photograph takes no key, click or tap until a second is up" {
-  set_time_limit(3m)
-  means = each(Means.all)
-  tab = county_at(36_000)
-  call(tab, 17, means)
-  for _ in 0..4 {
-    expect in_photo(tab) == [14, 84] and not is_ready(tab)
-    call(tab, 84, means)
-    wait(250ms)
-  }
-
-  expect in_photo(tab) == [14, 84] and is_ready(tab)
-  call(tab, 14, means)
-  expect in_photo(tab).is_empty() and notes_on_photos(tab).is_empty()
-}
-
-test "a press that begins too soon is dropped, though it's held until the second is up" {
-  set_time_limit(3m)
-  tab = county_at(36_000)
-  call(tab, 17)
-  wait(750ms)
-  is_finger = each(false, true)
-  if is_finger {
-    tab.finger_down("84 was first", 10.0, 10.0)
-  } else {
-    tab.hover("84 was first")
-    tab.pointer_down()
-  }
-
-  wait(250ms)
-  if is_finger { tab.finger_up() } else { tab.pointer_up() }
-  expect in_photo(tab) == [14, 84] and is_ready(tab)
-  call(tab, 84, if is_finger { :tap } else { :click })
-  expect in_photo(tab).is_empty()
-}
-
-test "Space that goes down too soon calls nobody, and a call at 37 s still wins three stars" {
-  set_time_limit(3m)
-  tab = county_at(36_000)
-  tab.press("t")
-  call(tab, 17)
-  wait(750ms)
-  if each("too soon", "in time") == "too soon" {
-    tab.focus("84 was first")
-    tab.key_down("space")
-    wait(250ms)
-    tab.key_up("space")
-    expect in_photo(tab) == [14, 84]
-    tab.press("a")
-  } else {
-    wait(250ms)
-    tab.press_in("14 was first", "space")
-  }
-
-  expect in_photo(tab).is_empty()
-  play_keys(tab, perfect_county, 37_000, 80_000)
-  expect score(tab) == ("90 of 90", 3)
-}
-
-test "Enter calls a photograph, though a click on it was begun too soon and given up" {
-  set_time_limit(3m)
-  tab = county_at(36_000)
-  call(tab, 17)
-  tab.hover("14 was first")
-  tab.pointer_down()
-  tab.point_at(css(".coaching"), 10.0, 10.0)
-  tab.pointer_up()
-  wait(2s)
-  tab.press_in("14 was first", "enter")
-  expect in_photo(tab).is_empty()
-}
-
-test "after a photograph runs out, the next takes no call until a second is up" {
-  set_time_limit(3m)
-  tab = county_at(37_000)
-  call(tab, 84)
-  wait(500ms)
-  call(tab, 84)
-  expect not is_ready(tab)
-  wait(250ms)
-  expect is_ready(tab)
-  call(tab, 14)
-  expect in_photo(tab).is_empty()
-  expect notes_on_photos(tab) == ["26.75 s Number 17 beat 5, but their photograph wasn't called."]
-}
-
 test "a photograph that had to wait still runs out ten seconds after its own finish" {
   set_time_limit(3m)
   tab = county_at(45_250)
@@ -187,39 +68,13 @@ test "a photograph that had to wait still runs out ten seconds after its own fin
   expect not in_photo(tab).has(14)
 }
 
-test "a photograph that appears during that second waits out the rest of it" {
-  set_time_limit(3m)
-  tab = county_at(35_250)
-  call(tab, 17)
-  expect in_photo(tab).is_empty()
-  play_keys(tab, county_opening, 35_250, 35_500)
-  call(tab, 84)
-  expect in_photo(tab) == [14, 84] and not is_ready(tab)
-  wait(750ms)
-  call(tab, 84)
-  expect notes_on_photos(tab)
-    == ["35.50 s Number 14 beat 84, but their photograph was called the other way."]
-}
-
-test "a photograph that doesn't follow another can be called the moment that it appears" {
-  set_time_limit(3m)
-  tab = county_at(26_750)
-  expect in_photo(tab) == [5, 17] and is_ready(tab)
-  call(tab, 17)
-  expect in_photo(tab).is_empty()
-  play_keys(tab, county_opening, 26_750, 35_500)
-  expect in_photo(tab) == [14, 84] and is_ready(tab)
-  call(tab, 14)
-  expect in_photo(tab).is_empty() and notes_on_photos(tab).is_empty()
-}
-
 test "a photograph says so while another is waiting behind it" {
   set_time_limit(3m)
   tab = county_at(35_250)
   expect in_photo(tab) == [5, 17] and not tab.has_text(css(".call"), "waiting")
   play_keys(tab, county_opening, 35_250, 35_500)
-  expect in_photo(tab) == [5, 17] and tab.is_visible("1 more waiting") and is_ready(tab)
-  if each("called", "left") == "called" { call(tab, 17) } else { wait(1250ms) }
+  expect in_photo(tab) == [5, 17] and tab.is_visible("1 more waiting") and takes_calls(tab)
+  if each("called", "left") == "called" { tab.press("z") } else { wait(1250ms) }
   expect in_photo(tab) == [14, 84] and not tab.has_text(css(".call"), "waiting")
 }
 

@@ -1,5 +1,7 @@
 import test_tabs { BrowserTab, css, wait }
-import ./page_helpers { desks, go_to, notes, open_lane, play_keys, played, score, sheet, stars, take_over_at }
+import ./page_helpers {
+  desks, go_to, notes, open_lane, play_keys, played, score, sheet, stars, take_over_at,
+}
 import ./playthroughs { county_with_wrong_call, fun_run_missing_a_card, perfect_county }
 
 with test_tabs

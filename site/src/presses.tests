@@ -1,104 +1,10 @@
-// Presses that overlap, or are held or given up, beside a plain account of which should count.
+// Which presses reach a race's controls. Those on a gray number are in gray_numbers.tests.
 import random
 import test_tabs { BrowserTab, css, wait }
 import ./page_helpers { cards, open_lane, play_keys_in, played, score, start }
-import ./playthroughs { county_at, county_opening, crowded_lane }
+import ./playthroughs { county_opening, crowded_lane }
 
 with test_tabs
-
-type Means = mouse | finger | space | enter | z
-
-const number = "84 was first"
-
-fn put_down(tab: BrowserTab, means: Means) {
-  match means {
-    :mouse => {
-      tab.hover(number)
-      tab.pointer_down()
-    }
-    :finger => tab.finger_down(number, 10.0, 10.0)
-    else => {
-      tab.focus(number)
-      tab.key_down(means.name)
-    }
-  }
-}
-
-// A key that has been held for a while repeats.
-fn lift(tab: BrowserTab, means: Means) {
-  match means {
-    :mouse => tab.pointer_up()
-    :finger => tab.finger_up()
-    else => {
-      tab.key_repeat(means.name)
-      tab.key_up(means.name)
-    }
-  }
-}
-
-fn give_up(tab: BrowserTab, means: Means) {
-  match means {
-    :mouse => tab.point_at(css(".coaching"), 10.0, 10.0)
-    :finger => return tab.cancel_touch()
-    else => tab.focus("14 was first")
-  }
-
-  lift(tab, means)
-}
-
-fn is_called(tab: BrowserTab) -> Bool { not tab.is_visible("Who was first?") }
-
-// What becomes of a press that began too soon. One that's `held` is lifted during the next press.
-type Fate = never_made | lifted_in_wait | lifted_after_wait | given_up | held
-
-test "a press on a number counts just when it began outside the wait, whatever came before it" {
-  set_time_limit(3m)
-  (in_time, round) = (each(Means.all), each(0..Fate.all.size))
-  var rng = random.stream(round, Int(in_time)), order = Means.all.map(it => it)
-  rng.shuffle(edit order)
-
-  // Over the rounds, each means meets each fate ahead of each means that's in time.
-  too_soon = order.map(means => (means, Fate.all[(Int(means) + round) % Fate.all.size]))
-  tab = county_at(36_000)
-  tab.press("z")
-  wait(750ms)
-  for (means, fate) in too_soon {
-    if fate != :never_made { put_down(tab, means) }
-    if fate == :lifted_in_wait { lift(tab, means) }
-    expect not is_called(tab)
-  }
-
-  wait(250ms)
-  for (means, fate) in too_soon {
-    if fate == :given_up { give_up(tab, means) }
-    if fate == :lifted_after_wait or (fate == :held and means == in_time) { lift(tab, means) }
-    expect not is_called(tab)
-  }
-
-  // Enter and the letters count as they go down, and the others as they lift.
-  put_down(tab, in_time)
-  for (means, fate) in too_soon {
-    if fate == :held and means != in_time { lift(tab, means) }
-    expect is_called(tab) == (in_time is :enter | :z)
-  }
-
-  lift(tab, in_time)
-  expect is_called(tab)
-}
-
-test "of two fingers on the numbers, only the one that went down in time calls" {
-  set_time_limit(3m)
-  tab = county_at(36_000)
-  tab.press("z")
-  wait(750ms)
-  tab.finger_down(number, 10.0, 10.0, finger: 1)
-  wait(250ms)
-  tab.finger_down(each(number, "14 was first"), 40.0, 10.0, finger: 2)
-  tab.finger_up(finger: 1)
-  expect not is_called(tab)
-  tab.finger_up(finger: 2)
-  expect is_called(tab)
-}
 
 const phone_on_its_side = (844, 390)
 
@@ -215,9 +121,9 @@ test "Pause takes a double tap or a second thumb, and a thumb that lifts after i
 }
 
 // Presses where the friends' bubble lies over lane 1, from `since` to a quarter second later.
-fn press_by_friends(since: Int, means: Means) -> BrowserTab {
+fn press_by_friends(since: Int, is_finger: Bool) -> BrowserTab {
   tab = played("Four Schools Cup", crowded_lane, since)
-  if means == :finger {
+  if is_finger {
     tab.finger_down(css(".picture"), 720.0, 230.0)
   } else {
     tab.point_at(css(".picture"), 720.0, 230.0)
@@ -225,7 +131,7 @@ fn press_by_friends(since: Int, means: Means) -> BrowserTab {
   }
 
   wait(250ms)
-  lift(tab, means)
+  if is_finger { tab.finger_up() } else { tab.pointer_up() }
   tab
 }
 
@@ -236,7 +142,7 @@ test "a press stays with the control that it began on, as a bubble comes or goes
     (25_000, "2", "Help 15, Sorry, marshal!"),
     (28_500, "2", "Help 15"),
   )
-  tab = press_by_friends(since, each(Means.mouse, :finger))
+  tab = press_by_friends(since, each(false, true))
   expect open_lane(tab) == [lane] and tab.texts(css(".words")).join(", ") == bubbles
 }
 

@@ -1,5 +1,7 @@
 import test_tabs { BrowserTab, css, wait }
-import ./page_helpers { clock, counts, go_to, head_marshal, notes, open_lane, play_keys, played, sheet, start, totals }
+import ./page_helpers {
+  clock, counts, go_to, head_marshal, notes, open_lane, play_keys, played, sheet, start, totals,
+}
 import ./playthroughs { county_with_wrong_call, fun_run_missing_a_card }
 
 with test_tabs
