@@ -1,5 +1,6 @@
 // In a procession, runner n crosses the line on beat 4n, and can pass the rope on beat 4n + 3.
 import random
+import ./careless { CarelessMarshal }
 import ./helpers { play_out, play_to_beat, posted_order, procession }
 
 test "the first runner is given card 1 without being asked" {
@@ -353,19 +354,14 @@ fn CardModel.admit(edit self) {
 test "cards go where a plain model puts them, however late" (event: Race, seed: u32) {
   var race = Chutes(event, field.draw(event, seed)), rng = random.new(seed)
   var model = CardModel { lanes: List.filled(event.lanes, List<Spot>()), cards: event.cards }
+  marshal = CarelessMarshal { swings: 0.06, swings_again: 0.06, cards: 0.07 }
   while not race.is_over() {
-    while rng.chance(0.06) {
-      lane = rng.below(event.lanes)
-      race.obey(:swing(lane))
-      model.swing(lane)
+    for command in marshal.commands(edit rng, race) {
+      if command is :swing(lane) { model.swing(lane) }
+      if command == :hand_card { model.hand_card(race.lanes[model.open].sheet.size) }
+      race.obey(command)
     }
 
-    if rng.chance(0.07) {
-      model.hand_card(race.lanes[model.open].sheet.size)
-      race.obey(:hand_card)
-    }
-
-    if rng.chance(0.1) { make(edit race, :call(rng.chance(0.5))) }
     race.advance()
     if race.lanes[model.open].next_row() > model.lanes[model.open].size { model.admit() }
 
@@ -382,22 +378,20 @@ test "cards go where a plain model puts them, however late" (event: Race, seed: 
 
 // A checksum of the results of many careless races, in which a card comes on time or not at all.
 fn results_with_no_late_card(event: Race) -> Int {
+  marshal = CarelessMarshal { swings: 0.06, cards: 0.25, attends: 0.1 }
   var sum = 0
   for seed in 1..=40 {
     var race = Chutes(event, field.draw(event, seed)), rng = random.new(seed), row_at_swing = 0
     while not race.is_over() {
-      lane = rng.below(event.lanes)
-      if rng.chance(0.06) and lane != race.open_lane {
-        race.obey(:swing(lane))
-        row_at_swing = race.lanes[lane].next_row()
+      for command in marshal.commands(edit rng, race) {
+        if command is :swing(lane) and lane != race.open_lane {
+          row_at_swing = race.lanes[lane].next_row()
+        }
+
+        is_late = command == :hand_card and race.lanes[race.open_lane].next_row() != row_at_swing
+        if not is_late { race.obey(command) }
       }
 
-      if rng.chance(0.25) and race.lanes[race.open_lane].next_row() == row_at_swing {
-        race.obey(:hand_card)
-      }
-
-      if rng.chance(0.1) { make(edit race, :call(rng.chance(0.5))) }
-      if rng.chance(0.1) { make(edit race, :attend) }
       race.advance()
     }
 

@@ -1,4 +1,5 @@
 import random
+import ./careless { CarelessMarshal }
 import ./entries { line_up }
 import ./field
 import ./helpers { procession, recorded, timed_notes }
@@ -93,16 +94,14 @@ test "when a call moves a runner into a spot with no card, the note names them, 
 fn careless_race(seed: Int) -> (Recording, List<(Int, Int)>) {
   var run = Recording(Chutes(:county, field.draw(:county, seed))), rng = random.new(seed)
   var swings = List<(Int, Int)>()
+  marshal = CarelessMarshal { swings: 0.05, cards: 0.1, lanes_used: 3 }
   while not run.is_complete() {
-    if rng.chance(0.05) {
-      lane = rng.below(3)
-      if lane != run.now().race.open_lane { swings.push((run.beat, lane)) }
-      run.obey(:swing(lane))
-    }
+    for command in marshal.commands(edit rng, run.now().race) {
+      if command is :swing(lane) and lane != run.now().race.open_lane {
+        swings.push((run.beat, lane))
+      }
 
-    if rng.chance(0.1) { run.obey(:hand_card) }
-    if rng.chance(0.1) and run.now().race.photo_to_call() is some(finish) {
-      run.obey(:call_first(if rng.chance(0.5) { finish.ahead } else { finish.behind }))
+      run.obey(command)
     }
 
     run.advance()

@@ -1,38 +1,34 @@
 import random
+import ./careless { CarelessMarshal }
 import ./field
 import ./races { Race }
 
-type Move = give(Command) | pick(volunteer: Int?)
+// A recording keeps who's singled out, as well as what the race is told.
+type Input = give(Command) | pick(volunteer: Int?)
 
-// What a careless marshal does on one beat, which is usually nothing and sometimes several things.
-fn careless_moves(edit rng: random.Rng, race: Chutes) -> List<Move> {
-  var moves = List<Move>()
-  (lanes, crew) = (race.lanes.size, race.crew.size)
-  if rng.chance(0.06) { moves.push(:give(:swing(rng.below(lanes)))) }
-  if rng.chance(0.2) { moves.push(:give(:hand_card)) }
-  if rng.chance(0.05) { moves.push(:pick(rng.below(crew))) }
+// One beat's inputs. As on the page, sending a volunteer leaves nobody singled out.
+fn careless_inputs(edit rng: random.Rng, race: Chutes) -> List<Input> {
+  marshal = CarelessMarshal { swings: 0.06, cards: 0.2, sends: 0.05, attends: 0.1 }
+  var inputs = List<Input>()
+  for command in marshal.commands(edit rng, race) {
+    inputs.push(:give(command))
+    if command is :send(_, _) { inputs.push(:pick(none)) }
+  }
+
   if rng.chance(0.05) {
-    moves += [:give(:send(rng.below(crew), rng.below(lanes))), :pick(none)]
+    inputs.insert(rng.below(inputs.size + 1), :pick(rng.below(race.crew.size)))
   }
 
-  if rng.chance(0.1) and race.holdups.first() is some(holdup) {
-    moves.push(:give(:attend(holdup.bib)))
-  }
-
-  if rng.chance(0.1) and race.photo_to_call() is some(finish) {
-    moves.push(:give(:call_first(if rng.chance(0.5) { finish.ahead } else { finish.behind })))
-  }
-
-  moves
+  inputs
 }
 
-// Plays to the end, and returns each move with its beat.
-fn play_carelessly(edit recording: Recording, edit rng: random.Rng) -> List<(Int, Move)> {
-  var made = List<(Int, Move)>()
+// Plays to the end, and returns each input with its beat.
+fn play_carelessly(edit recording: Recording, edit rng: random.Rng) -> List<(Int, Input)> {
+  var made = List<(Int, Input)>()
   while not recording.now().race.is_over() {
-    for move in careless_moves(edit rng, recording.now().race) {
-      made.push((recording.beat, move))
-      match move {
+    for input in careless_inputs(edit rng, recording.now().race) {
+      made.push((recording.beat, input))
+      match input {
         :give(command) => recording.obey(command)
         :pick(volunteer) => recording.pick(volunteer)
       }
@@ -45,12 +41,12 @@ fn play_carelessly(edit recording: Recording, edit rng: random.Rng) -> List<(Int
 }
 
 // The plain model: each beat of a race that's played straight through, with no Recording.
-fn straight_through(start: Chutes, moves: [(Int, Move)]) -> List<Instant> {
+fn straight_through(start: Chutes, inputs: [(Int, Input)]) -> List<Instant> {
   var race = start, picked: Int? = none, seen = List<Instant>()
   loop {
-    for (beat, move) in moves {
+    for (beat, input) in inputs {
       if beat != race.beat { continue }
-      match move {
+      match input {
         :give(command) => race.obey(command)
         :pick(volunteer) => picked = volunteer
       }
@@ -65,8 +61,8 @@ fn straight_through(start: Chutes, moves: [(Int, Move)]) -> List<Instant> {
 test "each beat is kept with all that was done on it" (race: Race, seed: u32) {
   start = Chutes(race, field.draw(race, seed))
   var recording = Recording(start), rng = random.new(seed)
-  moves = play_carelessly(edit recording, edit rng)
-  expect recording.instants == straight_through(start, moves)
+  inputs = play_carelessly(edit recording, edit rng)
+  expect recording.instants == straight_through(start, inputs)
 }
 
 test "a replay shows each beat as it was, and nothing done in it counts" (race: Race, seed: u32) {
@@ -91,15 +87,15 @@ test "a practice is the kept moves and the new ones, played straight through" (
 ) {
   start = Chutes(race, field.draw(race, seed))
   var recording = Recording(start), rng = random.new(seed), takeovers = List<Int>()
-  var moves = play_carelessly(edit recording, edit rng)
+  var inputs = play_carelessly(edit recording, edit rng)
   for _ in 0..3 {
     beat = rng.below(recording.last_beat())
     takeovers.push(beat)
     recording.seek(beat)
     recording.take_over()
-    moves.retain(made => made.0 <= beat)
-    moves += play_carelessly(edit recording, edit rng)
-    expect recording.instants == straight_through(start, moves)
+    inputs.retain(made => made.0 <= beat)
+    inputs += play_carelessly(edit recording, edit rng)
+    expect recording.instants == straight_through(start, inputs)
     expect recording.practice_from == takeovers.min()
   }
 }
