@@ -1,10 +1,71 @@
+// A card that's passed up the lane: first in small races, and then on the page.
 import test_tabs { BrowserTab, css, open_tab, wait }
+import ./chutes { Chutes, Mishap }
+import ./field { Field }
+import ./helpers { play_out, play_to_beat, posted_order, procession }
 import ./page_helpers {
   go_to, head_marshal, notes, numbers, play_keys, played, score, sheet, take_over_at, totals,
 }
 import ./playthroughs { amended, fun_run_missing_a_card, perfect_county }
+import ./records { Line }
 
-with test_tabs
+test "a late card is passed up to the first who went in, and nobody is lost" {
+  var race = procession(4)
+  play_to_beat(edit race, 11)
+  race.obey(:swing(1))
+  play_to_beat(edit race, 16)
+  race.obey(:hand_card)
+  play_out(edit race)
+  expect race.lanes[1].sheet == [Line { bib: 3, card: 2 }, Line { bib: 4 }]
+  expect posted_order(race) == [1, 2, 3, 4] and race.mishaps.is_empty()
+}
+
+// Runner 2 goes into lane 2 on beat 12 with no card, and 3 and 4 follow on beats 15 and 19. They're
+// written down on beats 28, 34 and 40.
+fn card_on_beat(beat: Int) -> Chutes {
+  var race = procession(4)
+  play_to_beat(edit race, 7)
+  race.obey(:swing(1))
+  play_to_beat(edit race, beat)
+  race.obey(:hand_card)
+  play_out(edit race)
+  race
+}
+
+test "a late card stops at the first runner who hasn't been written down" {
+  (beat, holder) = each((27, 2), (28, 3), (33, 3), (34, 4))
+  race = card_on_beat(beat)
+  expect race.lanes[1].sheet.filter(line => line.card is not none)
+    == [Line { bib: holder, card: 2 }]
+  expect posted_order(race) == [1] + [2, 3, 4].filter(bib => bib >= holder)
+  expect race.mishaps == List.filled_by(holder - 2, row => Mishap.uncarded(lane: 1, row))
+}
+
+test "a late card waits for the next runner if all since the swing have been written down" {
+  var runners = copy procession(3).field.runners
+  runners[2].time = 20_000
+  var race = Chutes(:district, Field(runners))
+  play_to_beat(edit race, 7)
+  race.obey(:swing(1))
+  play_to_beat(edit race, 28)
+  race.obey(:hand_card)
+  expect race.has_card_in_hand
+  play_out(edit race)
+  expect race.lanes[1].sheet == [Line { bib: 2 }, Line { bib: 3, card: 2 }]
+}
+
+test "a late card costs the last card, and with none left nothing happens" {
+  var race = procession(16)
+  for turn in 1..=12 {
+    play_to_beat(edit race, 2 + 5 * turn)
+    race.obey(:swing(turn % 2))
+    play_to_beat(edit race, 7 + 5 * turn)
+    before = copy race
+    race.obey(:hand_card)
+    expect race.cards_left() == max(11 - turn, 0) and not race.has_card_in_hand
+    expect (race == before) == (turn == 12) and race.mishaps.is_empty() == (turn < 12)
+  }
+}
 
 // The number of each runner who's drawn with a card in their hand, and then the card's.
 fn holders(tab: BrowserTab) -> List<Int> {
@@ -18,13 +79,14 @@ fn expect_all_recovered(tab: BrowserTab) {
   expect score(tab) == ("28 of 28", 3) and notes(tab).is_empty()
 }
 
-test "the briefing says that a late card is passed up the lane" {
+test "the briefing says that a late card is passed up the lane" with test_tabs {
   tab = open_tab("/")
   tab.click("The Fun Run")
   expect tab.has_text(css("dialog"), "A late card is passed up the lane")
 }
 
-test "a card that's three seconds late is in the first runner's hand at once, however it's given" {
+test "a card that's three seconds late is in the first runner's hand at once, however it's given"
+    with test_tabs {
   tab = played("The Fun Run", [(13_000, "2")], 16_000)
   expect holders(tab).is_empty() and tab.has_text(css(".cards"), "5 left")
   way = each("c", "2", "Hand out a card", "Lane 2")
@@ -34,7 +96,7 @@ test "a card that's three seconds late is in the first runner's hand at once, ho
   expect_all_recovered(tab)
 }
 
-test "the runners who follow a late card need no other" {
+test "the runners who follow a late card need no other" with test_tabs {
   tab = played("The Fun Run", [(13_000, "2")], 15_000)
   tab.click("Lane 2")
   expect holders(tab) == [12, 2]
@@ -44,7 +106,7 @@ test "the runners who follow a late card need no other" {
   expect_all_recovered(tab)
 }
 
-test "a card waits for the next runner if nobody has gone in since the swing" {
+test "a card waits for the next runner if nobody has gone in since the swing" with test_tabs {
   tab = played("The Fun Run", [(13_000, "2"), (14_000, "c")], 14_000)
   expect tab.is_visible("Card 2 ready") and holders(tab).is_empty()
   wait(250ms)
@@ -52,14 +114,14 @@ test "a card waits for the next runner if nobody has gone in since the swing" {
   expect_all_recovered(tab)
 }
 
-test "a late card doesn't go to those who were in the lane before the swing" {
+test "a late card doesn't go to those who were in the lane before the swing" with test_tabs {
   tab = played("The Fun Run", [(13_000, "2c"), (17_000, "1"), (20_000, "c")], 20_000)
   expect holders(tab) == [9, 3]
   wait(40s)
   expect score(tab) == ("28 of 28", 3) and notes(tab).is_empty()
 }
 
-test "only the latest swing to a lane is mended" {
+test "only the latest swing to a lane is mended" with test_tabs {
   tab = played("The Fun Run", [(13_000, "2"), (15_500, "1"), (18_250, "2"), (21_000, "c")], 21_000)
   expect holders(tab) == [2, 2]
   wait(40s)
@@ -67,14 +129,14 @@ test "only the latest swing to a lane is mended" {
   expect notes(tab) == ["13.00 s 5 runners went into lane 2 with no card for the switch."]
 }
 
-test "a swing can't be mended from the lane that took the latest card" {
+test "a swing can't be mended from the lane that took the latest card" with test_tabs {
   tab = played("The Fun Run", [(13_000, "2"), (15_500, "1"), (16_000, "c")], 16_000)
   expect holders(tab).is_empty() and tab.has_text(css(".cards"), "5 left")
   wait(40s)
   expect totals(tab)[..3] == ["23 of 28", "0", "5"]
 }
 
-test "a late card is asked for, and works, after the last finisher has gone in" {
+test "a late card is asked for, and works, after the last finisher has gone in" with test_tabs {
   tab = played("The Fun Run", [(13_000, "2c"), (20_500, "1")], 23_750)
   expect head_marshal(tab) == "Record the switch: hand out card 3."
   wait(250ms)
@@ -85,7 +147,7 @@ test "a late card is asked for, and works, after the last finisher has gone in" 
   expect score(tab) == ("28 of 28", 3)
 }
 
-test "a late card works in a practice, and its replay shows when it came" {
+test "a late card works in a practice, and its replay shows when it came" with test_tabs {
   set_time_limit(3m)
   tab = fun_run_missing_a_card()
   expect score(tab) == ("19 of 28", 0)
@@ -99,7 +161,7 @@ test "a late card works in a practice, and its replay shows when it came" {
   expect holders(tab) == [12, 2]
 }
 
-test "a late card doesn't cost the County Classic its three stars" {
+test "a late card doesn't cost the County Classic its three stars" with test_tabs {
   set_time_limit(3m)
   script = amended(perfect_county, [(21_750, "3"), (24_500, "c")])
   tab = played("County Classic", script, 24_500)
@@ -109,7 +171,8 @@ test "a late card doesn't cost the County Classic its three stars" {
   expect score(tab) == ("90 of 90", 3)
 }
 
-test "a card that comes after the first runner is written down covers just the rest" {
+test "a card that comes after the first runner is written down covers just the rest"
+    with test_tabs {
   tab = played("The Fun Run", [(13_000, "2"), (18_250, "c")], 18_250)
   expect sheet(tab, 2) == ["12"] and holders(tab) == [21, 2]
   wait(40s)
