@@ -1,7 +1,8 @@
-import test_tabs { BrowserTab, wait }
+import test_tabs { BrowserTab, css, wait }
 import ./entries
 import ./helpers { stars }
-import ./page_helpers { cards, head_marshal, played, score, start, totals }
+import ./page_helpers { Script, cards, head_marshal, play_keys, played, score, start, totals }
+import ./playthroughs { crowded_lane }
 import ./races { Race }
 
 // Plays as a person might, who does one thing every so many beats.
@@ -54,6 +55,23 @@ test "the advice follows a switch from the full lane to the empty desk" {
     "Record the switch: hand out card 2.",
     "Nobody is writing in lane 4. Send a volunteer to its desk.",
   ]
+}
+
+test "the last card is still worth a swing while it's in the marshal's hand" {
+  var race = helpers.procession(40)
+  race.obey(:swing(3))
+  helpers.play_to_beat(edit race, 36)
+  for turn in 1..=10 {
+    race.obey(:swing(turn % 2))
+    race.obey(:hand_card)
+    helpers.play_to_beat(edit race, race.beat + 5)
+  }
+
+  // Lane 4 has had no volunteer, so it's still full.
+  race.obey(:swing(3))
+  race.obey(:hand_card)
+  expect race.has_card_in_hand and race.cards_given == 11 and race.lanes[3].room() == 0
+  expect advise(race) is some(:swing(_))
 }
 
 // Runners 2 and 3 go into lane 2 with no card. The last is in on beat 15, and written down on 34.
@@ -132,4 +150,52 @@ test "all is in hand again once the funnel is down to eight" with test_tabs {
   expect head_marshal(tab) == "All in hand. Watch the open lane fill."
   wait(30s)
   expect score(tab) == ("28 of 28", 2) and totals(tab)[3] == "2.5 s"
+}
+
+test "the last card isn't gone until a runner has taken it" with test_tabs {
+  script: Script = [(5000, "2c"), (7000, "1c"), (9000, "2c"), (11_000, "1c"), (13_000, "2c")]
+  tab = played("The Fun Run", script, 13_000)
+  for _ in 13_000..=14_000 by 250 {
+    expect tab.texts(css(".marshal .held-card")) == ["6"] and cards(tab) == "Card 6 ready, 0 left"
+    expect head_marshal(tab) == "All in hand. Watch the open lane fill."
+    wait(250ms)
+  }
+
+  expect tab.count(css(".marshal .held-card")) == 0 and cards(tab) == "No cards, 0 left"
+  expect tab.texts(css(".finisher .held-card")).has("6")
+  expect head_marshal(tab) == "You're out of cards. Another swing would go unrecorded."
+}
+
+test "after the opening words, a swing is asked for only to a lane with room" with test_tabs {
+  tab = start("The Fun Run")
+  for _ in 0..=2750 by 250 {
+    expect head_marshal(tab) == "Here they come. The first runner takes card 1 from you."
+    wait(250ms)
+  }
+
+  expect head_marshal(tab) == "All in hand. Watch the open lane fill."
+  play_keys(tab, [(13_000, "2c")], 3000, 16_750)
+  for _ in 16_750..=18_000 by 250 {
+    expect tab.texts(css(".room")) == ["3 free", "full"]
+    expect head_marshal(tab) == "There's little room anywhere. Hold on."
+    wait(250ms)
+  }
+
+  expect tab.texts(css(".room")) == ["4 free", "full"]
+  expect head_marshal(tab) == "Lane 2 is full. Swing the rope to lane 1."
+}
+
+test "a card is asked for first, then a swing, then friends, and then a stall" with test_tabs {
+  tab = played("Four Schools Cup", crowded_lane, 24_500)
+  expect head_marshal(tab) == "Record the switch: hand out card 2."
+  for (key, said) in [
+    ("c", "Lane 2 is full. Swing the rope to lane 1."),
+    ("1", "Record the switch: hand out card 3."),
+    ("c", "Two friends are about to swap places. Stop them!"),
+    ("f", "Number 15 has stalled, and is blocking the lane."),
+    ("t", "All in hand. Watch the open lane fill."),
+  ] {
+    tab.press(key)
+    expect head_marshal(tab) == said
+  }
 }

@@ -157,3 +157,42 @@ test "a click counts if the mouse slides along its control, and not if it slides
     expect open_lane(tab) == [lane]
   }
 }
+
+test "a right click does nothing, Space counts as it lifts, and Enter as it goes down" {
+  set_time_limit(3m)
+  tab = played("The Fun Run", [], 13_000)
+
+  // In the second of these, the page is long enough to scroll.
+  (width, height) = each((1280, 800), phone_on_its_side)
+  tab.resize(width, height)
+  tab.right_click("Lane 2")
+  tab.focus("Lane 2")
+  tab.key_down("space")
+  tab.key_repeat("space")
+  expect open_lane(tab) == ["1"]
+  tab.key_up("space")
+  expect open_lane(tab) == ["2"] and cards(tab) == "Hand out card 2, 5 left"
+  tab.key_down("enter")
+  expect cards(tab) == "Card 2 ready, 4 left"
+  tab.key_up("enter")
+  wait(1s)
+  expect tab.bounding_box(css("main")).y == 0.0
+
+  tab.press_in("Pause", "space")
+  expect tab.is_visible("Paused")
+  tab.press("space")
+  expect not tab.is_visible("Paused")
+}
+
+test "two taps count in the order that they lift, and a lone tap after them counts once" {
+  set_time_limit(3m)
+  tab = start("The Fun Run", has_touch_screen: true, window: (390, 800))
+  wait(13s)
+  tab.finger_down("Lane 2", 20.0, 100.0, finger: 1)
+  tab.finger_down("Hand out a card", 20.0, 20.0, finger: 2)
+  tab.finger_up(finger: 2)
+  tab.finger_up(finger: 1)
+  expect open_lane(tab) == ["2"] and cards(tab) == "Hand out card 2, 5 left"
+  tab.tap("Desk 1")
+  expect tab.texts(css(".desk[aria-pressed=true] b")) == ["Mrs Obi"]
+}

@@ -140,6 +140,25 @@ test "at a relaxed pace, ten seconds are six of the replay's" {
   expect clock(tab) == "6.00 s"
 }
 
+test "at either pace, a replay hurries once everyone's in a lane" {
+  tab = played("The Fun Run", [(13_000, "2c")], 13_000)
+  if each("usual", "relaxed") == "relaxed" {
+    tab.press("p")
+    tab.click("Relaxed pace")
+    tab.click("Carry on")
+  }
+
+  wait(1m)
+  tab.click("Watch it again")
+  go_to(tab, 30_000)
+  expect head_marshal(tab) == "That's everyone in. Now to empty the lanes."
+  tab.click("Play")
+  wait(2s)
+  expect clock(tab) == "35.00 s"
+  wait(10s)
+  expect clock(tab) == "40.75 s" and tab.is_disabled("Play")
+}
+
 test "the slider has a mark for each note, and a mouse or a finger on one finds its moment" {
   set_time_limit(3m)
   tab = start("County Classic")

@@ -1,5 +1,5 @@
 import test_tabs { BrowserTab, css, wait }
-import ./page_helpers { Script, notes, numbers, played, stars, start, totals }
+import ./page_helpers { Script, notes, numbers, played, score, stars, start, totals }
 
 with test_tabs
 
@@ -152,4 +152,25 @@ test "the keys keep their runner in view, though the list scrolls under a restin
   expect_picked_out(tab, 3)
   row = tab.bounding_box(css(".unresolved li"))
   expect 0.0 <= row.y and row.y + row.height < 501.0
+}
+
+// Ways to play the Fun Run, each with its headline, its count in order and its stars.
+const endings: List<(Script, Text, Int, Int)> = [
+  ([(13_000, "2c")], "Not a runner out of place", 28, 3),
+  ([], "The right order, but what a crush", 28, 1),
+  ([(13_000, "2"), (18_250, "c")], "A few parents want a word", 27, 2),
+  ([(13_000, "2"), (24_000, "c")], "There's a queue at the results table", 24, 1),
+  ([(13_000, "2"), (18_250, "1")], "Nobody believes a word of it", 19, 0),
+]
+
+test "each ending has its headline, and the stars that it shows are the ones that are saved" {
+  (script, words, in_order, won) = each(endings)
+  tab = played("The Fun Run", script, 70_000)
+  expect tab.texts(css("h1")) == [words] and score(tab) == ("{in_order} of 28", won)
+  if won == 3 {
+    expect tab.is_visible("Thornhill take the cup, and they earned it.")
+  }
+
+  tab.click("All races")
+  expect stars(tab, "li:nth-child(1)") == won and stars(tab, "ol") == won
 }
