@@ -15,11 +15,8 @@ pub type Advice =
   | send(lane: Int)
 
 pub fn advise(race: Chutes) -> Advice? {
-  if race.cards_left() > 0 and race.row_for_late_card() is not none { return :hand_card }
-  if not race.is_everyone_in_a_lane() and race.cards_left() > 0 {
-    if race.needs_card() { return :hand_card }
-    if better_lane(race) is some(lane) { return :swing(lane) }
-  }
+  if is_card_wanted(race) { return :hand_card }
+  if better_lane(race) is some(lane) { return :swing(lane) }
 
   waiting = race.holdups.filter(holdup => not holdup.is_attended)
   if waiting.first_where(it => it.cause is :chat(_)) is some(chat) {
@@ -31,7 +28,14 @@ pub fn advise(race: Chutes) -> Advice? {
   neglected_lane(race).map(lane => :send(lane))
 }
 
+// A card is only of use if there's a runner to take it, at the rope or further up the lane.
+fn is_card_wanted(race: Chutes) -> Bool {
+  race.can_hand_card()
+    and (not race.is_everyone_in_a_lane() or race.row_for_late_card() is not none)
+}
+
 fn better_lane(race: Chutes) -> Int? {
+  if race.is_everyone_in_a_lane() or race.is_out_of_cards() { return none }
   if race.lanes[race.open_lane].room() > 0 { return none }
   best =
     try all_lanes(race).max_by(it => (race.lanes[it].room(), race.volunteer_at(it) is not none))
@@ -51,7 +55,7 @@ fn all_lanes(race: Chutes) -> List<Int> { List.filled_by(race.lanes.size, lane =
 
 pub fn Advice.words(self, race: Chutes) -> Text {
   match self {
-    :hand_card => "Record the switch: hand out card {race.cards_given + 1}."
+    :hand_card => "Record the switch: hand out card {race.next_card()}."
     :swing(lane) => "Lane {race.open_lane + 1} is full. Swing the rope to lane {lane + 1}."
     :part_friends(_) => "Two friends are about to swap places. Stop them!"
     :study_photo(_) => "Too close to call. Whose chest is on the line in the photograph?"
@@ -77,7 +81,7 @@ pub fn small_talk(race: Chutes) -> Str {
   }
 
   if race.is_everyone_in_a_lane() { return "That's everyone in. Now to empty the lanes." }
-  if race.cards_left() == 0 {
+  if race.is_out_of_cards() {
     return "You're out of cards. Another swing would go unrecorded."
   }
 

@@ -36,8 +36,7 @@ view LaneButton(race: Chutes, lane: Int) {
 }
 
 view CardButton(race: Chutes) {
-  left = race.cards_left() - (if race.has_card_in_hand { 1 } else { 0 })
-  can_hand = race.needs_card() and left > 0
+  can_hand = race.can_hand_card()
 
   <Pin at={Point { x: 380.0, y: 128.0 }}>
     <RaceButton
@@ -49,16 +48,16 @@ view CardButton(race: Chutes) {
     >
       <b>
         if race.has_card_in_hand {
-          "Card {race.cards_given + 1} ready"
-        } else if left == 0 {
+          "Card {race.next_card()} ready"
+        } else if race.is_out_of_cards() {
           "No cards"
         } else if can_hand {
-          "Hand out card {race.cards_given + 1}"
+          "Hand out card {race.next_card()}"
         } else {
           "Cards"
         }
       </b>
-      <small>"{left} left" <KeyCaps keys="c"/></small>
+      <small>"{race.cards_left()} left" <KeyCaps keys="c"/></small>
     </RaceButton>
   </Pin>
 }

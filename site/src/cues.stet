@@ -4,12 +4,12 @@ import ./chutes { Chutes }
 pub type Cue = swing | card | holdup | shutter | blockage
 
 // Just enough about a race to tell what has happened since.
-pub data Tally { open_lane: Int, cards: Int, holdups: Int, photographs: Int, is_blocked: Bool }
+pub data Tally { open_lane: Int, cards_left: Int, holdups: Int, photographs: Int, is_blocked: Bool }
 
 pub fn tally(race: Chutes) -> Tally {
   Tally {
     open_lane: race.open_lane,
-    cards: race.cards_given + (if race.has_card_in_hand { 1 } else { 0 }),
+    cards_left: race.cards_left(),
     holdups: race.have_held_up.size,
     photographs: race.close_finishes.size,
     is_blocked: race.is_line_blocked(),
@@ -19,7 +19,7 @@ pub fn tally(race: Chutes) -> Tally {
 pub fn between(before: Tally, after: Tally) -> List<Cue> {
   Cue.all.filter(cue => match cue {
     :swing => after.open_lane != before.open_lane
-    :card => after.cards > before.cards
+    :card => after.cards_left < before.cards_left
     :holdup => after.holdups > before.holdups
     :shutter => after.photographs > before.photographs
     :blockage => after.is_blocked and not before.is_blocked

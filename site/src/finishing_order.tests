@@ -60,7 +60,7 @@ test "whatever the marshal does, nobody is lost or doubled" (event: Race, seed: 
 test "with a card at every swing, those who are placed are in order" (moves: [Move]) {
   var race = procession(30)
   for move in moves {
-    if race.cards_left() > 0 { make(edit race, move) }
+    if not race.is_out_of_cards() { make(edit race, move) }
     race.obey(:hand_card)
     play_to_beat(edit race, race.beat + 3)
   }
@@ -101,7 +101,7 @@ fn play_carded(edit race: Chutes, moves: [Move], is_careful: Bool) -> List<Bib> 
       calls.push(if is_reversed { finish.behind } else { finish.ahead })
     }
 
-    if move is not :wait(_) and (move is not :swing(_) or race.cards_left() > 0) {
+    if move is not :wait(_) and (move is not :swing(_) or not race.is_out_of_cards()) {
       make(edit race, move)
     }
 

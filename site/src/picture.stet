@@ -22,7 +22,7 @@ pub view Picture(scene: Scene, children: view()) {
       if race.is_line_blocked() {
         <ellipse class="blockage" cx={ground.line_x} cy={middle} rx="62" ry="84"/>
       }
-      <Marshal card={if race.has_card_in_hand { race.cards_given + 1 } else { none }}/>
+      <Marshal card={race.card_in_hand()}/>
       for i, body in scene.crew key i { <Recorder look={i} body={body}/> }
       for figure in scene.figures {
         <Finisher
