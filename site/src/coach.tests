@@ -1,6 +1,7 @@
 import test_tabs { BrowserTab, css, wait }
 import ./entries
-import ./helpers { stars }
+import ./helpers
+import ./marking { results_of }
 import ./page_helpers { Script, cards, head_marshal, play_keys, played, score, start, totals }
 import ./playthroughs { crowded_lane }
 import ./races { Race }
@@ -20,11 +21,11 @@ fn coached(event: Race, seed: Int, beats_to_act: Int) -> Chutes {
 }
 
 test "one piece of advice a second earns three stars in each race's first field" {
-  expect stars(coached(each(Race.all), 1, 4)) == 3
+  expect results_of(coached(each(Race.all), 1, 4)).stars == 3
 }
 
 test "the Fun Runs that can't be won by standing still can be won by playing" (seed: u32) {
-  expect stars(coached(:fun_run, seed, 4)) == 3
+  expect results_of(coached(:fun_run, seed, 4)).stars == 3
 }
 
 // The coach doesn't plan ahead, and about one County field in a thousand swamps every lane at once.

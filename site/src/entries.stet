@@ -23,5 +23,5 @@ pub fn line_up(race: Race, seed: Int) -> Chutes {
 fn stars_for_standing_still(start: Chutes) -> Stars {
   var race = start
   while not race.is_over() { race.advance() }
-  marking.mark(race.post(), race.field).stars(race.beats_blocked)
+  marking.results_of(race).stars
 }

@@ -1,8 +1,8 @@
-import ./helpers { play_out, stars }
+import ./helpers { play_out }
 
 fn stars_unattended(take race: Chutes) -> Int {
   play_out(edit race)
-  stars(race)
+  marking.results_of(race).stars
 }
 
 test "standing still earns one star at most" (event: Race, seed: u32) {

@@ -2,7 +2,6 @@
 import ./chutes { Chutes, Command }
 import ./debrief
 import ./field { Field, Quirk, Runner }
-import ./marking
 import ./recording { Recording }
 import ./records { Bib }
 
@@ -47,7 +46,3 @@ pub fn timed_notes(run: Recording) -> List<Text> {
 }
 
 pub fn posted_order(race: Chutes) -> List<Bib> { race.post().placed.map(placing => placing.bib) }
-
-pub fn stars(race: Chutes) -> Int {
-  marking.mark(race.post(), race.field).stars(race.beats_blocked)
-}

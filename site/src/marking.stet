@@ -1,4 +1,5 @@
 // Marks a posting against the true order.
+import ./chutes { Chutes }
 import ./field { Field }
 import ./records { Bib, Posting }
 
@@ -8,6 +9,16 @@ const forgivable_beats = 12
 pub type Stars = Int where 0 <= it <= 3
 
 pub data Marks { in_order: Int, out_of_order: List<Bib>, unresolved: Int }
+
+// How a race came out.
+pub data Results { posting: Posting, marks: Marks, stars: Stars }
+
+pub fn results_of(race: Chutes) -> Results {
+  posting = race.post()
+  marks = mark(posting, race.field)
+  stars = marks.stars(race.beats_blocked)
+  Results { posting, marks, stars }
+}
 
 // One runner who's missing or misplaced shifts everyone after them, and it would be unfair to count
 // all of those. So the ones out of order are the fewest that would have to move to mend the list.

@@ -21,7 +21,7 @@ pub fn best(race: Race) -> Stars { @saved.value.best.get(race.name) else 0 }
 pub fn record(run: Recording) {
   race = run.outcome()
   name = race.race.name
-  stars = marking.mark(race.post(), race.field).stars(race.beats_blocked)
+  stars = marking.results_of(race).stars
   @saved.change(it => it.best[name] = max(stars, it.best.get(name) else 0))
 }
 

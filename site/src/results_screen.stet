@@ -15,9 +15,7 @@ import ./stars { StarRow }
 
 pub view ResultsScreen(run: Recording) {
   var traced: Bib? = none
-  live posting = run.outcome().post()
-  live marks = marking.mark(@posting, run.outcome().field)
-  live stars = @marks.stars(run.outcome().beats_blocked)
+  live results = marking.results_of(run.outcome())
   race = run.outcome()
 
   <div class="results">
@@ -25,7 +23,7 @@ pub view ResultsScreen(run: Recording) {
       <hgroup>
         <p>"{race.race.title}: results"</p>
         <h1 tabindex="-1" autofocus>
-          {headline(@stars, @marks.is_perfect())} <StarRow stars={@stars}/>
+          {headline(@results.stars, @results.marks.is_perfect())} <StarRow stars={@results.stars}/>
         </h1>
       </hgroup>
       <div class="row">
@@ -41,9 +39,14 @@ pub view ResultsScreen(run: Recording) {
         <Practice from={beat} real={real.recording.outcome()}/>
       }
     </header>
-    <Totals marks={@marks} race={race}/>
+    <Totals marks={@results.marks} race={race}/>
     <Notes run={run}/>
-    <Comparison posting={@posting} field={race.field} marks={@marks} traced={edit @traced}/>
+    <Comparison
+      posting={@results.posting}
+      field={race.field}
+      marks={@results.marks}
+      traced={edit @traced}
+    />
     <aside>
       <section>
         <h2>"Your lane sheets"</h2> <Sheets sheets={race.sheets()} traced={@traced}/>
@@ -51,7 +54,7 @@ pub view ResultsScreen(run: Recording) {
       <section>
         <h2>"The team cup"</h2>
         <CupTable
-          posted={@posting.placed.map(placing => race.field.wearer(placing.bib))}
+          posted={@results.posting.placed.map(placing => race.field.wearer(placing.bib))}
           really={race.field.runners}
         />
       </section>
@@ -69,13 +72,14 @@ table headline(stars: Stars, is_perfect: Bool) -> Str {
 }
 
 view Practice(from: Int, real: Chutes) {
-  marks = marking.mark(real.post(), real.field)
+  results = marking.results_of(real)
+  marks = results.marks
 
   <div class="practice">
     <b>"Practice, from {chutes.time_on(from)}"</b>
     <p>
       <span>"The real run: {marks.in_order} of {marks.field_size()} in order"</span>
-      <StarRow stars={marks.stars(real.beats_blocked)}/>
+      <StarRow stars={results.stars}/>
     </p>
     <button on.click={session.back_to_real_run()}>"Back to the real run"</button>
   </div>
