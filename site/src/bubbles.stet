@@ -3,6 +3,7 @@ import widgets/shortcuts { KeyCaps }
 import ./chutes { Chutes }
 import ./ground
 import ./holdups { Holdup }
+import ./keys
 import ./picture { Pin }
 import ./presses { RaceButton }
 import ./scene
@@ -39,7 +40,7 @@ view Bubble(holdup: Holdup, race: Chutes) {
           if is_chat { "No swapping!" } else { "Help {holdup.bib}" }
         </span>
         <span class="key" aria-hidden="true">
-          <KeyCaps keys={if is_chat { "f" } else { "t" }}/>
+          <KeyCaps keys={if is_chat { keys.friends_key } else { keys.tired_key }}/>
         </span>
       }
     </RaceButton>

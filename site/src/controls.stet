@@ -57,7 +57,7 @@ view CardButton(race: Chutes) {
           "Cards"
         }
       </b>
-      <small>"{race.cards_left()} left" <KeyCaps keys="c"/></small>
+      <small>"{race.cards_left()} left" <KeyCaps keys={keys.card_key}/></small>
     </RaceButton>
   </Pin>
 }

@@ -27,11 +27,11 @@ table new_in(race: Race) -> List<Lesson> {
 fn keys_for(lesson: Lesson, race: Race) -> List<Keys> {
   match lesson {
     :rope => keys.lane_keys[..race.lanes]
-    :cards => ["c"]
+    :cards => [keys.card_key]
     :volunteers => keys.desk_keys[..race.lanes]
-    :tired => ["t"]
-    :friends => ["f"]
-    :photo => ["a", "z"]
+    :tired => [keys.tired_key]
+    :friends => [keys.friends_key]
+    :photo => [keys.upper_key, keys.lower_key]
   }
 }
 

@@ -15,8 +15,14 @@ pub type Control =
   | play_or_stop
   | step(beats: Int)
 
+// Whatever shows a key takes it from here.
 pub const lane_keys: List<Keys> = ["1", "2", "3", "4"]
 pub const desk_keys: List<Keys> = ["q", "w", "e", "r"]
+pub const card_key: Keys = "c"
+pub const tired_key: Keys = "t"
+pub const friends_key: Keys = "f"
+pub const upper_key: Keys = "a"
+pub const lower_key: Keys = "z"
 pub const pause_key: Keys = "p"
 
 pub const replay_commands: List<Command<Control>> = [
@@ -27,11 +33,11 @@ pub const replay_commands: List<Command<Control>> = [
 
 pub fn commands(race: Race) -> List<Command<Control>> {
   var all: List<Command<Control>> = [
-    Command { id: :card, label: "Hand out a card", keys: "c" },
-    Command { id: :help_tired, label: "Help a tired runner", keys: "t" },
-    Command { id: :part_friends, label: "Stop friends swapping", keys: "f" },
-    Command { id: :call_upper, label: "The upper runner was first", keys: "a" },
-    Command { id: :call_lower, label: "The lower runner was first", keys: "z" },
+    Command { id: :card, label: "Hand out a card", keys: card_key },
+    Command { id: :help_tired, label: "Help a tired runner", keys: tired_key },
+    Command { id: :part_friends, label: "Stop friends swapping", keys: friends_key },
+    Command { id: :call_upper, label: "The upper runner was first", keys: upper_key },
+    Command { id: :call_lower, label: "The lower runner was first", keys: lower_key },
     Command { id: :pause, label: "Pause", keys: pause_key },
   ]
   for i in 0..race.lanes {

@@ -3,6 +3,7 @@ import widgets/shortcuts { KeyCaps, Keys }
 import ./camera { Photograph, Subject }
 import ./chutes { Chutes }
 import ./close_finish { CloseFinish, beats_to_call }
+import ./keys { lower_key, upper_key }
 import ./people
 import ./presses { RaceButton }
 import ./records { Bib }
@@ -58,9 +59,9 @@ pub view PhotoCall(race: Chutes, finish: CloseFinish) {
     <Print photo={photo}/>
     if behind > 0 { <b class="more">"{behind} more waiting"</b> }
     <div class="choices">
-      <Choice bib={photo.upper.runner.bib} keys="a" is_ready={is_ready}/>
+      <Choice bib={photo.upper.runner.bib} keys={upper_key} is_ready={is_ready}/>
       <b>"Who was first?"</b>
-      <Choice bib={photo.lower.runner.bib} keys="z" is_ready={is_ready}/>
+      <Choice bib={photo.lower.runner.bib} keys={lower_key} is_ready={is_ready}/>
     </div>
     <div class="fuse" style.width="{100 * (finish.until - race.beat) / beats_to_call}%"></div>
   </section>
