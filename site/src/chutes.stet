@@ -1,17 +1,17 @@
 // A race at the finish: the line, the funnel, the rope, the cards and the lanes. Time passes in
 // whole beats, so the same commands on the same beats always give the same records.
 import ./camera { Photograph }
-import ./cards
+import ./card_proofs
 import ./close_finish { CloseFinish }
 import ./crew { Volunteer }
 import ./field { Field }
 import ./holdups { Holdup }
 import ./lane { Lane }
 import ./races { Race }
+import ./ranks
 import ./records { Bib, Line, Posting, Sheet }
 import ./roll
 import ./snapshot { Snapshot, are_exchanged }
-import ./standing
 
 pub const beat_ms = 250
 const beats_through_funnel = 3
@@ -65,15 +65,15 @@ pub type Chutes {
   claim @cards_given + (if @has_card_in_hand { 1 } else { 0 }) <= @race.cards
 
   // Each card is used once, in the order of the switches, and none is spent without a switch.
-  claim cards.are_each_used_once(cards.by_lane(@lanes), @cards_given)
-  claim cards.are_in_order(cards.by_lane(@lanes), @cards_given)
-  claim cards.is_latest_in(cards.by_lane(@lanes), @cards_given, @last_carded_lane)
+  claim card_proofs.are_each_used_once(card_proofs.by_lane(@lanes), @cards_given)
+  claim card_proofs.are_in_order(card_proofs.by_lane(@lanes), @cards_given)
+  claim card_proofs.is_latest_in(card_proofs.by_lane(@lanes), @cards_given, @last_carded_lane)
   claim not (@has_card_in_hand and @last_carded_lane == some(@open_lane))
 
   // A swing gets one card at most, so a late card never replaces another or goes ahead of one.
   claim 0 <= @open_lane < @lanes.size and 0 <= @first_row_since_swing
   claim @last_carded_lane == some(@open_lane)
-    or every row, card in cards.by_lane(@lanes)[@open_lane] {
+    or every row, card in card_proofs.by_lane(@lanes)[@open_lane] {
       row < @first_row_since_swing or card is none
     }
 
@@ -114,7 +114,7 @@ pub type Chutes {
   claim @holdups.all_distinct(holdup => holdup.bib)
 
   // Runners stand in their true order, apart from the pairs that are known to be turned round.
-  claim standing.is_orderly(@snapshot())
+  claim ranks.is_orderly(@snapshot())
 
   // Friends swap only once, and not before they've both crossed the line.
   claim every mishap in @mishaps {
@@ -127,7 +127,7 @@ pub type Chutes {
 
   // A card is only given out at the rope or passed up a lane, and only the marshal moves the rope.
   claim every method except [advance, pass_rope, obey, hand_card, pass_card_up] {
-    cards.are_unchanged(old self, self)
+    card_proofs.are_unchanged(old self, self)
   }
   claim every method except [obey, swing] {
     @open_lane == old @open_lane and @first_row_since_swing == old @first_row_since_swing
@@ -194,7 +194,7 @@ pub fn Chutes.post(self) -> Posting {
   // With a card at every switch, on time or passed up to its first runner, everyone who's written
   // down is placed, and they're in their true order apart from the pairs that were left turned
   // round.
-  spec is_carded = cards.times_missed(@mishaps) == 0
+  spec is_carded = card_proofs.times_missed(@mishaps) == 0
   claim if is_carded {
     every u in result.unresolved { u.doubt == :never_written }
   }
@@ -202,8 +202,8 @@ pub fn Chutes.post(self) -> Posting {
   claim if is_carded {
     every later in 0..result.placed.size {
       every earlier in 0..later {
-        standing.rank(@snapshot(), result.placed[earlier].bib)
-          < standing.rank(@snapshot(), result.placed[later].bib)
+        ranks.rank(@snapshot(), result.placed[earlier].bib)
+          < ranks.rank(@snapshot(), result.placed[later].bib)
       }
     }
   }
@@ -233,12 +233,12 @@ pub fn Chutes.post(self) -> Posting {
   sheets = @sheets()
   posting = records.post(@field.runners.size, sheets)
   proof if is_carded {
-    standing.is_recovered(@snapshot(), @cards_given, sheets, posting)
+    ranks.is_recovered(@snapshot(), @cards_given, sheets, posting)
   }
 
-  proof if are_friends_parted and are_photos_right { standing.ranks_are_true(@snapshot()) }
+  proof if are_friends_parted and are_photos_right { ranks.ranks_are_true(@snapshot()) }
   proof field.every_number_is_worn_once(@field)
-  proof standing.calls_set_ranks(@snapshot())
+  proof ranks.calls_set_ranks(@snapshot())
   posting
 }
 
@@ -355,9 +355,9 @@ pub fn Chutes.obey(edit self, command: Command) {
       and @last_carded_lane != some(@open_lane))
   spec is_late = is_handed_out and first_row < open.lines().size
   claim if is_late {
-    cards.is_passed_up(old self, self, first_row)
+    card_proofs.is_passed_up(old self, self, first_row)
   } else {
-    cards.are_unchanged(old self, self)
+    card_proofs.are_unchanged(old self, self)
   }
 
   claim if command == :hand_card and not is_late {
@@ -372,9 +372,9 @@ pub fn Chutes.obey(edit self, command: Command) {
       @lanes[@open_lane].lines().size
     }
 
-  claim every i, held in cards.by_lane(old @lanes) {
+  claim every i, held in card_proofs.by_lane(old @lanes) {
     every row, card in held {
-      cards.by_lane(@lanes)[i][row] == card
+      card_proofs.by_lane(@lanes)[i][row] == card
         or (card is none and i == @open_lane and row >= @first_row_since_swing)
     }
   }
@@ -450,7 +450,7 @@ fn Chutes.pass_card_up(edit self, row: Int) {
   @last_carded_lane = open
   @lanes[open].pass_up(card, row)
   @mishaps.retain(it => not (it is :uncarded(into, missed) and into == open and missed >= row))
-  proof standing.survives_late_card(old @snapshot(), @snapshot(), row, card)
+  proof ranks.survives_late_card(old @snapshot(), @snapshot(), row, card)
 }
 
 fn Chutes.send(edit self, volunteer: Int, lane: Int) {
@@ -511,7 +511,7 @@ fn Chutes.call_first(edit self, bib: Bib) {
     }
 
     proof roll.survives_trade(old @snapshot(), @snapshot(), finish.ahead, finish.behind)
-    proof standing.survives_trade(
+    proof ranks.survives_trade(
       old @snapshot(),
       @snapshot(),
       finish.ahead,
@@ -528,7 +528,7 @@ fn trade(edit funnel: List<Waiting>, edit lanes: List<Lane>, one: Bib, other: Bi
       and lanes[i].queue == (old lanes)[i].queue_after_trade(one, other)
   }
 
-  claim cards.by_lane(lanes) == cards.by_lane(old lanes)
+  claim card_proofs.by_lane(lanes) == card_proofs.by_lane(old lanes)
 
   for edit waiting in funnel { waiting.bib = lane.traded(waiting.bib, one, other) }
   for edit each_lane in lanes { each_lane.trade(one, other) }
@@ -537,7 +537,7 @@ fn trade(edit funnel: List<Waiting>, edit lanes: List<Lane>, one: Bib, other: Bi
 // Plays one beat. It works from the desks back to the line, so that each part makes room for the
 // next.
 pub fn Chutes.advance(edit self) {
-  claim cards.are_unchanged(old self, self) or cards.has_one_passed_rope(old self, self)
+  claim card_proofs.are_unchanged(old self, self) or card_proofs.has_one_passed_rope(old self, self)
 
   @beat += 1
   @end_holdups()
@@ -620,17 +620,11 @@ fn Chutes.let_friends_swap(edit self, index: Int, friend: Bib) {
   }
 
   proof roll.survives_trade(released, @snapshot(), bib, friend)
-  proof standing.survives_trade(
-    released,
-    @snapshot(),
-    bib,
-    friend,
-    standing.true_place(@field, bib),
-  )
+  proof ranks.survives_trade(released, @snapshot(), bib, friend, ranks.true_place(@field, bib))
 }
 
 fn Chutes.pass_rope(edit self) {
-  claim cards.are_unchanged(old self, self) or cards.has_one_passed_rope(old self, self)
+  claim card_proofs.are_unchanged(old self, self) or card_proofs.has_one_passed_rope(old self, self)
 
   next = @funnel.first() else return
   if next.ready_at > @beat or @is_rope_swinging() or not @lanes[@open_lane].can_admit() { return }
@@ -647,7 +641,7 @@ fn Chutes.pass_rope(edit self) {
     @cards_given += 1
   }
 
-  proof standing.survives_passing(old @snapshot(), @snapshot(), @open_lane, card, @cards_given)
+  proof ranks.survives_passing(old @snapshot(), @snapshot(), @open_lane, card, @cards_given)
 }
 
 fn Chutes.cross_line(edit self) {
@@ -666,7 +660,7 @@ fn Chutes.receive_next(edit self) {
   @crossed += bibs.size
   if @funnel.size >= crush {
     @mishaps += bibs.map(bib => Mishap.walked_off(bib))
-    prove cards.missed(@mishaps) == cards.missed(old @mishaps)
+    prove card_proofs.missed(@mishaps) == card_proofs.missed(old @mishaps)
   } else {
     ready_at = @beat + beats_through_funnel
     @funnel += bibs.map(bib => Waiting { bib, ready_at })
@@ -677,13 +671,13 @@ fn Chutes.receive_next(edit self) {
   }
 
   prove every earlier in 0..place {
-    standing.is_turned(@snapshot(), earlier) == standing.is_turned(old @snapshot(), earlier)
+    ranks.is_turned(@snapshot(), earlier) == ranks.is_turned(old @snapshot(), earlier)
   }
 
   prove every at in place..@crossed {
-    standing.is_turned(@snapshot(), at)
+    ranks.is_turned(@snapshot(), at)
       == (@funnel.size > old @funnel.size and @field.runners[at].quirk == :close_to_next(true))
   }
 
-  proof standing.survives_crossing(old @snapshot(), @snapshot())
+  proof ranks.survives_crossing(old @snapshot(), @snapshot())
 }

@@ -4,8 +4,8 @@ import extra/data_table
 import ./cup
 import ./field { Runner, School }
 
-data Standing { school: School, posted: Int?, really: Int? }
-Standing is fields.Fields
+data TeamScore { school: School, posted: Int?, really: Int? }
+TeamScore is fields.Fields
 
 pub view CupTable(posted: List<Runner>, really: List<Runner>) {
   var query = data_table.Query {}
@@ -13,7 +13,7 @@ pub view CupTable(posted: List<Runner>, really: List<Runner>) {
   // The table leaves level schools as it's given them, so they're ranked for the column that sorts
   // it.
   live ranking = cup.ranking(if @query.order("posted").field == "really" { really } else { posted })
-  live standings = @ranking.map(school => Standing {
+  live teams = @ranking.map(school => TeamScore {
     school,
     posted: cup.score(school, posted),
     really: cup.score(school, really),
@@ -25,7 +25,7 @@ pub view CupTable(posted: List<Runner>, really: List<Runner>) {
     data_table.column("really", "Really"),
   ]
   live table = data_table.table(
-    @standings,
+    @teams,
     it => it.school.title,
     @columns,
     @query,
@@ -35,14 +35,14 @@ pub view CupTable(posted: List<Runner>, really: List<Runner>) {
 
   <p class="cup-verdict">{verdict(cup.winner(posted), cup.winner(really))}</p>
   <data_table.Table table={@table} label="Team scores" cards={false} class="scores">
-    view cell(standing, column) {
+    view cell(team, column) {
       match column {
         "school" => {
-          <span class="swatch kit-{standing.school.name}"></span>
-          {standing.school.title}
+          <span class="swatch kit-{team.school.name}"></span>
+          {team.school.title}
         }
-        "posted" => "{points(standing.posted)}"
-        else => "{points(standing.really)}"
+        "posted" => "{points(team.posted)}"
+        else => "{points(team.really)}"
       }
     }
   </data_table.Table>

@@ -21,12 +21,12 @@ pub view MenuScreen() {
     </header>
     <Demonstration/>
     <ol aria-label="Races">
-      for race in Race.all { <li><RaceButton race={race}/></li> }
+      for race in Race.all { <li><MenuItem race={race}/></li> }
     </ol>
   </div>
 }
 
-view RaceButton(race: Race) {
+view MenuItem(race: Race) {
   is_next = Race.all.first_where(it => progress.best(it) == 0) == some(race)
 
   <button class="plain" class.next={is_next} aria-label={race.title} on.click={session.enter(race)}>

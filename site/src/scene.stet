@@ -83,7 +83,7 @@ fn Scene.glide(edit self, ms: F64) {
 // Those in the funnel and the lanes go `share` of the way to their spots.
 fn Scene.move_runners(edit self, ms: F64, share: F64) {
   var figures = approaching(@race(), @clock)
-  for goal in standing(@race()) {
+  for goal in queueing(@race()) {
     var body = @figures.first_where(it => it.bib == goal.bib)?.body else goal.body
     body.move_to(body.at.toward(goal.body.at, share))
     figures.push(Figure { ..goal, body })
@@ -145,7 +145,7 @@ fn running_line(runner: Runner, field: Field) -> F64 {
 }
 
 // Where those in the funnel and the lanes will be by the next beat.
-fn standing(race: Chutes) -> List<Figure> {
+fn queueing(race: Chutes) -> List<Figure> {
   var figures = List<Figure>()
   for i, waiting in race.funnel {
     position = max(i, 2 * (waiting.ready_at - race.beat - 1))

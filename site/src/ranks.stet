@@ -1,6 +1,6 @@
 // The order in which runners stand, by which it's proved that a card at every switch recovers the
 // finishing order. None of this runs.
-import ./cards
+import ./card_proofs
 import ./chutes { Mishap }
 import ./field { Field }
 import ./lane
@@ -8,7 +8,7 @@ import ./records { Bib, Line, Placing, Posting, Sheet }
 import ./roll
 import ./snapshot { Snapshot, are_exchanged, is_same_swing }
 
-part standing_proofs
+part rank_proofs
 
 pub spec fn true_place(field: Field, bib: Bib) -> Int {
   opaque
@@ -58,7 +58,7 @@ spec fn funnel_ranks(now: Snapshot) -> [Int] {
 pub spec fn is_orderly(now: Snapshot) -> Bool {
   is_single_file(lane_ranks(now), funnel_ranks(now), now.crossed)
     and are_last_in(lane_ranks(now), now.open_lane, now.first_row_since_swing)
-    and is_carded(lane_ranks(now), cards.by_lane(now.lanes), cards.missed(now.mishaps))
+    and is_carded(lane_ranks(now), card_proofs.by_lane(now.lanes), card_proofs.missed(now.mishaps))
 }
 
 // Those in the open lane from this row on are behind everyone in the other lanes.
@@ -97,11 +97,11 @@ spec fn is_carded(ranks: [[Int]], held: [[Int?]], missed: [Mishap]) -> Bool {
   ranks.size == held.size
     and (every a in 0..held.size { ranks[a].size == held[a].size })
     and (every a in 0..held.size {
-      held[a].size == 0 or held[a][0] is not none or cards.is_missed(missed, a, 0)
+      held[a].size == 0 or held[a][0] is not none or card_proofs.is_missed(missed, a, 0)
     })
     and every a in 0..held.size {
       every row in 0..held[a].size {
-        cards.is_missed(missed, a, row) or every b in 0..held.size {
+        card_proofs.is_missed(missed, a, row) or every b in 0..held.size {
           every top in 0..held[b].size {
             if held[b][top] is some(card) and ranks[a][row] >= ranks[b][top] {
               has_reached(held[a], row, card)

@@ -1,12 +1,12 @@
 // Why each change to a race leaves its runners standing in order.
-part of standing
+part of ranks
 
 // The pair in `place` has changed spots and been turned round, so each spot keeps its rank.
 pub proof fn survives_trade(before: Snapshot, after: Snapshot, one: Bib, other: Bib, place: Int) {
   require is_orderly(before) and are_exchanged(before, after, one, other)
   require roll.can_move(before, one) and roll.can_move(before, other)
-  require cards.by_lane(after.lanes) == cards.by_lane(before.lanes)
-  require cards.missed(after.mishaps) == cards.missed(before.mishaps)
+  require card_proofs.by_lane(after.lanes) == card_proofs.by_lane(before.lanes)
+  require card_proofs.missed(after.mishaps) == card_proofs.missed(before.mishaps)
   require 0 <= place < before.field.runners.size - 1
     and before.field.runners[place].quirk.involves_next()
   require (true_place(before.field, one), true_place(before.field, other)) == (place, place + 1)
@@ -56,22 +56,22 @@ pub proof fn survives_passing(
       and after.mishaps == before.mishaps + [:uncarded(open, before.lanes[open].next_row())])
     or (after.mishaps == before.mishaps
       and (card == some(latest) or (card is none and before.lanes[open].cards().has(some(latest)))))
-  require cards.are_in_order(cards.by_lane(before.lanes), latest)
+  require card_proofs.are_in_order(card_proofs.by_lane(before.lanes), latest)
   claim is_orderly(after)
 
   (ranks, held, newcomer) =
-    (lane_ranks(before), cards.by_lane(before.lanes), funnel_ranks(before)[0])
+    (lane_ranks(before), card_proofs.by_lane(before.lanes), funnel_ranks(before)[0])
   prove turned(after) == turned(before)
   prove funnel_ranks(after) == funnel_ranks(before)[1..]
   prove lane_ranks(after)[open] == ranks[open] + [newcomer]
-  prove cards.by_lane(after.lanes) == held.with_item_at(open, held[open] + [card])
+  prove card_proofs.by_lane(after.lanes) == held.with_item_at(open, held[open] + [card])
   passing_keeps_single_file(ranks, funnel_ranks(before), before.crossed, open)
   passing_keeps_them_last(ranks, open, before.first_row_since_swing, newcomer)
   passing_keeps_it_carded(
     ranks,
     held,
-    cards.missed(before.mishaps),
-    cards.missed(after.mishaps),
+    card_proofs.missed(before.mishaps),
+    card_proofs.missed(after.mishaps),
     open,
     newcomer,
     card,
@@ -111,11 +111,12 @@ proof fn passing_keeps_it_carded(
     every earlier in lane { earlier < newcomer }
   }
 
-  require cards.are_in_order(held, latest)
+  require card_proofs.are_in_order(held, latest)
   require every miss in missed { missed_after.has(miss) }
   require card == some(latest)
     or (card is none
-      and (held[open].has(some(latest)) or cards.is_missed(missed_after, open, held[open].size)))
+      and (held[open].has(some(latest))
+        or card_proofs.is_missed(missed_after, open, held[open].size)))
   claim is_carded(
     ranks.with_item_at(open, ranks[open] + [newcomer]),
     held.with_item_at(open, held[open] + [card]),
@@ -139,18 +140,18 @@ pub proof fn survives_late_card(before: Snapshot, after: Snapshot, row: Int, car
       }
   }
 
-  require cards.are_struck_off(before.mishaps, after.mishaps, before.open_lane, row)
-  require cards.are_in_order(cards.by_lane(before.lanes), card)
+  require card_proofs.are_struck_off(before.mishaps, after.mishaps, before.open_lane, row)
+  require card_proofs.are_in_order(card_proofs.by_lane(before.lanes), card)
   claim is_orderly(after)
 
-  (ranks, held, open) = (lane_ranks(before), cards.by_lane(before.lanes), before.open_lane)
+  (ranks, held, open) = (lane_ranks(before), card_proofs.by_lane(before.lanes), before.open_lane)
   prove turned(after) == turned(before)
   prove every i in 0..before.lanes.size { lane_ranks(after)[i] == ranks[i] }
   late_card_keeps_it_carded(
     ranks,
     held,
-    cards.missed(before.mishaps),
-    cards.missed(after.mishaps),
+    card_proofs.missed(before.mishaps),
+    card_proofs.missed(after.mishaps),
     open,
     row,
     card,
@@ -166,7 +167,7 @@ proof fn late_card_keeps_it_carded(
   row: Int,
   card: Int,
 ) {
-  require is_carded(ranks, held, missed) and cards.are_in_order(held, card)
+  require is_carded(ranks, held, missed) and card_proofs.are_in_order(held, card)
   require 0 <= open < held.size and ranks.size == held.size
   require 0 <= row < held[open].size and ranks[open].size == held[open].size
   require every a in 0..ranks.size {
@@ -191,7 +192,7 @@ pub proof fn survives_crossing(before: Snapshot, after: Snapshot) {
     and after.lanes == before.lanes
     and is_same_swing(before, after)
     and before.crossed <= after.crossed <= after.field.runners.size
-  require cards.missed(after.mishaps) == cards.missed(before.mishaps)
+  require card_proofs.missed(after.mishaps) == card_proofs.missed(before.mishaps)
   require every place in 0..before.crossed { is_turned(after, place) == is_turned(before, place) }
   require after.funnel.size >= before.funnel.size
     and after.funnel[..before.funnel.size] == before.funnel
@@ -215,8 +216,8 @@ pub proof fn survives_crossing(before: Snapshot, after: Snapshot) {
 // With no card missed, the order of the cards and the rows is the order of the ranks.
 pub proof fn is_recovered(now: Snapshot, given: Int, sheets: [Sheet], posting: Posting) {
   require is_orderly(now) and sheets == now.lanes.map(lane => lane.sheet)
-  require cards.are_each_used_once(cards.by_lane(now.lanes), given)
-    and cards.are_in_order(cards.by_lane(now.lanes), given)
+  require card_proofs.are_each_used_once(card_proofs.by_lane(now.lanes), given)
+    and card_proofs.are_in_order(card_proofs.by_lane(now.lanes), given)
   require every placing in posting.placed { records.is_on_record(placing, sheets) }
   require every runner in posting.unresolved { records.is_in_doubt(runner, sheets) }
   require every later in 0..posting.placed.size {
@@ -225,7 +226,7 @@ pub proof fn is_recovered(now: Snapshot, given: Int, sheets: [Sheet], posting: P
     }
   }
 
-  require cards.times_missed(now.mishaps) == 0
+  require card_proofs.times_missed(now.mishaps) == 0
   claim every runner in posting.unresolved { runner.doubt == :never_written }
   claim every later in 0..posting.placed.size {
     every earlier in 0..later {
@@ -245,22 +246,22 @@ proof fn earlier_card_is_earlier_rank(
 ) {
   require is_orderly(now)
     and sheets == now.lanes.map(lane => lane.sheet)
-    and cards.times_missed(now.mishaps) == 0
-  require cards.are_each_used_once(cards.by_lane(now.lanes), given)
-    and cards.are_in_order(cards.by_lane(now.lanes), given)
+    and card_proofs.times_missed(now.mishaps) == 0
+  require card_proofs.are_each_used_once(card_proofs.by_lane(now.lanes), given)
+    and card_proofs.are_in_order(card_proofs.by_lane(now.lanes), given)
   require records.is_on_record(a, sheets)
     and records.is_on_record(b, sheets)
     and records.comes_before(a, b)
   claim rank(now, a.bib) < rank(now, b.bib)
 
-  (ranks, held) = (lane_ranks(now), cards.by_lane(now.lanes))
+  (ranks, held) = (lane_ranks(now), card_proofs.by_lane(now.lanes))
   prove ranks[a.lane][a.row] == rank(now, a.bib) and ranks[b.lane][b.row] == rank(now, b.bib)
   prove every i in 0..sheets.size {
     every row in 0..sheets[i].size { held[i][row] == sheets[i][row].card }
   }
 
   if a.card == b.card {
-    cards.each_is_in_one_lane(now.lanes, given, a.card, a.lane, b.lane)
+    card_proofs.each_is_in_one_lane(now.lanes, given, a.card, a.lane, b.lane)
   } else {
     // No card as late as b's is above a, so a passed the rope before that card was given.
     prove not has_reached(held[a.lane], a.row, b.card)
