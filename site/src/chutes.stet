@@ -165,12 +165,6 @@ spec fn are_sheets_kept(before: [Lane], after: [Lane]) -> Bool {
     and every i in 0..before.size { lane.is_kept(before[i].sheet, after[i].sheet) }
 }
 
-// Whole beats, as a number of seconds to show.
-pub fn seconds(beats: Int) -> Text { (F64(beats * beat_ms) / 1000.0).to_fixed(1) }
-
-// What the race's clock says on this beat.
-pub fn time_on(beat: Int) -> Text { "{(F64(beat * beat_ms) / 1000.0).to_fixed(2)} s" }
-
 pub fn Chutes.new(race: Race, field: Field) -> Chutes {
   Chutes { race, field, lanes: List.filled(race.lanes, Lane()), crew: crew.first_crew(race.crew) }
 }

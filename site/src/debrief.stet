@@ -2,6 +2,7 @@
 import ./chutes { Chutes }
 import ./recording { Recording }
 import ./records { Bib }
+import ./times
 
 pub data Note { beat: Int, text: Text }
 
@@ -14,7 +15,7 @@ pub fn notes(run: Recording) -> List<Note> {
   if race.beats_blocked > 0 {
     found.push(Note {
       beat: first_beat(run, then => then.is_line_blocked()),
-      text: "The queue stood on the finish line for {chutes.seconds(race.beats_blocked)} s.",
+      text: "The queue stood on the finish line for {times.seconds(race.beats_blocked)} s.",
     })
   }
 

@@ -4,6 +4,7 @@ import ./debrief
 import ./field { Field, Quirk, Runner }
 import ./recording { Recording }
 import ./records { Bib }
+import ./times
 
 // Runners 1, 2, 3… finish in that order, a second apart from the first second on, into four lanes.
 // Two volunteers begin at the first two desks.
@@ -42,7 +43,7 @@ pub fn recorded(start: Chutes, commands: [(Int, Command)] = []) -> Recording {
 }
 
 pub fn timed_notes(run: Recording) -> List<Text> {
-  debrief.notes(run).map(note => "{chutes.time_on(note.beat)} {note.text}")
+  debrief.notes(run).map(note => "{times.time_on(note.beat)} {note.text}")
 }
 
 pub fn posted_order(race: Chutes) -> List<Bib> { race.post().placed.map(placing => placing.bib) }

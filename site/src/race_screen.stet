@@ -11,6 +11,7 @@ import ./presses { RaceButton }
 import ./replay_bar { ReplayBar }
 import ./session
 import ./sheets { Sheets }
+import ./times
 
 pub view RaceScreen() {
   race = session.scene.race()
@@ -54,7 +55,7 @@ view Counts(race: Chutes) {
     <div><dt>"Written"</dt><dd>"{race.lanes.sum(lane => lane.sheet.size)}"</dd></div>
     <div class.bad={race.beats_blocked > 0}>
       <dt>"Line blocked"</dt>
-      <dd>"{chutes.seconds(race.beats_blocked)} s"</dd>
+      <dd>"{times.seconds(race.beats_blocked)} s"</dd>
     </div>
   </dl>
 }

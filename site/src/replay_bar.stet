@@ -1,9 +1,9 @@
 // The replay's own controls.
 import icons { Icon }
-import ./chutes
 import ./debrief
 import ./recording { Recording }
 import ./session
+import ./times
 
 pub view ReplayBar(run: Recording) {
   is_playing = session.phase == :replay_playing
@@ -11,7 +11,7 @@ pub view ReplayBar(run: Recording) {
 
   <div class="replay-bar" role="group" aria-label="Replay controls">
     <div class="timeline">
-      <b role="timer" aria-label="Race clock">{chutes.time_on(run.beat)}</b>
+      <b role="timer" aria-label="Race clock">{times.time_on(run.beat)}</b>
       <Slider run={run}/>
     </div>
     <div class="steps">
@@ -62,7 +62,7 @@ view Slider(run: Recording) {
     <input
       type="range"
       aria-label="Moment in the race"
-      aria-valuetext={chutes.time_on(run.beat)}
+      aria-valuetext={times.time_on(run.beat)}
       min="0"
       max={run.last_beat()}
       value={run.beat}

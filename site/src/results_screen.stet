@@ -12,6 +12,7 @@ import ./records { Bib }
 import ./session
 import ./sheets { Sheets }
 import ./stars { StarRow }
+import ./times
 
 pub view ResultsScreen(run: Recording) {
   var traced: Bib? = none
@@ -76,7 +77,7 @@ view Practice(from: Int, real: Chutes) {
   marks = results.marks
 
   <div class="practice">
-    <b>"Practice, from {chutes.time_on(from)}"</b>
+    <b>"Practice, from {times.time_on(from)}"</b>
     <p>
       <span>"The real run: {marks.in_order} of {marks.field_size()} in order"</span>
       <StarRow stars={results.stars}/>
@@ -93,7 +94,7 @@ view Totals(marks: Marks, race: Chutes) {
     </Total>
     <Total label="Unresolved" is_bad={marks.unresolved > 0}>"{marks.unresolved}"</Total>
     <Total label="Line blocked" is_bad={race.beats_blocked > 0}>
-      "{chutes.seconds(race.beats_blocked)} s"
+      "{times.seconds(race.beats_blocked)} s"
     </Total>
   </dl>
 }
@@ -112,7 +113,7 @@ view Notes(run: Recording) {
       for i, note in notes key i {
         <li>
           <button class="plain" on.click={session.watch_before(note)}>
-            <b><Icon name={icons.play}/>{chutes.time_on(note.beat)}</b>" "<span>{note.text}</span>
+            <b><Icon name={icons.play}/>{times.time_on(note.beat)}</b>" "<span>{note.text}</span>
           </button>
         </li>
       }
