@@ -531,12 +531,13 @@ fn trade(edit funnel: List<Waiting>, edit lanes: List<Lane>, one: Bib, other: Bi
 // Plays one beat. It works from the desks back to the line, so that each part makes room for the
 // next.
 pub fn Chutes.advance(edit self) {
+  claim @beat == old @beat + 1
   claim card_proofs.are_unchanged(old self, self) or card_proofs.has_one_passed_rope(old self, self)
 
   @beat += 1
   @end_holdups()
   for volunteer in @crew.filter(it => it.is_at_desk(@beat)) { @work_desk(volunteer.lane) }
-  for index in 0..@lanes.size { @shuffle(index) }
+  for index in 0..@lanes.size { @lanes[index].shuffle() }
   @begin_holdups()
   @pass_rope()
   @cross_line()
@@ -548,8 +549,6 @@ fn Chutes.work_desk(edit self, lane: Int) {
   front = @lanes[lane].queue.first() else return
   if not @is_disputed(front.line.bib) { @lanes[lane].write() }
 }
-
-fn Chutes.shuffle(edit self, lane: Int) { @lanes[lane].shuffle() }
 
 fn Chutes.begin_holdups(edit self) {
   for index in 0..@lanes.size {

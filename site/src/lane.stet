@@ -16,10 +16,20 @@ pub type Lane {
   pub readonly beats_spent_writing: Int = 0,
 }
   claim every method { is_kept(old @sheet, @sheet) }
+  claim every method except [set_stopped, trade] { stopped_pairs_stay_together(old self, self) }
 
 // Lines have only been added at the foot.
 pub spec fn is_kept(before: [Line], after: [Line]) -> Bool {
   before.size <= after.size and after[..before.size] == before
+}
+
+// Whoever has stopped with someone right behind them is still stopped, with that runner behind.
+spec fn stopped_pairs_stay_together(before: Lane, after: Lane) -> Bool {
+  every first: Bib {
+    every second: Bib {
+      if before.is_holding(first, second) { after.is_holding(first, second) }
+    }
+  }
 }
 
 pub fn Lane.new() -> Lane { Lane {} }
@@ -63,11 +73,6 @@ pub fn Lane.can_admit(self) -> Bool { @room() > 0 and @queue.all(walker => walke
 pub fn Lane.admit(edit self, line: Line) {
   claim @lines() == old @lines() + [line]
   claim @sheet == old @sheet
-  claim every first: Bib {
-    every second: Bib {
-      if (old self).is_holding(first, second) { @is_holding(first, second) }
-    }
-  }
 
   @queue.push(Walker { line, spot: entrance })
 }
@@ -78,11 +83,6 @@ pub fn Lane.pass_up(edit self, card: Int, row: Int) {
   claim @sheet == old @sheet and @queue == (old self).queue_with_card(card, row)
   claim @lines() == (old @lines()).with_item_at(row, Line { ..(old @lines())[row], card })
   claim @cards() == (old @cards()).with_item_at(row, some(card))
-  claim every first: Bib {
-    every second: Bib {
-      if (old self).is_holding(first, second) { @is_holding(first, second) }
-    }
-  }
 
   @queue[row - @sheet.size].line.card = card
 }
@@ -95,11 +95,6 @@ pub spec fn Lane.queue_with_card(self, card: Int, row: Int) -> [Walker] {
 // Moves up everyone who has a free spot in front of them.
 pub fn Lane.shuffle(edit self) {
   claim @lines() == old @lines() and @sheet == old @sheet
-  claim every first: Bib {
-    every second: Bib {
-      if (old self).is_holding(first, second) { @is_holding(first, second) }
-    }
-  }
 
   var first_free = 0
   for edit walker in @queue {
@@ -113,11 +108,6 @@ pub fn Lane.write(edit self) {
   claim @lines() == old @lines()
   claim @sheet == old @sheet
     or (old @queue.size > 0 and @sheet == old @sheet + [(old @queue)[0].line])
-  claim every first: Bib {
-    every second: Bib {
-      if (old self).is_holding(first, second) { @is_holding(first, second) }
-    }
-  }
 
   front = @queue.first() else return
   if front.spot > 0 or front.is_stopped { return }
