@@ -13,6 +13,8 @@ import ./records { Bib, Line, Posting, Sheet }
 import ./roll
 import ./snapshot { Snapshot, are_exchanged }
 
+part chutes/command_specs
+
 pub const beat_ms = 250
 const beats_through_funnel = 3
 const beats_to_swing = 5
@@ -328,86 +330,17 @@ pub fn Chutes.is_over(self) -> Bool {
     or (@is_everyone_in_a_lane() and @lanes.all(lane => lane.queue.is_empty()))
 }
 
-// A command that makes no sense just now does nothing.
+// A command that makes no sense just now does nothing. The claims are spelled out in command_specs.
 pub fn Chutes.obey(edit self, command: Command) {
-  // Nothing that the marshal does can rewrite a sheet, not even the call on a photograph.
-  claim @lanes.size == old @lanes.size
-  claim every i in 0..@lanes.size { @lanes[i].sheet == (old @lanes)[i].sheet }
-
-  // While there's a card left it can be handed out, unless the open lane took the latest one.
-  claim if command == :hand_card and @cards_given < @race.cards {
-    @has_card_in_hand or @last_carded_lane == some(@open_lane)
-  }
-
-  // A card goes to the first since the swing who's still in the lane, or else waits for the next
-  // runner. With none left or none needed, nothing happens. No other command gives one out.
-  spec open = (old @lanes)[old @open_lane]
-  spec first_row = max(old @first_row_since_swing, open.sheet.size)
-  spec is_handed_out = command == :hand_card
-    and old (@cards_given < @race.cards
-      and not @has_card_in_hand
-      and @last_carded_lane != some(@open_lane))
-  spec is_late = is_handed_out and first_row < open.lines().size
-  claim if is_late {
-    card_proofs.is_passed_up(old self, self, first_row)
-  } else {
-    card_proofs.are_unchanged(old self, self)
-  }
-
-  claim if command == :hand_card and not is_late {
-    identical(self, Chutes { ..old self, has_card_in_hand: old @has_card_in_hand or is_handed_out })
-  }
-
-  // A swing marks off the spots that are already taken, and no card ever reaches one of those.
-  claim @first_row_since_swing
-    == if @open_lane == old @open_lane {
-      old @first_row_since_swing
-    } else {
-      @lanes[@open_lane].lines().size
-    }
-
-  claim every i, held in card_proofs.by_lane(old @lanes) {
-    every row, card in held {
-      card_proofs.by_lane(@lanes)[i][row] == card
-        or (card is none and i == @open_lane and row >= @first_row_since_swing)
-    }
-  }
-
-  // A call that comes too soon after another photograph is dropped, and leaves no trace.
-  spec is_ready = old @is_ready_for_call()
-  claim if command is :call_first(_) and not is_ready { identical(self, old self) }
-
-  // Any other call puts the runner who's named in front of their rival, and moves nobody else. No
-  // other command moves anyone.
-  claim every i, finish in old @close_finishes {
-    if is_ready
-        and finish.awaits_call(@beat)
-        and command is :call_first(bib)
-        and finish.involves(bib) {
-      (@close_finishes[i].place, @close_finishes[i].ahead) == (finish.place, bib)
-        and @close_finishes[i].is_called
-        and @close_finishes[i].until == @beat
-        and if bib == finish.behind {
-          are_exchanged(old @snapshot(), @snapshot(), finish.ahead, finish.behind)
-        }
-    }
-  }
-
-  claim (@funnel == old @funnel and @lanes == old @lanes)
-    or is_late
-    or any finish in old @close_finishes {
-      finish.awaits_call(@beat) and command == :call_first(finish.behind)
-    }
-
-  // Only a call on it changes a photograph, and that can come just once, before it has run out.
-  claim @close_finishes.size == old @close_finishes.size
-  claim every i, finish in old @close_finishes {
-    @close_finishes[i] == finish
-      or (not finish.is_called
-        and @beat < finish.until
-        and command is :call_first(bib)
-        and finish.involves(bib))
-  }
+  claim leaves_sheets_alone(old self, self)
+  claim withholds_no_card(self, command)
+  claim gives_card_where_due(old self, self, command)
+  claim marks_off_taken_spots(old self, self)
+  claim keeps_cards_from_earlier_spots(old self, self)
+  claim drops_hasty_call(old self, self, command)
+  claim puts_called_runner_first(old self, self, command)
+  claim moves_nobody_unasked(old self, self, command)
+  claim changes_photo_only_by_call(old self, self, command)
 
   match command {
     :swing(lane) => @swing(lane)
