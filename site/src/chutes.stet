@@ -12,6 +12,7 @@ import ./ranks
 import ./records { Bib, Line, Posting, Sheet }
 import ./roll
 import ./snapshot { Snapshot, are_exchanged }
+import ./trade_proofs
 
 part chutes/command_specs
 
@@ -425,25 +426,12 @@ fn Chutes.call_first(edit self, bib: Bib) {
 
   if bib != finish.ahead {
     trade(edit @funnel, edit @lanes, finish.ahead, finish.behind)
-    prove every holdup in @holdups { holdup.is_in(@field, @lanes) } by {
-      if holdup.cause is :chat(friend) {
-        (old @lanes)[holdup.lane].keeps_holding(
-          @lanes[holdup.lane],
-          finish.ahead,
-          finish.behind,
-          holdup.bib,
-          friend,
-        )
-      }
-    }
-
-    proof roll.survives_trade(old @snapshot(), @snapshot(), finish.ahead, finish.behind)
-    proof ranks.survives_trade(
+    proof trade_proofs.race_survives(
       old @snapshot(),
       @snapshot(),
+      @holdups,
       finish.ahead,
       finish.behind,
-      finish.place,
     )
   }
 }
@@ -525,28 +513,13 @@ fn Chutes.release(edit self, index: Int) {
 fn Chutes.let_friends_swap(edit self, index: Int, friend: Bib) {
   proved require 0 <= index < @holdups.size and @holdups[index].cause == :chat(friend)
 
-  (bib, lane) = (@holdups[index].bib, @holdups[index].lane)
-  proof roll.those_queueing_can_move(@snapshot(), lane, bib)
-  proof roll.those_queueing_can_move(@snapshot(), lane, friend)
-  prove roll.has_crossed(@snapshot(), friend)
+  bib = @holdups[index].bib
+  proof trade_proofs.friends_are_free(@snapshot(), @holdups, index, friend)
   @release(index)
   spec released = @snapshot()
-  prove every holdup in @holdups {
-    if holdup.cause is :chat(other) {
-      holdup.bib != bib and holdup.bib != friend and other != bib and other != friend
-    }
-  }
-
   trade(edit @funnel, edit @lanes, bib, friend)
   @mishaps.push(:swapped(bib, friend))
-  prove every holdup in @holdups { holdup.is_in(@field, @lanes) } by {
-    if holdup.cause is :chat(other) {
-      released.lanes[holdup.lane].keeps_holding(@lanes[holdup.lane], bib, friend, holdup.bib, other)
-    }
-  }
-
-  proof roll.survives_trade(released, @snapshot(), bib, friend)
-  proof ranks.survives_trade(released, @snapshot(), bib, friend, ranks.true_place(@field, bib))
+  proof trade_proofs.race_survives(released, @snapshot(), @holdups, bib, friend)
 }
 
 fn Chutes.pass_rope(edit self) {
