@@ -1,7 +1,6 @@
 import widgets/shortcuts
 import ./keys
 import ./menu_screen { MenuScreen }
-import ./presses
 import ./progress
 import ./race_screen { RaceScreen }
 import ./results_screen { ResultsScreen }
@@ -43,12 +42,7 @@ view Page() {
     }
   }
 
-  <main
-    class="light"
-    tabindex="-1"
-    on.keydown={press(event)}
-    on.touchstart={presses.count_fingers(event.handle)}
-  >
+  <main class="light" tabindex="-1" on.keydown={press(event)}>
     match @screen {
       :menu => <MenuScreen/>
       :race => <RaceScreen/>
