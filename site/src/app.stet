@@ -37,7 +37,7 @@ view Page() {
       control = @listener.press(event, keys.replay_commands) else return
       if control is :step(_) or not event.repeat { keys.work(control) }
     } else if session.phase == :running and not event.repeat {
-      commands = keys.commands(session.scene.race().race)
+      commands = keys.commands(session.scene.chutes().race)
       if @listener.press(event, commands) is some(control) { keys.work(control) }
     }
   }

@@ -6,13 +6,13 @@ pub type Cue = swing | card | holdup | shutter | blockage
 // Just enough about a race to tell what has happened since.
 pub data Tally { open_lane: Int, cards_left: Int, holdups: Int, photographs: Int, is_blocked: Bool }
 
-pub fn tally(race: Chutes) -> Tally {
+pub fn tally(chutes: Chutes) -> Tally {
   Tally {
-    open_lane: race.open_lane,
-    cards_left: race.cards_left(),
-    holdups: race.have_held_up.size,
-    photographs: race.close_finishes.size,
-    is_blocked: race.is_line_blocked(),
+    open_lane: chutes.open_lane,
+    cards_left: chutes.cards_left(),
+    holdups: chutes.have_held_up.size,
+    photographs: chutes.close_finishes.size,
+    is_blocked: chutes.is_line_blocked(),
   }
 }
 

@@ -10,16 +10,16 @@ pub data Note { beat: Int, text: Text }
 pub fn notes(run: Recording) -> List<Note> {
   claim every i in 1..result.size { result[i - 1].beat <= result[i].beat }
 
-  race = run.outcome()
+  chutes = run.outcome()
   var found = List<Note>()
-  if race.beats_blocked > 0 {
+  if chutes.beats_blocked > 0 {
     found.push(Note {
       beat: first_beat(run, then => then.is_line_blocked()),
-      text: "The queue stood on the finish line for {times.seconds(race.beats_blocked)} s.",
+      text: "The queue stood on the finish line for {times.seconds(chutes.beats_blocked)} s.",
     })
   }
 
-  walked_off = race.mishaps.filter_map(it => if it is :walked_off(bib) { bib } else { none })
+  walked_off = chutes.mishaps.filter_map(it => if it is :walked_off(bib) { bib } else { none })
   if walked_off.first() is some(first) {
     found.push(Note {
       beat: first_beat(run, then => then.mishaps.has(:walked_off(first))),
@@ -27,7 +27,7 @@ pub fn notes(run: Recording) -> List<Note> {
     })
   }
 
-  for index, lane in race.lanes {
+  for index, lane in chutes.lanes {
     for swung_at, uncarded in went_uncarded(run, index) {
       found.push(Note {
         beat: swung_at,
@@ -44,7 +44,7 @@ pub fn notes(run: Recording) -> List<Note> {
     }
   }
 
-  for mishap in race.mishaps {
+  for mishap in chutes.mishaps {
     :swapped(one, other) = mishap else continue
     found.push(Note {
       beat: first_beat(run, then => then.have_held_up.has(one)),
@@ -52,8 +52,8 @@ pub fn notes(run: Recording) -> List<Note> {
     })
   }
 
-  for index, finish in race.close_finishes {
-    if race.field.place_of(finish.ahead) == finish.place { continue }
+  for index, finish in chutes.close_finishes {
+    if chutes.field.place_of(finish.ahead) == finish.place { continue }
     call = if finish.is_called { "was called the other way" } else { "wasn't called" }
     found.push(Note {
       beat: first_beat(run, then => then.close_finishes.size > index),
@@ -61,8 +61,8 @@ pub fn notes(run: Recording) -> List<Note> {
     })
   }
 
-  if not race.funnel.is_empty() {
-    left = race.funnel.map(it => it.bib)
+  if not chutes.funnel.is_empty() {
+    left = chutes.funnel.map(it => it.bib)
     found.push(Note {
       beat: first_beat(run, then => then.funnel.any(it => left.has(it.bib))),
       text: "{numbers(left)} never got out of the funnel.",
@@ -73,19 +73,19 @@ pub fn notes(run: Recording) -> List<Note> {
 }
 
 fn first_beat(run: Recording, has_happened: fn(Chutes) -> Bool) -> Int {
-  run.instants.find_where(instant => has_happened(instant.race)) else panic("it never happened")
+  run.instants.find_where(instant => has_happened(instant.chutes)) else panic("it never happened")
 }
 
 // Those who went into a lane with no card, by the beat of the swing that sent them there.
 fn went_uncarded(run: Recording, lane: Int) -> Map<Int, List<Bib>> {
-  race = run.outcome()
+  chutes = run.outcome()
   var by_swing = Map<Int, List<Bib>>()
-  for mishap in race.mishaps {
+  for mishap in chutes.mishaps {
     if mishap is :uncarded(into, row) and into == lane {
       // The rope may have been swung again on the very beat that they passed it.
-      before = run.instants[first_beat(run, then => then.mishaps.has(mishap)) - 1].race
+      before = run.instants[first_beat(run, then => then.mishaps.has(mishap)) - 1].chutes
       swung_at = before.last_swung_at else panic("no card is needed without a swing")
-      by_swing.get_or_insert(swung_at, []).push(race.lanes[lane].bib_in_row(row))
+      by_swing.get_or_insert(swung_at, []).push(chutes.lanes[lane].bib_in_row(row))
     }
   }
 

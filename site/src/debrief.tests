@@ -41,7 +41,7 @@ test "a swing on the beat that a runner passed the rope isn't blamed for them" {
 test "a swap is noted from when the friends stopped" {
   run = recorded(procession(3, quirks: [(1, :friend_of_next)]))
   expect timed_notes(run) == ["5.00 s Numbers 1 and 2 swapped places."]
-  expect run.instants[19].race.holdups.is_empty() and run.instants[20].race.holdups.size == 1
+  expect run.instants[19].chutes.holdups.is_empty() and run.instants[20].chutes.holdups.size == 1
 }
 
 test "on one beat, a missed card is noted before a photograph" {
@@ -96,8 +96,8 @@ fn careless_race(seed: Int) -> (Recording, List<(Int, Int)>) {
   var swings = List<(Int, Int)>()
   marshal = CarelessMarshal { swings: 0.05, cards: 0.1, lanes_used: 3 }
   while not run.is_complete() {
-    for command in marshal.commands(edit rng, run.now().race) {
-      if command is :swing(lane) and lane != run.now().race.open_lane {
+    for command in marshal.commands(edit rng, run.now().chutes) {
+      if command is :swing(lane) and lane != run.now().chutes.open_lane {
         swings.push((run.beat, lane))
       }
 
@@ -124,7 +124,7 @@ test "the notes on missed cards agree with the lanes, and explain the results" (
       }
 
       // They're the very next into the lane after their swing.
-      next_row = run.instants[swung_at].race.lanes[index].next_row()
+      next_row = run.instants[swung_at].chutes.lanes[index].next_row()
       expect lines[next_row..next_row + bibs.size].map(line => line.bib) == bibs
       explained += bibs
     }

@@ -21,7 +21,7 @@ pub fn line_up(race: Race, seed: Int) -> Chutes {
 }
 
 fn stars_for_standing_still(start: Chutes) -> Stars {
-  var race = start
-  while not race.is_over() { race.advance() }
-  marking.results_of(race).stars
+  var chutes = start
+  while not chutes.is_over() { chutes.advance() }
+  marking.results_of(chutes).stars
 }

@@ -64,13 +64,13 @@ pub fn work(control: Control) {
 }
 
 fn attend_oldest(is_chat: Bool) {
-  waiting = session.scene.race().holdups.filter(holdup => not holdup.is_attended)
+  waiting = session.scene.chutes().holdups.filter(holdup => not holdup.is_attended)
   oldest = waiting.first_where(holdup => (holdup.cause is :chat(_)) == is_chat) else return
   session.give(:attend(oldest.bib))
 }
 
 fn call_photo(is_upper: Bool) {
-  finish = session.scene.race().photo_to_call() else return
-  photo = session.scene.race().photograph(finish)
+  finish = session.scene.chutes().photo_to_call() else return
+  photo = session.scene.chutes().photograph(finish)
   session.give(:call_first(if is_upper { photo.upper.runner.bib } else { photo.lower.runner.bib }))
 }

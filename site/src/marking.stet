@@ -13,10 +13,10 @@ pub data Marks { in_order: Int, out_of_order: List<Bib>, unresolved: Int }
 // How a race came out.
 pub data Results { posting: Posting, marks: Marks, stars: Stars }
 
-pub fn results_of(race: Chutes) -> Results {
-  posting = race.post()
-  marks = mark(posting, race.field)
-  stars = marks.stars(race.beats_blocked)
+pub fn results_of(chutes: Chutes) -> Results {
+  posting = chutes.post()
+  marks = mark(posting, chutes.field)
+  stars = marks.stars(chutes.beats_blocked)
   Results { posting, marks, stars }
 }
 

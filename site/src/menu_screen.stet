@@ -47,7 +47,7 @@ view Demonstration() {
     var last_frame = await Window.next_frame()
     loop {
       elapsed = await frames.next(edit last_frame)
-      if @scene.race().is_over() { @scene = Scene(demonstration_race()) }
+      if @scene.chutes().is_over() { @scene = Scene(demonstration_race()) }
       play_coached(edit @scene, elapsed)
     }
   }
@@ -69,8 +69,8 @@ fn mid_race() -> Scene {
 }
 
 fn play_coached(edit scene: Scene, ms: F64) {
-  beat = scene.race().beat
+  beat = scene.chutes().beat
   scene.play(ms)
-  if scene.race().beat == beat or beat % 2 == 0 { return }
-  if coach.advise(scene.race()) is some(advice) { scene.obey(advice.command(scene.race())) }
+  if scene.chutes().beat == beat or beat % 2 == 0 { return }
+  if coach.advise(scene.chutes()) is some(advice) { scene.obey(advice.command(scene.chutes())) }
 }

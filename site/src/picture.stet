@@ -8,7 +8,7 @@ import ./scenery { Scenery }
 import ./field { Runner }
 
 pub view Picture(scene: Scene, children: view()) {
-  race = scene.race()
+  race = scene.chutes()
 
   <div class="picture">
     <svg

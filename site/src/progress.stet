@@ -19,9 +19,9 @@ pub live has_sound = @saved.value.has_sound
 pub fn best(race: Race) -> Stars { @saved.value.best.get(race.name) else 0 }
 
 pub fn record(run: Recording) {
-  race = run.outcome()
-  name = race.race.name
-  stars = marking.results_of(race).stars
+  chutes = run.outcome()
+  name = chutes.race.name
+  stars = marking.results_of(chutes).stars
   @saved.change(it => it.best[name] = max(stars, it.best.get(name) else 0))
 }
 

@@ -14,7 +14,7 @@ import ./sheets { Sheets }
 import ./times
 
 pub view RaceScreen() {
-  race = session.scene.race()
+  race = session.scene.chutes()
 
   <div class="race" class.replay={session.is_replay} class.still={session.phase == :replay_stopped}>
     <header>

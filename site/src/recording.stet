@@ -3,7 +3,7 @@ import ./chutes { Chutes, Command }
 
 // All that there is to know about one beat. `picked` is a volunteer whom the player has singled out
 // to be moved next.
-pub data Instant { race: Chutes, picked: Int? = none }
+pub data Instant { chutes: Chutes, picked: Int? = none }
 
 // `beat` is the one that's on show. `practice_from` is the earliest beat on which the race has been
 // taken over, and is none for a real run.
@@ -13,9 +13,9 @@ pub type Recording {
   pub readonly practice_from: Int? = none,
 }
   // No beat is missing or out of its place, and a race that's still being run shows its latest.
-  claim every i, instant in @instants { instant.race.beat == i }
+  claim every i, instant in @instants { instant.chutes.beat == i }
   claim 0 <= @beat < @instants.size
-  claim @beat == @instants.size - 1 or @instants[@instants.size - 1].race.is_over()
+  claim @beat == @instants.size - 1 or @instants[@instants.size - 1].chutes.is_over()
 
   // A beat that has passed is never rewritten, and only taking over drops any.
   claim every method except [take_over] {
@@ -36,10 +36,10 @@ pub type Recording {
 
 pub fn Recording.new(start: Chutes) -> Recording {
   require start.beat == 0
-  claim result.instants.size == 1 and identical(result.instants[0].race, start)
+  claim result.instants.size == 1 and identical(result.instants[0].chutes, start)
   claim result.practice_from is none
 
-  Recording { instants: [Instant { race: start }] }
+  Recording { instants: [Instant { chutes: start }] }
 }
 
 pub fn Recording.now(self) -> read Instant { @instants[@beat] }
@@ -47,7 +47,7 @@ pub fn Recording.now(self) -> read Instant { @instants[@beat] }
 pub fn Recording.last_beat(self) -> Int { @instants.size - 1 }
 
 // The race as far as it has been run.
-pub fn Recording.outcome(self) -> read Chutes { @instants[@last_beat()].race }
+pub fn Recording.outcome(self) -> read Chutes { @instants[@last_beat()].chutes }
 
 pub fn Recording.is_complete(self) -> Bool { @outcome().is_over() }
 
@@ -56,10 +56,10 @@ pub fn Recording.is_practice(self) -> Bool { @practice_from is not none }
 pub fn Recording.obey(edit self, command: Command) {
   claim @beat == old @beat and @now().picked == old @now().picked
   claim if not old @is_complete() {
-    identical(@now().race, after_command(old @now().race, command))
+    identical(@now().chutes, after_command(old @now().chutes, command))
   }
 
-  if not @is_complete() { @instants[@beat].race.obey(command) }
+  if not @is_complete() { @instants[@beat].chutes.obey(command) }
 }
 
 pub fn Recording.pick(edit self, volunteer: Int?) {
@@ -68,17 +68,17 @@ pub fn Recording.pick(edit self, volunteer: Int?) {
 
 // Runs the next beat, or just shows it if it has been run already.
 pub fn Recording.advance(edit self) {
-  claim @beat == old @beat + Int(not old @now().race.is_over())
+  claim @beat == old @beat + Int(not old @now().chutes.is_over())
   claim if not old @is_complete() {
-    identical(@now().race, after_beat(old @now().race))
+    identical(@now().chutes, after_beat(old @now().chutes))
       and @now().picked == old @now().picked
       and identical(@instants[old @beat], old @now())
   }
 
-  if @now().race.is_over() { return }
+  if @now().chutes.is_over() { return }
   if not @is_complete() {
     var next = copy @now()
-    next.race.advance()
+    next.chutes.advance()
     @instants.push(next)
   }
 
@@ -87,7 +87,7 @@ pub fn Recording.advance(edit self) {
 
 pub fn Recording.seek(edit self, beat: Int) {
   require @is_complete() and 0 <= beat <= @last_beat()
-  claim identical(@now(), (old @instants)[beat]) and @now().race.beat == beat
+  claim identical(@now(), (old @instants)[beat]) and @now().chutes.beat == beat
 
   @beat = beat
 }
@@ -110,12 +110,12 @@ pub fn Recording.take_over(edit self) {
 }
 
 // These two say what a race does when it isn't being recorded, and only the claims use them.
-fn after_command(take race: Chutes, command: Command) -> Chutes {
-  race.obey(command)
-  race
+fn after_command(take chutes: Chutes, command: Command) -> Chutes {
+  chutes.obey(command)
+  chutes
 }
 
-fn after_beat(take race: Chutes) -> Chutes {
-  race.advance()
-  race
+fn after_beat(take chutes: Chutes) -> Chutes {
+  chutes.advance()
+  chutes
 }

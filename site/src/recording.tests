@@ -25,8 +25,8 @@ fn careless_inputs(edit rng: random.Rng, race: Chutes) -> List<Input> {
 // Plays to the end, and returns each input with its beat.
 fn play_carelessly(edit recording: Recording, edit rng: random.Rng) -> List<(Int, Input)> {
   var made = List<(Int, Input)>()
-  while not recording.now().race.is_over() {
-    for input in careless_inputs(edit rng, recording.now().race) {
+  while not recording.now().chutes.is_over() {
+    for input in careless_inputs(edit rng, recording.now().chutes) {
       made.push((recording.beat, input))
       match input {
         :give(command) => recording.obey(command)
@@ -52,7 +52,7 @@ fn straight_through(start: Chutes, inputs: [(Int, Input)]) -> List<Instant> {
       }
     }
 
-    seen.push(Instant { race, picked })
+    seen.push(Instant { chutes: race, picked })
     if race.is_over() { return seen }
     race.advance()
   }

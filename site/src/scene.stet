@@ -25,17 +25,21 @@ pub type Scene {
   pub readonly clock: F64 = 0.0,
 }
 
-pub fn Scene.new(race: Chutes) -> Scene {
-  Scene { recording: Recording(race), crew: at_desks(race), rope_y: lane_y(race, race.open_lane) }
+pub fn Scene.new(chutes: Chutes) -> Scene {
+  Scene {
+    recording: Recording(chutes),
+    crew: at_desks(chutes),
+    rope_y: lane_y(chutes, chutes.open_lane),
+  }
 }
 
-fn at_desks(race: Chutes) -> List<Body> {
-  race.crew.map(it => Body { at: ground.desk_at(lane_y(race, it.lane)) })
+fn at_desks(chutes: Chutes) -> List<Body> {
+  chutes.crew.map(it => Body { at: ground.desk_at(lane_y(chutes, it.lane)) })
 }
 
-pub fn lane_y(race: Chutes, lane: Int) -> F64 { ground.lane_y(lane, race.lanes.size) }
+pub fn lane_y(chutes: Chutes, lane: Int) -> F64 { ground.lane_y(lane, chutes.lanes.size) }
 
-pub fn Scene.race(self) -> read Chutes { @recording.now().race }
+pub fn Scene.chutes(self) -> read Chutes { @recording.now().chutes }
 
 pub fn Scene.obey(edit self, command: Command) { @recording.obey(command) }
 
@@ -45,8 +49,8 @@ pub fn Scene.take_over(edit self) { @recording.take_over() }
 
 pub fn Scene.play(edit self, ms: F64) {
   until = @clock + ms
-  while not @race().is_over() {
-    next_beat = F64((@race().beat + 1) * beat_ms)
+  while not @chutes().is_over() {
+    next_beat = F64((@chutes().beat + 1) * beat_ms)
     @glide(min(until, next_beat) - @clock)
     if until < next_beat { return }
     @recording.advance()
@@ -57,33 +61,33 @@ pub fn Scene.play(edit self, ms: F64) {
 // who's part of the way to a desk, or off the ground, is found by playing up to it from the start.
 pub fn Scene.jump_to(edit self, beat: Int) {
   @recording.seek(0)
-  @crew = at_desks(@race())
+  @crew = at_desks(@chutes())
   @figures = []
   @clock = 0.0
   @play(F64(beat * beat_ms))
-  @rope_y = lane_y(@race(), @race().open_lane)
+  @rope_y = lane_y(@chutes(), @chutes().open_lane)
   @move_runners(0.0, share: 1.0)
 }
 
 // Moves everyone on by `ms`, which is no more than what's left of the beat.
 fn Scene.glide(edit self, ms: F64) {
   if ms <= 0.0 { return }
-  share = @share_of_wait(ms, @race().beat + 1)
+  share = @share_of_wait(ms, @chutes().beat + 1)
   for i in 0..@crew.size {
-    (goal, due) = destination(@race().crew[i], @race())
-    progress = @share_of_wait(ms, max(due, @race().beat + 1))
+    (goal, due) = destination(@chutes().crew[i], @chutes())
+    progress = @share_of_wait(ms, max(due, @chutes().beat + 1))
     @crew[i].move_to(@crew[i].at.toward(goal, progress))
   }
 
-  @rope_y += (lane_y(@race(), @race().open_lane) - @rope_y) * min(ms / 160.0, 1.0)
+  @rope_y += (lane_y(@chutes(), @chutes().open_lane) - @rope_y) * min(ms / 160.0, 1.0)
   @clock += ms
   @move_runners(ms, share)
 }
 
 // Those in the funnel and the lanes go `share` of the way to their spots.
 fn Scene.move_runners(edit self, ms: F64, share: F64) {
-  var figures = approaching(@race(), @clock)
-  for goal in queueing(@race()) {
+  var figures = approaching(@chutes(), @clock)
+  for goal in queueing(@chutes()) {
     var body = @figures.first_where(it => it.bib == goal.bib)?.body else goal.body
     body.move_to(body.at.toward(goal.body.at, share))
     figures.push(Figure { ..goal, body })
@@ -113,22 +117,22 @@ fn Body.move_to(edit self, to: Point) {
 }
 
 // Where a volunteer is heading, and the beat on which they'll get there.
-fn destination(volunteer: Volunteer, race: Chutes) -> (Point, Int) {
-  if volunteer.errand_on(race.beat) is some(errand) {
-    runner = ground.spot_at(errand.spot, lane_y(race, errand.lane))
+fn destination(volunteer: Volunteer, chutes: Chutes) -> (Point, Int) {
+  if volunteer.errand_on(chutes.beat) is some(errand) {
+    runner = ground.spot_at(errand.spot, lane_y(chutes, errand.lane))
     return (Point { x: runner.x + 34.0, y: runner.y }, errand.until - 1)
   }
 
-  (ground.desk_at(lane_y(race, volunteer.lane)), volunteer.ready_at)
+  (ground.desk_at(lane_y(chutes, volunteer.lane)), volunteer.ready_at)
 }
 
 // Those on the home straight, each of whom reaches the line at exactly their true time.
-fn approaching(race: Chutes, clock: F64) -> List<Figure> {
+fn approaching(chutes: Chutes, clock: F64) -> List<Figure> {
   var figures = List<Figure>()
-  for runner in race.field.runners[race.crossed..] {
+  for runner in chutes.field.runners[chutes.crossed..] {
     x = ground.line_x + (clock - F64(runner.time)) * running_speed
     if x < -40.0 { break }
-    body = Body { at: Point { x, y: running_line(runner, race.field) }, stride: (x / 7.0).sin() }
+    body = Body { at: Point { x, y: running_line(runner, chutes.field) }, stride: (x / 7.0).sin() }
     figures.push(Figure { bib: runner.bib, body })
   }
 
@@ -145,17 +149,17 @@ fn running_line(runner: Runner, field: Field) -> F64 {
 }
 
 // Where those in the funnel and the lanes will be by the next beat.
-fn queueing(race: Chutes) -> List<Figure> {
+fn queueing(chutes: Chutes) -> List<Figure> {
   var figures = List<Figure>()
-  for i, waiting in race.funnel {
-    position = max(i, 2 * (waiting.ready_at - race.beat - 1))
-    at = ground.funnel_spot(position, race.field.place_of(waiting.bib) % 2 == 0)
+  for i, waiting in chutes.funnel {
+    position = max(i, 2 * (waiting.ready_at - chutes.beat - 1))
+    at = ground.funnel_spot(position, chutes.field.place_of(waiting.bib) % 2 == 0)
     figures.push(Figure { bib: waiting.bib, body: Body { at } })
   }
 
-  for i, lane in race.lanes {
+  for i, lane in chutes.lanes {
     for walker in lane.queue {
-      at = ground.spot_at(walker.spot, lane_y(race, i))
+      at = ground.spot_at(walker.spot, lane_y(chutes, i))
       figures.push(Figure { bib: walker.line.bib, body: Body { at } })
     }
   }

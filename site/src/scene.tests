@@ -53,5 +53,5 @@ test "a jump gives the same picture, whatever was watched before" (from: u8, ms:
   roundabout.play(F64(ms))
   roundabout.jump_to(to % beats)
   direct.jump_to(to % beats)
-  expect roundabout == direct and direct.race().beat == to % beats
+  expect roundabout == direct and direct.chutes().beat == to % beats
 }

@@ -29,14 +29,14 @@ pub var real_run: Scene? = none
 
 pub live is_replay = @phase is :replay_stopped | :replay_playing
 pub live picked = @scene.recording.now().picked
-pub live next_to_move = @picked else @scene.race().spare_volunteer()
+pub live next_to_move = @picked else @scene.chutes().spare_volunteer()
 
 pub fn enter(race: Race, seed: Int = usual_seed) { begin(entries.line_up(race, seed)) }
 
-pub fn run_again() { begin(Chutes(@scene.race().race, @scene.race().field)) }
+pub fn run_again() { begin(Chutes(@scene.chutes().race, @scene.chutes().field)) }
 
-fn begin(take race: Chutes) {
-  @scene = Scene(race)
+fn begin(take chutes: Chutes) {
+  @scene = Scene(chutes)
   @real_run = none
   @phase = :briefing
 }
@@ -64,7 +64,7 @@ pub fn step(beats: Int) {
 pub fn play_or_stop() {
   if @phase == :replay_playing {
     watch(@scene.recording.beat)
-  } else if not @scene.race().is_over() {
+  } else if not @scene.chutes().is_over() {
     @phase = :replay_playing
   }
 }
@@ -88,12 +88,12 @@ pub fn give(command: Command) {
 
 // Choosing the open lane again hands out the card, so that a double click does a whole switch.
 pub fn choose_lane(lane: Int) {
-  give(if lane == @scene.race().open_lane { :hand_card } else { :swing(lane) })
+  give(if lane == @scene.chutes().open_lane { :hand_card } else { :swing(lane) })
 }
 
 pub fn choose_desk(lane: Int) {
   if @phase != :running { return }
-  if @scene.race().volunteer_at(lane) is some(volunteer) {
+  if @scene.chutes().volunteer_at(lane) is some(volunteer) {
     @scene.pick(if @picked == some(volunteer) { none } else { volunteer })
   } else {
     give(:send(@next_to_move, lane))
@@ -102,13 +102,13 @@ pub fn choose_desk(lane: Int) {
 }
 
 // The race hurries on once there's nothing left to do but watch the volunteers write.
-fn speed(race: Chutes) -> F64 {
-  if race.is_everyone_in_a_lane() and coach.advise(race) is none { return wind_down_speed }
+fn speed(chutes: Chutes) -> F64 {
+  if chutes.is_everyone_in_a_lane() and coach.advise(chutes) is none { return wind_down_speed }
   if progress.is_relaxed { relaxed_speed } else { 1.0 }
 }
 
 fn sound_changes(edit heard: cues.Tally) {
-  now = cues.tally(@scene.race())
+  now = cues.tally(@scene.chutes())
   for cue in cues.between(heard, now) {
     if progress.has_sound { sound.play(cue) }
   }
@@ -118,10 +118,10 @@ fn sound_changes(edit heard: cues.Tally) {
 
 fn play_to_end() {
   var last_frame = await Window.next_frame()
-  var heard = cues.tally(@scene.race())
-  while not @scene.race().is_over() {
+  var heard = cues.tally(@scene.chutes())
+  while not @scene.chutes().is_over() {
     elapsed = await frames.next(edit last_frame)
-    @scene.play(elapsed * speed(@scene.race()))
+    @scene.play(elapsed * speed(@scene.chutes()))
     sound_changes(edit heard)
   }
 }
