@@ -9,16 +9,16 @@ import ./presses { RaceButton }
 import ./scene
 import ./session
 
-pub view Bubbles(race: Chutes) {
-  for holdup in race.holdups { <Bubble holdup={holdup} race={race}/> }
+pub view Bubbles(chutes: Chutes) {
+  for holdup in chutes.holdups { <Bubble holdup={holdup} chutes={chutes}/> }
 }
 
 // It lingers after it's pressed, or the second half of a double click would swing the rope to the
 // lane underneath.
-view Bubble(holdup: Holdup, race: Chutes) {
-  y = scene.lane_y(race, holdup.lane)
+view Bubble(holdup: Holdup, chutes: Chutes) {
+  y = scene.lane_y(chutes, holdup.lane)
   (feet, anchor) = (ground.spot_at(holdup.spot, y), ground.spot_at(2 * berth(holdup), y))
-  percent_left = 100 * (holdup.until - race.beat) / holdups.beats_unattended(holdup.cause)
+  percent_left = 100 * (holdup.until - chutes.beat) / holdups.beats_unattended(holdup.cause)
   is_chat = holdup.cause is :chat(_)
 
   <Pin at={anchor} style.z-index={berth(holdup)}>

@@ -8,21 +8,21 @@ import ./presses { RaceButton }
 import ./scene
 import ./session
 
-pub view Controls(race: Chutes) {
-  for lane in 0..race.lanes.size { <LaneButton race={race} lane={lane}/> }
-  <CardButton race={race}/>
-  for lane in 0..race.lanes.size { <DeskButton race={race} lane={lane}/> }
+pub view Controls(chutes: Chutes) {
+  for lane in 0..chutes.lanes.size { <LaneButton chutes={chutes} lane={lane}/> }
+  <CardButton chutes={chutes}/>
+  for lane in 0..chutes.lanes.size { <DeskButton chutes={chutes} lane={lane}/> }
 }
 
 // The whole lane is the button.
-view LaneButton(race: Chutes, lane: Int) {
-  room = race.lanes[lane].room()
+view LaneButton(chutes: Chutes, lane: Int) {
+  room = chutes.lanes[lane].room()
 
-  <Pin at={Point { x: (ground.mouth_x + ground.lane_end_x) / 2.0, y: scene.lane_y(race, lane) }}>
+  <Pin at={Point { x: (ground.mouth_x + ground.lane_end_x) / 2.0, y: scene.lane_y(chutes, lane) }}>
     <RaceButton
       class="plain lane"
       aria-label="Lane {lane + 1}"
-      aria-pressed={lane == race.open_lane}
+      aria-pressed={lane == chutes.open_lane}
       on.press={session.choose_lane(lane)}
     >
       <span class="sign" class.tight={room <= 2}>
@@ -35,8 +35,8 @@ view LaneButton(race: Chutes, lane: Int) {
   </Pin>
 }
 
-view CardButton(race: Chutes) {
-  can_hand = race.can_hand_card()
+view CardButton(chutes: Chutes) {
+  can_hand = chutes.can_hand_card()
 
   <Pin at={Point { x: 380.0, y: 128.0 }}>
     <RaceButton
@@ -47,39 +47,39 @@ view CardButton(race: Chutes) {
       on.press={session.give(:hand_card)}
     >
       <b>
-        if race.has_card_in_hand {
-          "Card {race.next_card()} ready"
-        } else if race.is_out_of_cards() {
+        if chutes.has_card_in_hand {
+          "Card {chutes.next_card()} ready"
+        } else if chutes.is_out_of_cards() {
           "No cards"
         } else if can_hand {
-          "Hand out card {race.next_card()}"
+          "Hand out card {chutes.next_card()}"
         } else {
           "Cards"
         }
       </b>
-      <small>"{race.cards_left()} left" <KeyCaps keys={keys.card_key}/></small>
+      <small>"{chutes.cards_left()} left" <KeyCaps keys={keys.card_key}/></small>
     </RaceButton>
   </Pin>
 }
 
-view DeskButton(race: Chutes, lane: Int) {
-  volunteer = race.volunteer_at(lane)
+view DeskButton(chutes: Chutes, lane: Int) {
+  volunteer = chutes.volunteer_at(lane)
   is_picked = volunteer is not none and volunteer == session.picked
 
-  <Pin at={Point { x: 1124.0, y: scene.lane_y(race, lane) - 6.0 }}>
+  <Pin at={Point { x: 1124.0, y: scene.lane_y(chutes, lane) - 6.0 }}>
     <RaceButton
       class="plain tile desk"
       class.staffed={volunteer is not none}
-      class.urgent={volunteer is none and not race.lanes[lane].queue.is_empty()}
+      class.urgent={volunteer is none and not chutes.lanes[lane].queue.is_empty()}
       aria-label="Desk {lane + 1}"
       aria-pressed={is_picked}
       on.press={session.choose_desk(lane)}
     >
       <b>
         if volunteer is some(index) {
-          {race.crew[index].name}
+          {chutes.crew[index].name}
         } else {
-          "Send {race.crew[session.next_to_move].name}"
+          "Send {chutes.crew[session.next_to_move].name}"
         }
       </b>
       <small>

@@ -50,10 +50,10 @@ fn position(subject: Subject) -> Text {
 }
 
 // The photograph that's waiting for a call, with a button beside each of its runners.
-pub view PhotoCall(race: Chutes, finish: CloseFinish) {
-  photo = race.photograph(finish)
-  is_ready = race.is_ready_for_call()
-  behind = race.close_finishes.count(it => it.awaits_call(race.beat)) - 1
+pub view PhotoCall(chutes: Chutes, finish: CloseFinish) {
+  photo = chutes.photograph(finish)
+  is_ready = chutes.is_ready_for_call()
+  behind = chutes.close_finishes.count(it => it.awaits_call(chutes.beat)) - 1
 
   <section class="call" aria-label="Photo finish">
     <Print photo={photo}/>
@@ -63,7 +63,7 @@ pub view PhotoCall(race: Chutes, finish: CloseFinish) {
       <b>"Who was first?"</b>
       <Choice bib={photo.lower.runner.bib} keys={lower_key} is_ready={is_ready}/>
     </div>
-    <div class="fuse" style.width="{100 * (finish.until - race.beat) / beats_to_call}%"></div>
+    <div class="fuse" style.width="{100 * (finish.until - chutes.beat) / beats_to_call}%"></div>
   </section>
 }
 

@@ -8,7 +8,7 @@ import ./scenery { Scenery }
 import ./field { Runner }
 
 pub view Picture(scene: Scene, children: view()) {
-  race = scene.chutes()
+  chutes = scene.chutes()
 
   <div class="picture">
     <svg
@@ -16,24 +16,24 @@ pub view Picture(scene: Scene, children: view()) {
       role="img"
       aria-label="The finish, from above"
     >
-      <Scenery lanes={race.lanes.size}/>
-      <OpenLane y={ground.lane_y(race.open_lane, race.lanes.size)}/>
+      <Scenery lanes={chutes.lanes.size}/>
+      <OpenLane y={ground.lane_y(chutes.open_lane, chutes.lanes.size)}/>
       <Rope y={scene.rope_y}/>
-      if race.is_line_blocked() {
+      if chutes.is_line_blocked() {
         <ellipse class="blockage" cx={ground.line_x} cy={middle} rx="62" ry="84"/>
       }
-      <Marshal card={race.card_in_hand()}/>
+      <Marshal card={chutes.card_in_hand()}/>
       for i, body in scene.crew key i { <Recorder look={i} body={body}/> }
       for figure in scene.figures {
         <Finisher
           figure={figure}
-          runner={race.field.wearer(figure.bib)}
-          pose={pose(figure.bib, race)}
-          card={card_held_by(figure.bib, race)}
-          is_disputed={race.is_disputed(figure.bib)}
+          runner={chutes.field.wearer(figure.bib)}
+          pose={pose(figure.bib, chutes)}
+          card={card_held_by(figure.bib, chutes)}
+          is_disputed={chutes.is_disputed(figure.bib)}
         />
       }
-      if race.photo_to_call() is some(finish) {
+      if chutes.photo_to_call() is some(finish) {
         <circle class="flash" key={finish.place} cx={ground.line_x} cy={middle} r="110"/>
       }
     </svg>
@@ -97,13 +97,13 @@ view Recorder(look: Int, body: Body) {
 
 type Pose = upright | doubled_over | turned_round
 
-fn pose(bib: Bib, race: Chutes) -> Pose {
-  holdup = race.holdups.first_where(it => it.bib == bib) else return :upright
+fn pose(bib: Bib, chutes: Chutes) -> Pose {
+  holdup = chutes.holdups.first_where(it => it.bib == bib) else return :upright
   if holdup.cause == :tiredness { :doubled_over } else { :turned_round }
 }
 
-fn card_held_by(bib: Bib, race: Chutes) -> Int? {
-  for lane in race.lanes {
+fn card_held_by(bib: Bib, chutes: Chutes) -> Int? {
+  for lane in chutes.lanes {
     if lane.queue.first_where(it => it.line.bib == bib) is some(walker) { return walker.line.card }
   }
 

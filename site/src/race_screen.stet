@@ -14,20 +14,20 @@ import ./sheets { Sheets }
 import ./times
 
 pub view RaceScreen() {
-  race = session.scene.chutes()
+  chutes = session.scene.chutes()
 
   <div class="race" class.replay={session.is_replay} class.still={session.phase == :replay_stopped}>
     <header>
-      <h1>{race.race.title}</h1>
-      <Forecast race={race}/>
-      <Counts race={race}/>
+      <h1>{chutes.race.title}</h1>
+      <Forecast chutes={chutes}/>
+      <Counts chutes={chutes}/>
       if not session.is_replay {
         <RaceButton class="icon" aria-label="Pause" on.press={session.pause()}>
           <Icon name={icons.pause}/>
         </RaceButton>
       }
     </header>
-    <Coaching race={race}/>
+    <Coaching chutes={chutes}/>
     <Picture scene={session.scene}>
       if session.is_replay {
         <strong class="stamp">"Replay"</strong>
@@ -35,56 +35,56 @@ pub view RaceScreen() {
         <strong class="stamp practice">"Practice"</strong>
       }
       <fieldset disabled={session.is_replay}>
-        <Controls race={race}/>
-        <Bubbles race={race}/>
-        if race.photo_to_call() is some(finish) {
-          <PhotoCall key={finish.place} race={race} finish={finish}/>
+        <Controls chutes={chutes}/>
+        <Bubbles chutes={chutes}/>
+        if chutes.photo_to_call() is some(finish) {
+          <PhotoCall key={finish.place} chutes={chutes} finish={finish}/>
         }
       </fieldset>
     </Picture>
     if session.is_replay { <ReplayBar run={session.scene.recording}/> }
-    <Sheets sheets={race.sheets()}/>
+    <Sheets sheets={chutes.sheets()}/>
   </div>
-  if session.phase == :briefing { <Briefing race={race.race}/> }
-  if session.phase == :paused { <PauseMenu race={race.race}/> }
+  if session.phase == :briefing { <Briefing race={chutes.race}/> }
+  if session.phase == :paused { <PauseMenu race={chutes.race}/> }
 }
 
-view Counts(race: Chutes) {
+view Counts(chutes: Chutes) {
   <dl>
-    <div><dt>"Finished"</dt><dd>"{race.crossed}/{race.field.runners.size}"</dd></div>
-    <div><dt>"Written"</dt><dd>"{race.lanes.sum(lane => lane.sheet.size)}"</dd></div>
-    <div class.bad={race.beats_blocked > 0}>
+    <div><dt>"Finished"</dt><dd>"{chutes.crossed}/{chutes.field.runners.size}"</dd></div>
+    <div><dt>"Written"</dt><dd>"{chutes.lanes.sum(lane => lane.sheet.size)}"</dd></div>
+    <div class.bad={chutes.beats_blocked > 0}>
       <dt>"Line blocked"</dt>
-      <dd>"{times.seconds(race.beats_blocked)} s"</dd>
+      <dd>"{times.seconds(chutes.beats_blocked)} s"</dd>
     </div>
   </dl>
 }
 
-view Coaching(race: Chutes) {
-  advice = coach.advise(race)
+view Coaching(chutes: Chutes) {
+  advice = coach.advise(chutes)
 
   <p class="coaching" class.pressing={advice is not none} role="status">
     <Icon name={icons.megaphone}/>
-    <span>{advice?.words(race) else coach.small_talk(race)}</span>
+    <span>{advice?.words(chutes) else coach.small_talk(chutes)}</span>
   </p>
 }
 
 // A tick for each runner who's due in the next fifteen seconds, so that a swing can wait for a
 // lull.
-view Forecast(race: Chutes) {
-  now = race.beat * beat_ms
+view Forecast(chutes: Chutes) {
+  now = chutes.beat * beat_ms
 
   <div class="forecast">
     <span>
-      if race.crossed < race.field.runners.size {
+      if chutes.crossed < chutes.field.runners.size {
         "Still to come"
       } else {
-        "Closing in {(race.beats_until_closing() * beat_ms).ceil_div(1000)} s"
+        "Closing in {(chutes.beats_until_closing() * beat_ms).ceil_div(1000)} s"
       }
     </span>
     <svg viewBox="-15000 0 15000 10" preserveAspectRatio="none" role="img" aria-label="Runners due">
       <g style.translate="{now}px 0">
-        for runner in race.field.runners[race.crossed..] {
+        for runner in chutes.field.runners[chutes.crossed..] {
           if runner.time < now + 16_000 { <path d="M{-runner.time} 1v8"/> }
         }
       </g>

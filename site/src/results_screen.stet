@@ -17,12 +17,12 @@ import ./times
 pub view ResultsScreen(run: Recording) {
   var traced: Bib? = none
   live results = marking.results_of(run.outcome())
-  race = run.outcome()
+  chutes = run.outcome()
 
   <div class="results">
     <header>
       <hgroup>
-        <p>"{race.race.title}: results"</p>
+        <p>"{chutes.race.title}: results"</p>
         <h1 tabindex="-1" autofocus>
           {headline(@results.stars, @results.marks.is_perfect())} <StarRow stars={@results.stars}/>
         </h1>
@@ -31,8 +31,10 @@ pub view ResultsScreen(run: Recording) {
         <button on.click={session.leave()}>"All races"</button>
         <button on.click={session.watch(0)}>"Watch it again"</button>
         <button on.click={session.run_again()}>"Run it again"</button>
-        <button on.click={session.enter(race.race, Random.below(1_000_000))}>"New runners"</button>
-        if races.after(race.race) is some(next) {
+        <button on.click={session.enter(chutes.race, Random.below(1_000_000))}>
+          "New runners"
+        </button>
+        if races.after(chutes.race) is some(next) {
           <button class="primary" on.click={session.enter(next)}>"Next race"</button>
         }
       </div>
@@ -40,26 +42,26 @@ pub view ResultsScreen(run: Recording) {
         <Practice from={beat} real={real.recording.outcome()}/>
       }
     </header>
-    <Totals marks={@results.marks} race={race}/>
+    <Totals marks={@results.marks} chutes={chutes}/>
     <Notes run={run}/>
     <Comparison
       posting={@results.posting}
-      field={race.field}
+      field={chutes.field}
       marks={@results.marks}
       traced={edit @traced}
     />
     <aside>
       <section>
-        <h2>"Your lane sheets"</h2> <Sheets sheets={race.sheets()} traced={@traced}/>
+        <h2>"Your lane sheets"</h2> <Sheets sheets={chutes.sheets()} traced={@traced}/>
       </section>
       <section>
         <h2>"The team cup"</h2>
         <CupTable
-          posted={@results.posting.placed.map(placing => race.field.wearer(placing.bib))}
-          really={race.field.runners}
+          posted={@results.posting.placed.map(placing => chutes.field.wearer(placing.bib))}
+          really={chutes.field.runners}
         />
       </section>
-      if not race.close_finishes.is_empty() { <Album race={race}/> }
+      if not chutes.close_finishes.is_empty() { <Album chutes={chutes}/> }
     </aside>
   </div>
 }
@@ -86,15 +88,15 @@ view Practice(from: Int, real: Chutes) {
   </div>
 }
 
-view Totals(marks: Marks, race: Chutes) {
+view Totals(marks: Marks, chutes: Chutes) {
   <dl class="totals">
     <div><dt>"In order"</dt><dd>"{marks.in_order} of {marks.field_size()}"</dd></div>
     <Total label="Out of order" is_bad={not marks.out_of_order.is_empty()}>
       "{marks.out_of_order.size}"
     </Total>
     <Total label="Unresolved" is_bad={marks.unresolved > 0}>"{marks.unresolved}"</Total>
-    <Total label="Line blocked" is_bad={race.beats_blocked > 0}>
-      "{times.seconds(race.beats_blocked)} s"
+    <Total label="Line blocked" is_bad={chutes.beats_blocked > 0}>
+      "{times.seconds(chutes.beats_blocked)} s"
     </Total>
   </dl>
 }
@@ -126,14 +128,15 @@ view Notes(run: Recording) {
   </section>
 }
 
-view Album(race: Chutes) {
+view Album(chutes: Chutes) {
   <section>
     <h2>"The photographs"</h2>
     <div class="album">
-      for finish in race.close_finishes {
-        (winner, loser) = (race.field.runners[finish.place], race.field.runners[finish.place + 1])
+      for finish in chutes.close_finishes {
+        (winner, loser) =
+          (chutes.field.runners[finish.place], chutes.field.runners[finish.place + 1])
         <figure>
-          <Print photo={race.photograph(finish)}/>
+          <Print photo={chutes.photograph(finish)}/>
           <figcaption>"{winner.bib} beat {loser.bib} by {loser.time - winner.time} ms"</figcaption>
         </figure>
       }
