@@ -13,16 +13,16 @@ test "no two bubbles share a berth, or need one beyond the three" (seed: u32) {
     quirks.push((bib, if rng.chance(0.3) { :tired } else { :friend_of_next }))
   }
 
-  var race = helpers.procession(40, quirks)
-  while not race.is_over() {
-    if rng.chance(0.15) { race.obey(:swing(rng.below(2))) }
-    for holdup in copy race.holdups {
-      if rng.chance(0.05) { race.obey(:attend(holdup.bib)) }
+  var chutes = helpers.procession(40, quirks)
+  while not chutes.is_over() {
+    if rng.chance(0.15) { chutes.obey(:swing(rng.below(2))) }
+    for holdup in copy chutes.holdups {
+      if rng.chance(0.05) { chutes.obey(:attend(holdup.bib)) }
     }
 
-    race.advance()
-    expect race.holdups.all(it => 0 <= berth(it) <= 2)
-    expect Set.of(race.holdups.map(it => (it.lane, berth(it)))).size == race.holdups.size
+    chutes.advance()
+    expect chutes.holdups.all(it => 0 <= berth(it) <= 2)
+    expect Set.of(chutes.holdups.map(it => (it.lane, berth(it)))).size == chutes.holdups.size
   }
 }
 

@@ -53,26 +53,26 @@ fn CardModel.admit(edit self) {
   @lanes[@open].push(spot)
 }
 
-test "cards go where a plain model puts them, however late" (event: Race, seed: u32) {
-  var race = Chutes(event, field.draw(event, seed)), rng = random.new(seed)
-  var model = CardModel { lanes: List.filled(event.lanes, List<Spot>()), cards: event.cards }
+test "cards go where a plain model puts them, however late" (race: Race, seed: u32) {
+  var chutes = Chutes(race, field.draw(race, seed)), rng = random.new(seed)
+  var model = CardModel { lanes: List.filled(race.lanes, List<Spot>()), cards: race.cards }
   marshal = CarelessMarshal { swings: 0.06, swings_again: 0.06, cards: 0.07 }
-  while not race.is_over() {
-    for command in marshal.commands(edit rng, race) {
+  while not chutes.is_over() {
+    for command in marshal.commands(edit rng, chutes) {
       if command is :swing(lane) { model.swing(lane) }
-      if command == :hand_card { model.hand_card(race.lanes[model.open].sheet.size) }
-      race.obey(command)
+      if command == :hand_card { model.hand_card(chutes.lanes[model.open].sheet.size) }
+      chutes.obey(command)
     }
 
-    race.advance()
-    if race.lanes[model.open].next_row() > model.lanes[model.open].size { model.admit() }
+    chutes.advance()
+    if chutes.lanes[model.open].next_row() > model.lanes[model.open].size { model.admit() }
 
-    expect (race.cards_given, race.has_card_in_hand) == (model.given, model.is_ready)
-    for index, lane in race.lanes {
+    expect (chutes.cards_given, chutes.has_card_in_hand) == (model.given, model.is_ready)
+    for index, lane in chutes.lanes {
       lines = lane.sheet + lane.queue.map(walker => walker.line)
       expect lines.map(line => line.card) == model.lanes[index].map(spot => spot.card)
       for row, spot in model.lanes[index] {
-        expect race.mishaps.has(:uncarded(index, row)) == not spot.is_covered
+        expect chutes.mishaps.has(:uncarded(index, row)) == not spot.is_covered
       }
     }
   }

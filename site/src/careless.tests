@@ -16,9 +16,9 @@ pub data CarelessMarshal {
 
 // What they do on one beat, which is usually nothing and sometimes several things. The checksums of
 // the results depend on the order in which the random numbers are drawn here.
-pub fn CarelessMarshal.commands(self, edit rng: Rng, race: Chutes) -> List<Command> {
+pub fn CarelessMarshal.commands(self, edit rng: Rng, chutes: Chutes) -> List<Command> {
   var commands = List<Command>()
-  lanes = @lanes_used else race.lanes.size
+  lanes = @lanes_used else chutes.lanes.size
   lane = rng.below(lanes)
   if happens(edit rng, @swings) {
     commands.push(:swing(lane))
@@ -27,17 +27,17 @@ pub fn CarelessMarshal.commands(self, edit rng: Rng, race: Chutes) -> List<Comma
 
   if happens(edit rng, @cards) { commands.push(:hand_card) }
   if happens(edit rng, @sends) {
-    commands.push(:send(rng.below(race.crew.size), rng.below(race.lanes.size)))
+    commands.push(:send(rng.below(chutes.crew.size), rng.below(chutes.lanes.size)))
   }
 
   if happens(edit rng, @calls) {
     is_reversed = rng.chance(0.5)
-    if race.photo_to_call() is some(finish) {
+    if chutes.photo_to_call() is some(finish) {
       commands.push(:call_first(if is_reversed { finish.behind } else { finish.ahead }))
     }
   }
 
-  if happens(edit rng, @attends) and race.holdups.first() is some(holdup) {
+  if happens(edit rng, @attends) and chutes.holdups.first() is some(holdup) {
     commands.push(:attend(holdup.bib))
   }
 

@@ -7,25 +7,26 @@ import ./helpers { posted_order }
 import ./races { Race }
 
 // A checksum of the results of many careless races, in which a card comes on time or not at all.
-fn results_with_no_late_card(event: Race) -> Int {
+fn results_with_no_late_card(race: Race) -> Int {
   marshal = CarelessMarshal { swings: 0.06, cards: 0.25, attends: 0.1 }
   var sum = 0
   for seed in 1..=40 {
-    var race = Chutes(event, field.draw(event, seed)), rng = random.new(seed), row_at_swing = 0
-    while not race.is_over() {
-      for command in marshal.commands(edit rng, race) {
-        if command is :swing(lane) and lane != race.open_lane {
-          row_at_swing = race.lanes[lane].next_row()
+    var chutes = Chutes(race, field.draw(race, seed)), rng = random.new(seed), row_at_swing = 0
+    while not chutes.is_over() {
+      for command in marshal.commands(edit rng, chutes) {
+        if command is :swing(lane) and lane != chutes.open_lane {
+          row_at_swing = chutes.lanes[lane].next_row()
         }
 
-        is_late = command == :hand_card and race.lanes[race.open_lane].next_row() != row_at_swing
-        if not is_late { race.obey(command) }
+        is_late =
+          command == :hand_card and chutes.lanes[chutes.open_lane].next_row() != row_at_swing
+        if not is_late { chutes.obey(command) }
       }
 
-      race.advance()
+      chutes.advance()
     }
 
-    for number in posted_order(race) + [race.beat, race.beats_blocked, race.mishaps.size] {
+    for number in posted_order(chutes) + [chutes.beat, chutes.beats_blocked, chutes.mishaps.size] {
       sum = (sum * 1009 + number) % 1_000_000_007
     }
   }

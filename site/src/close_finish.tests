@@ -7,9 +7,9 @@ fn close_field(is_muddled: Bool) -> Chutes {
 }
 
 fn close(is_muddled: Bool) -> Chutes {
-  var race = close_field(is_muddled)
-  play_to_beat(edit race, 12)
-  race
+  var chutes = close_field(is_muddled)
+  play_to_beat(edit chutes, 12)
+  chutes
 }
 
 test "whoever is called first is posted first, rightly or not, at any time in the ten seconds" {
@@ -32,37 +32,37 @@ test "a call is final, and a call for someone else is no call" {
 }
 
 test "a pair whom the rope has parted change lanes, and the card stays where it was" {
-  var race = close(true)
-  play_to_beat(edit race, 15)
-  race.obey(:swing(1))
-  race.obey(:hand_card)
-  play_to_beat(edit race, each(16, 30))
-  race.obey(:call_first(2))
-  play_out(edit race)
-  expect race.lanes[1].sheet.map(line => (line.bib, line.card)) == [(3, some(2)), (4, none)]
-  expect posted_order(race) == [1, 2, 3, 4]
+  var chutes = close(true)
+  play_to_beat(edit chutes, 15)
+  chutes.obey(:swing(1))
+  chutes.obey(:hand_card)
+  play_to_beat(edit chutes, each(16, 30))
+  chutes.obey(:call_first(2))
+  play_out(edit chutes)
+  expect chutes.lanes[1].sheet.map(line => (line.bib, line.card)) == [(3, some(2)), (4, none)]
+  expect posted_order(chutes) == [1, 2, 3, 4]
 }
 
 test "with two photographs waiting, the older is offered first, and each call moves its own pair" {
-  var race = procession(5, quirks: [(1, :close_to_next(true)), (3, :close_to_next(true))])
-  play_to_beat(edit race, 16)
-  expect race.photo_to_call()?.place == some(0)
-  race.obey(:call_first(1))
-  expect race.photo_to_call()?.place == some(2)
-  play_out(edit race)
-  expect posted_order(race) == [1, 2, 4, 3, 5]
+  var chutes = procession(5, quirks: [(1, :close_to_next(true)), (3, :close_to_next(true))])
+  play_to_beat(edit chutes, 16)
+  expect chutes.photo_to_call()?.place == some(0)
+  chutes.obey(:call_first(1))
+  expect chutes.photo_to_call()?.place == some(2)
+  play_out(edit chutes)
+  expect posted_order(chutes) == [1, 2, 4, 3, 5]
 }
 
 test "the next photograph takes no call for a second, however the last one went" {
   // The first waits from beat 8 until 48, and the second from 40 until 80.
-  var race = procession(10, quirks: [(1, :close_to_next(false)), (9, :close_to_next(true))])
+  var chutes = procession(10, quirks: [(1, :close_to_next(false)), (9, :close_to_next(true))])
   went = each(37..=48)
-  play_to_beat(edit race, went)
-  race.obey(:call_first(1))
-  expect race.close_finishes[0].is_called == (went < 48)
+  play_to_beat(edit chutes, went)
+  chutes.obey(:call_first(1))
+  expect chutes.close_finishes[0].is_called == (went < 48)
   pressed = each(max(went, 40)..=went + 5)
-  play_to_beat(edit race, pressed)
-  race.obey(:call_first(9))
-  play_out(edit race)
-  expect posted_order(race)[8..] == if pressed >= went + 4 { [9, 10] } else { [10, 9] }
+  play_to_beat(edit chutes, pressed)
+  chutes.obey(:call_first(9))
+  play_out(edit chutes)
+  expect posted_order(chutes)[8..] == if pressed >= went + 4 { [9, 10] } else { [10, 9] }
 }

@@ -7,17 +7,17 @@ import ./playthroughs { crowded_lane }
 import ./races { Race }
 
 // Plays as a person might, who does one thing every so many beats.
-fn coached(event: Race, seed: Int, beats_to_act: Int) -> Chutes {
-  var race = entries.line_up(event, seed)
-  while not race.is_over() {
-    if race.beat % beats_to_act == 0 and advise(race) is some(advice) {
-      race.obey(advice.command(race))
+fn coached(race: Race, seed: Int, beats_to_act: Int) -> Chutes {
+  var chutes = entries.line_up(race, seed)
+  while not chutes.is_over() {
+    if chutes.beat % beats_to_act == 0 and advise(chutes) is some(advice) {
+      chutes.obey(advice.command(chutes))
     }
 
-    race.advance()
+    chutes.advance()
   }
 
-  race
+  chutes
 }
 
 test "one piece of advice a second earns three stars in each race's first field" {
@@ -29,26 +29,23 @@ test "the Fun Runs that can't be won by standing still can be won by playing" (s
 }
 
 // The coach doesn't plan ahead, and about one County field in a thousand swamps every lane at once.
-test "taking the advice recovers the order of all who get into the funnel" (
-  event: Race,
-  seed: u32,
-) {
-  race = coached(event, seed, 2)
-  true_order = race.field.runners.map(runner => runner.bib)
-  expect helpers.posted_order(race)
-    == true_order.filter(bib => not race.mishaps.has(:walked_off(bib)))
-  expect event == :county or race.mishaps.is_empty()
+test "taking the advice recovers the order of all who get into the funnel" (race: Race, seed: u32) {
+  chutes = coached(race, seed, 2)
+  true_order = chutes.field.runners.map(runner => runner.bib)
+  expect helpers.posted_order(chutes)
+    == true_order.filter(bib => not chutes.mishaps.has(:walked_off(bib)))
+  expect race == :county or chutes.mishaps.is_empty()
 }
 
 test "the advice follows a switch from the full lane to the empty desk" {
-  var race = helpers.procession(30), said = List<Text>()
-  race.obey(:swing(3))
+  var chutes = helpers.procession(30), said = List<Text>()
+  chutes.obey(:swing(3))
   while said.size < 3 {
-    race.advance()
-    if race.lanes[3].room() > 0 and race.open_lane == 3 { continue }
-    advice = advise(race) else panic("the coach has nothing to say")
-    said.push(advice.words(race))
-    race.obey(advice.command(race))
+    chutes.advance()
+    if chutes.lanes[3].room() > 0 and chutes.open_lane == 3 { continue }
+    advice = advise(chutes) else panic("the coach has nothing to say")
+    said.push(advice.words(chutes))
+    chutes.obey(advice.command(chutes))
   }
 
   expect said == [
@@ -59,49 +56,49 @@ test "the advice follows a switch from the full lane to the empty desk" {
 }
 
 test "the last card is still worth a swing while it's in the marshal's hand" {
-  var race = helpers.procession(40)
-  race.obey(:swing(3))
-  helpers.play_to_beat(edit race, 36)
+  var chutes = helpers.procession(40)
+  chutes.obey(:swing(3))
+  helpers.play_to_beat(edit chutes, 36)
   for turn in 1..=10 {
-    race.obey(:swing(turn % 2))
-    race.obey(:hand_card)
-    helpers.play_to_beat(edit race, race.beat + 5)
+    chutes.obey(:swing(turn % 2))
+    chutes.obey(:hand_card)
+    helpers.play_to_beat(edit chutes, chutes.beat + 5)
   }
 
   // Lane 4 has had no volunteer, so it's still full.
-  race.obey(:swing(3))
-  race.obey(:hand_card)
-  expect race.has_card_in_hand and race.cards_given == 11 and race.lanes[3].room() == 0
-  expect advise(race) is some(:swing(_))
+  chutes.obey(:swing(3))
+  chutes.obey(:hand_card)
+  expect chutes.has_card_in_hand and chutes.cards_given == 11 and chutes.lanes[3].room() == 0
+  expect advise(chutes) is some(:swing(_))
 }
 
 // Runners 2 and 3 go into lane 2 with no card. The last is in on beat 15, and written down on 34.
 test "with everyone in a lane, the card is asked for until there's nobody left to pass it to" {
-  var race = helpers.procession(3)
-  helpers.play_to_beat(edit race, 7)
-  race.obey(:swing(1))
-  helpers.play_to_beat(edit race, each(15..=34))
-  expect race.is_everyone_in_a_lane()
-  expect advise(race) == if race.beat < 34 { some(Advice.hand_card) } else { none }
+  var chutes = helpers.procession(3)
+  helpers.play_to_beat(edit chutes, 7)
+  chutes.obey(:swing(1))
+  helpers.play_to_beat(edit chutes, each(15..=34))
+  expect chutes.is_everyone_in_a_lane()
+  expect advise(chutes) == if chutes.beat < 34 { some(Advice.hand_card) } else { none }
 
   // It's no use once it has been handed out, or once the rope has been away.
   for command in each([Command.hand_card, :hand_card], [Command.swing(2), :swing(1)]) {
-    race.obey(command)
+    chutes.obey(command)
   }
 
-  expect advise(race) is none
+  expect advise(chutes) is none
 }
 
 test "a late card isn't asked for when there's none left" {
-  var race = helpers.procession(14)
+  var chutes = helpers.procession(14)
   for turn in 1..=12 {
-    helpers.play_to_beat(edit race, 2 + 5 * turn)
-    race.obey(:swing(turn % 2))
-    race.obey(:hand_card)
+    helpers.play_to_beat(edit chutes, 2 + 5 * turn)
+    chutes.obey(:swing(turn % 2))
+    chutes.obey(:hand_card)
   }
 
-  helpers.play_to_beat(edit race, 70)
-  expect race.row_for_late_card() is not none and advise(race) != some(:hand_card)
+  helpers.play_to_beat(edit chutes, 70)
+  expect chutes.row_for_late_card() is not none and advise(chutes) != some(:hand_card)
 }
 
 test "the head marshal asks for the card after a swing, and stops once it's handed out"

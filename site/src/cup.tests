@@ -28,10 +28,10 @@ test "with no teams there's no winner" {
 }
 
 test "the Fun Run from seed 13 is a tie, which Thornhill win, as posted and really" {
-  var race = entries.line_up(:fun_run, 13)
-  helpers.play_out(edit race)
-  order = race.field.runners
-  expect helpers.posted_order(race) == order.map(runner => runner.bib)
+  var chutes = entries.line_up(:fun_run, 13)
+  helpers.play_out(edit chutes)
+  order = chutes.field.runners
+  expect helpers.posted_order(chutes) == order.map(runner => runner.bib)
   expect scoring_places(:ashgrove, order) == [1, 7, 9, 15]
   expect scoring_places(:thornhill, order) == [3, 8, 10, 11]
   expect ranking(order).map(school => "{school.title} {score(school, order) else 0}")

@@ -112,10 +112,10 @@ fn careless_race(seed: Int) -> (Recording, List<(Int, Int)>) {
 
 test "the notes on missed cards agree with the lanes, and explain the results" (seed: u32) {
   (run, swings) = careless_race(seed)
-  race = run.outcome()
-  expect notes(run).all(note => 0 <= note.beat <= race.beat)
+  chutes = run.outcome()
+  expect notes(run).all(note => 0 <= note.beat <= chutes.beat)
   var explained = List<Bib>()
-  for index, lane in race.lanes {
+  for index, lane in chutes.lanes {
     lines = lane.sheet + lane.queue.map(walker => walker.line)
     for swung_at, bibs in went_uncarded(run, index) {
       expect swings.has((swung_at, index))
@@ -130,19 +130,19 @@ test "the notes on missed cards agree with the lanes, and explain the results" (
     }
   }
 
-  for lost in race.post().unresolved {
+  for lost in chutes.post().unresolved {
     expect lost.doubt == :never_written or explained.has(lost.bib)
   }
 
   // Take away those, and one of each pair that's noted as turned round, and the rest are in order.
-  for mishap in race.mishaps {
+  for mishap in chutes.mishaps {
     if mishap is :swapped(first, _) { explained.push(first) }
   }
 
-  for finish in race.close_finishes {
-    if race.field.place_of(finish.ahead) != finish.place { explained.push(finish.ahead) }
+  for finish in chutes.close_finishes {
+    if chutes.field.place_of(finish.ahead) != finish.place { explained.push(finish.ahead) }
   }
 
-  others = helpers.posted_order(race).filter(bib => not explained.has(bib))
-  expect others == others.sorted_by(bib => race.field.place_of(bib))
+  others = helpers.posted_order(chutes).filter(bib => not explained.has(bib))
+  expect others == others.sorted_by(bib => chutes.field.place_of(bib))
 }

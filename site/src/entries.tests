@@ -1,12 +1,12 @@
 import ./helpers { play_out }
 
-fn stars_unattended(take race: Chutes) -> Int {
-  play_out(edit race)
-  marking.results_of(race).stars
+fn stars_unattended(take chutes: Chutes) -> Int {
+  play_out(edit chutes)
+  marking.results_of(chutes).stars
 }
 
-test "standing still earns one star at most" (event: Race, seed: u32) {
-  expect stars_unattended(line_up(event, seed)) <= 1
+test "standing still earns one star at most" (race: Race, seed: u32) {
+  expect stars_unattended(line_up(race, seed)) <= 1
 }
 
 test "a Fun Run that would win its stars by itself is drawn again" {
@@ -15,9 +15,9 @@ test "a Fun Run that would win its stars by itself is drawn again" {
 }
 
 test "each race keeps its first field, and standing still earns one star at most there" {
-  event = each(Race.all)
-  expect line_up(event, 1).field == field.draw(event, 1)
-  expect stars_unattended(line_up(event, 1)) <= 1
+  race = each(Race.all)
+  expect line_up(race, 1).field == field.draw(race, 1)
+  expect stars_unattended(line_up(race, 1)) <= 1
 }
 
 test "a seed repeats its runners, and no two seeds fall back on the same ones" {

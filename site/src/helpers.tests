@@ -20,12 +20,12 @@ pub fn procession(count: Size, quirks: [(Bib, Quirk)] = []) -> Chutes {
   Chutes(:district, Field(runners))
 }
 
-pub fn play_to_beat(edit race: Chutes, beat: Int) {
-  while race.beat < beat { race.advance() }
+pub fn play_to_beat(edit chutes: Chutes, beat: Int) {
+  while chutes.beat < beat { chutes.advance() }
 }
 
-pub fn play_out(edit race: Chutes) {
-  while not race.is_over() { race.advance() }
+pub fn play_out(edit chutes: Chutes) {
+  while not chutes.is_over() { chutes.advance() }
 }
 
 // The whole race, with each command given on its beat.
@@ -46,4 +46,6 @@ pub fn timed_notes(run: Recording) -> List<Text> {
   debrief.notes(run).map(note => "{times.time_on(note.beat)} {note.text}")
 }
 
-pub fn posted_order(race: Chutes) -> List<Bib> { race.post().placed.map(placing => placing.bib) }
+pub fn posted_order(chutes: Chutes) -> List<Bib> {
+  chutes.post().placed.map(placing => placing.bib)
+}

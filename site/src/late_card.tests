@@ -10,60 +10,60 @@ import ./playthroughs { amended, fun_run_missing_a_card, perfect_county }
 import ./records { Line }
 
 test "a late card is passed up to the first who went in, and nobody is lost" {
-  var race = procession(4)
-  play_to_beat(edit race, 11)
-  race.obey(:swing(1))
-  play_to_beat(edit race, 16)
-  race.obey(:hand_card)
-  play_out(edit race)
-  expect race.lanes[1].sheet == [Line { bib: 3, card: 2 }, Line { bib: 4 }]
-  expect posted_order(race) == [1, 2, 3, 4] and race.mishaps.is_empty()
+  var chutes = procession(4)
+  play_to_beat(edit chutes, 11)
+  chutes.obey(:swing(1))
+  play_to_beat(edit chutes, 16)
+  chutes.obey(:hand_card)
+  play_out(edit chutes)
+  expect chutes.lanes[1].sheet == [Line { bib: 3, card: 2 }, Line { bib: 4 }]
+  expect posted_order(chutes) == [1, 2, 3, 4] and chutes.mishaps.is_empty()
 }
 
 // Runner 2 goes into lane 2 on beat 12 with no card, and 3 and 4 follow on beats 15 and 19. They're
 // written down on beats 28, 34 and 40.
 fn card_on_beat(beat: Int) -> Chutes {
-  var race = procession(4)
-  play_to_beat(edit race, 7)
-  race.obey(:swing(1))
-  play_to_beat(edit race, beat)
-  race.obey(:hand_card)
-  play_out(edit race)
-  race
+  var chutes = procession(4)
+  play_to_beat(edit chutes, 7)
+  chutes.obey(:swing(1))
+  play_to_beat(edit chutes, beat)
+  chutes.obey(:hand_card)
+  play_out(edit chutes)
+  chutes
 }
 
 test "a late card stops at the first runner who hasn't been written down" {
   (beat, holder) = each((27, 2), (28, 3), (33, 3), (34, 4))
-  race = card_on_beat(beat)
-  expect race.lanes[1].sheet.filter(line => line.card is not none)
+  chutes = card_on_beat(beat)
+  expect chutes.lanes[1].sheet.filter(line => line.card is not none)
     == [Line { bib: holder, card: 2 }]
-  expect posted_order(race) == [1] + [2, 3, 4].filter(bib => bib >= holder)
-  expect race.mishaps == List.filled_by(holder - 2, row => Mishap.uncarded(lane: 1, row))
+  expect posted_order(chutes) == [1] + [2, 3, 4].filter(bib => bib >= holder)
+  expect chutes.mishaps == List.filled_by(holder - 2, row => Mishap.uncarded(lane: 1, row))
 }
 
 test "a late card waits for the next runner if all since the swing have been written down" {
   var runners = copy procession(3).field.runners
   runners[2].time = 20_000
-  var race = Chutes(:district, Field(runners))
-  play_to_beat(edit race, 7)
-  race.obey(:swing(1))
-  play_to_beat(edit race, 28)
-  race.obey(:hand_card)
-  expect race.has_card_in_hand
-  play_out(edit race)
-  expect race.lanes[1].sheet == [Line { bib: 2 }, Line { bib: 3, card: 2 }]
+  var chutes = Chutes(:district, Field(runners))
+  play_to_beat(edit chutes, 7)
+  chutes.obey(:swing(1))
+  play_to_beat(edit chutes, 28)
+  chutes.obey(:hand_card)
+  expect chutes.has_card_in_hand
+  play_out(edit chutes)
+  expect chutes.lanes[1].sheet == [Line { bib: 2 }, Line { bib: 3, card: 2 }]
 }
 
 test "a late card costs the last card, and with none left nothing happens" {
-  var race = procession(16)
+  var chutes = procession(16)
   for turn in 1..=12 {
-    play_to_beat(edit race, 2 + 5 * turn)
-    race.obey(:swing(turn % 2))
-    play_to_beat(edit race, 7 + 5 * turn)
-    before = copy race
-    race.obey(:hand_card)
-    expect race.cards_left() == max(11 - turn, 0) and not race.has_card_in_hand
-    expect (race == before) == (turn == 12) and race.mishaps.is_empty() == (turn < 12)
+    play_to_beat(edit chutes, 2 + 5 * turn)
+    chutes.obey(:swing(turn % 2))
+    play_to_beat(edit chutes, 7 + 5 * turn)
+    before = copy chutes
+    chutes.obey(:hand_card)
+    expect chutes.cards_left() == max(11 - turn, 0) and not chutes.has_card_in_hand
+    expect (chutes == before) == (turn == 12) and chutes.mishaps.is_empty() == (turn < 12)
   }
 }
 

@@ -7,16 +7,16 @@ import ./races { Race }
 type Input = give(Command) | pick(volunteer: Int?)
 
 // One beat's inputs. As on the page, sending a volunteer leaves nobody singled out.
-fn careless_inputs(edit rng: random.Rng, race: Chutes) -> List<Input> {
+fn careless_inputs(edit rng: random.Rng, chutes: Chutes) -> List<Input> {
   marshal = CarelessMarshal { swings: 0.06, cards: 0.2, sends: 0.05, attends: 0.1 }
   var inputs = List<Input>()
-  for command in marshal.commands(edit rng, race) {
+  for command in marshal.commands(edit rng, chutes) {
     inputs.push(:give(command))
     if command is :send(_, _) { inputs.push(:pick(none)) }
   }
 
   if rng.chance(0.05) {
-    inputs.insert(rng.below(inputs.size + 1), :pick(rng.below(race.crew.size)))
+    inputs.insert(rng.below(inputs.size + 1), :pick(rng.below(chutes.crew.size)))
   }
 
   inputs
@@ -42,19 +42,19 @@ fn play_carelessly(edit recording: Recording, edit rng: random.Rng) -> List<(Int
 
 // The plain model: each beat of a race that's played straight through, with no Recording.
 fn straight_through(start: Chutes, inputs: [(Int, Input)]) -> List<Instant> {
-  var race = start, picked: Int? = none, seen = List<Instant>()
+  var chutes = start, picked: Int? = none, seen = List<Instant>()
   loop {
     for (beat, input) in inputs {
-      if beat != race.beat { continue }
+      if beat != chutes.beat { continue }
       match input {
-        :give(command) => race.obey(command)
+        :give(command) => chutes.obey(command)
         :pick(volunteer) => picked = volunteer
       }
     }
 
-    seen.push(Instant { chutes: race, picked })
-    if race.is_over() { return seen }
-    race.advance()
+    seen.push(Instant { chutes, picked })
+    if chutes.is_over() { return seen }
+    chutes.advance()
   }
 }
 
