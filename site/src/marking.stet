@@ -14,6 +14,18 @@ pub data Marks { in_order: Int, out_of_order: List<Bib>, unresolved: Int }
 pub data Results { posting: Posting, marks: Marks, stars: Stars }
 
 pub fn results_of(chutes: Chutes) -> Results {
+  // Three stars never go to a blocked line, or to a list with anyone missing or out of order.
+  claim result.posting == chutes.post()
+  claim if result.stars == 3 {
+    chutes.beats_blocked == 0
+      and result.posting.unresolved.is_empty()
+      and every a in chutes.field.runners {
+        every b in chutes.field.runners {
+          if result.posting.is_ahead(a.bib, b.bib) { a.time <= b.time }
+        }
+      }
+  }
+
   posting = chutes.post()
   marks = mark(posting, chutes.field)
   stars = marks.stars(chutes.beats_blocked)
